@@ -1,0 +1,68 @@
+// The geometry of one link: how its length, bend and twist take one frame to the next, and back.
+
+import math { pi }
+import vectors { vec3 }
+
+pub type Vector = vectors.Vec3<F64>
+
+// A link within this many radians of the previous link's line is measured as lying on it. Below
+// that, its twist would only describe the rounding of its coordinates.
+const straight_within = 1e-9
+
+// A link as seen from the link before it.
+pub data Joint { length: F64, bend: F64, twist: F64 }
+
+// The directions at the end of a link, as unit vectors at right angles. `heading` runs along the
+// link, and `side` is where a following link with a twist of 0 bends to.
+pub type Frame { pub readonly heading: Vector, pub readonly side: Vector }
+
+// Only the part of `side` that's across `heading` counts. Returns none if there's no such part, or
+// either vector isn't a direction.
+pub fn Frame.of(heading: Vector, side: Vector) -> Frame? {
+  forward = try direction_of(heading)
+  normal = forward.cross(try direction_of(side))
+  if normal.length() <= straight_within { return none }
+  squared_up(forward, normal.cross(forward))
+}
+
+// Returns the frame at the end of the next link. A straight link hands `side` on, turned by its
+// twist, so a straight run needs no case of its own.
+pub fn Frame.after(self, joint: Joint) -> Frame {
+  toward = @side * joint.twist.cos() + @heading.cross(@side) * joint.twist.sin()
+  (cos, sin) = (joint.bend.cos(), joint.bend.sin())
+  squared_up(@heading * cos + toward * sin, toward * cos - @heading * sin)
+}
+
+// Describes the next link, given the offset from its start to its end. One that lies on this
+// frame's line has no twist to measure, and gets the twist that hands `side` on unchanged.
+pub fn Frame.measure(self, offset: Vector) -> Joint {
+  direction = direction_of(offset) else return Joint { length: 0.0, bend: 0.0, twist: 0.0 }
+  length = offset.x.hypot(offset.y).hypot(offset.z)
+  ahead = direction.dot(@heading)
+  (x, y) = (direction.dot(@side), direction.dot(@heading.cross(@side)))
+  across = x.hypot(y)
+  if across <= straight_within {
+    angle = if ahead > 0.0 { 0.0 } else { pi }
+    return Joint { length, bend: angle, twist: angle }
+  }
+
+  Joint { length, bend: across.atan2(ahead), twist: y.atan2(x) }
+}
+
+// Returns none for a vector that's zero or isn't finite.
+pub fn direction_of(vector: Vector) -> Vector? {
+  size = vector.max_abs_component()
+  if not vector.is_finite() or size == 0.0 { return none }
+
+  // Scaling comes first, since the squares of very large or small numbers don't fit in a float.
+  scaled = vec3(vector.x / size, vector.y / size, vector.z / size)
+  scaled / scaled.length()
+}
+
+// Removes the rounding from two vectors that are nearly at right angles, which would otherwise grow
+// along a chain.
+fn squared_up(heading: Vector, side: Vector) -> Frame {
+  forward = heading / heading.length()
+  across = side - forward * side.dot(forward)
+  Frame { heading: forward, side: across / across.length() }
+}
