@@ -49,6 +49,11 @@ pub fn Frame.measure(self, offset: Vector) -> Joint {
   Joint { length, bend: across.atan2(ahead), twist: y.atan2(x) }
 }
 
+// Returns the same turn as an angle from -pi to pi, and leaves one that's in that range as it is.
+pub fn wrapped(angle: F64) -> F64 {
+  if angle.abs() <= pi { angle } else { angle.sin_full_range().atan2(angle.cos_full_range()) }
+}
+
 // Returns none for a vector that's zero or isn't finite.
 pub fn direction_of(vector: Vector) -> Vector? {
   size = vector.max_abs_component()

@@ -47,3 +47,6 @@ test "a frame is made from any two directions that aren't in line" {
   expect Frame.of(vec3(5.0, 0.0, 0.0), vec3(3.0, 1e-3, 0.0)) == level
   expect Frame.of(x_axis, each(-x_axis, vec3(0.0, 0.0, 0.0), vec3(0.0, F64.nan(), 0.0))) is none
 }
+
+expect wrapped(-pi) == -pi and wrapped(0.3) == 0.3 and wrapped(1.5 * pi).is_near(-0.5 * pi, 1e-15)
+expect wrapped(1e300).abs() <= pi

@@ -1,5 +1,14 @@
 // Why a chain couldn't be made, or an edit was refused. An Int is the number of a node.
-pub type Problem = no_such_node(Int) | linked_to_itself(Int) | not_connected(Int)
+pub type Problem =
+  | no_such_node(Int)
+  | linked_to_itself(Int)
+  | not_connected(Int)
+  | toward_root(Int)
+  | bad_length(Int)
+  | bad_bend(Int)
+  | bad_twist(Int)
+  | bad_directions
+  | out_of_range(Int)
 
 Problem is Shown {
   fn text(self) -> Text {
@@ -7,6 +16,12 @@ Problem is Shown {
       :no_such_node(node) => "there is no node {node}"
       :linked_to_itself(node) => "node {node} is linked to itself"
       :not_connected(node) => "node {node} isn't connected to the root"
+      :toward_root(node) => "the step to node {node} leads toward the root, and not away from it"
+      :bad_length(node) => "the length at node {node} must be finite, and not negative"
+      :bad_bend(node) => "the bend at node {node} must be from 0 to pi radians"
+      :bad_twist(node) => "the twist at node {node} must be finite"
+      :bad_directions => "the heading and the side must be directions that aren't in line"
+      :out_of_range(node) => "the coordinates of node {node} must be numbers from -1e300 to 1e300"
     }
   }
 }
