@@ -58,6 +58,27 @@ pub type Chain {
 // The root's joint, which only fills its place in the list.
 const no_joint = Joint { length: 0.0, bend: 0.0, twist: 0.0 }
 
+// Measures connected points. The links may come in any order and either way round, and may close
+// rings. Edits hold the root's side still.
+pub fn Chain.from_points(points: [Point], links: [Link], root: Int = 0) -> Chain fails Problem {
+  skeleton = Skeleton.new(points.size, root, links)
+  for node, point in points { _ = checked_point(node, point) }
+
+  offsets = skeleton.order.filter_map(node => points[node] - points[try skeleton.parents[node]])
+  var joints = List.filled(points.size, no_joint)
+  var frames = List.filled(points.size, Frame.fitting(offsets))
+  for node in skeleton.order {
+    parent = skeleton.parents[node] else continue
+    joints[node] = frames[parent].measure(points[node] - points[parent])
+
+    // The frame comes from the angles and not from the points, just as it will on the way back. So
+    // each link makes up for any error in the direction of the one before.
+    frames[node] = frames[parent].after(joints[node])
+  }
+
+  Chain { skeleton, joints, frames, points }
+}
+
 // Works out where each node of a shape is.
 pub fn Chain.from_shape(shape: Shape) -> Chain fails Problem {
   size = shape.steps.size + 1

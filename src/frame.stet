@@ -25,6 +25,15 @@ pub fn Frame.of(heading: Vector, side: Vector) -> Frame? {
   squared_up(forward, normal.cross(forward))
 }
 
+// Chooses the frame that a chain starts in, from the offsets of its links. It runs along the first
+// link and faces the first bend, so the chain's angles don't depend on how it lies in space.
+pub fn Frame.fitting(offsets: [Vector]) -> Frame {
+  heading = offsets.filter_map(direction_of).first() else vec3(1.0, 0.0, 0.0)
+  trial = squared_up(heading, heading.unit_perpendicular() else panic("a heading has length 1"))
+  bent = offsets.first_where(offset => 0.0 < trial.measure(offset).bend < pi) else return trial
+  trial.after(Joint { ..trial.measure(bent), bend: 0.0 })
+}
+
 // Returns the frame at the end of the next link. A straight link hands `side` on, turned by its
 // twist, so a straight run needs no case of its own.
 pub fn Frame.after(self, joint: Joint) -> Frame {
@@ -55,7 +64,7 @@ pub fn wrapped(angle: F64) -> F64 {
 }
 
 // Returns none for a vector that's zero or isn't finite.
-pub fn direction_of(vector: Vector) -> Vector? {
+fn direction_of(vector: Vector) -> Vector? {
   size = vector.max_abs_component()
   if not vector.is_finite() or size == 0.0 { return none }
 

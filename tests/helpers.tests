@@ -1,6 +1,8 @@
 // Samples and plain geometry for the tests. Nothing here uses the package's own arithmetic.
 
-import chains { Chain, Point, Shape, Step }
+import chains { Chain, Link, Point, Shape, Step }
+import random
+import vectors { vec3 }
 
 pub fn are_near(actual: [Point], expected: [Point], tolerance: F64 = 1e-12) -> Bool {
   actual.size == expected.size
@@ -21,3 +23,43 @@ pub fn wire(turns: [(F64, F64)]) -> List<Step> {
 }
 
 pub fn chain_of(steps: [Step]) -> Chain { Chain.from_shape(Shape { steps }) }
+
+// The links that join points 0 to size - 1 in a row.
+pub fn in_a_row(size: Int) -> List<Link> { List.filled_by(size - 1, i => (i, i + 1)) }
+
+pub data Sample { points: List<Point>, links: List<Link>, root: Int }
+
+pub fn Sample.chain(self) -> Chain { Chain.from_points(@points, @links, @root) }
+
+// Makes a branching chain with up to `max_rings` rings and a root anywhere. Many of its links run
+// straight on or very nearly so, double back, or have no length.
+pub fn sample(seed: u32, max_rings: Int = 2) -> Sample {
+  var rng = random.new(seed)
+  size = rng.between(2, 16)
+  var points: List<Point> = [any_vector(edit rng)], arrivals: List<Point> = [any_vector(edit rng)]
+  var links = List<Link>()
+  for node in 1..size {
+    parent = if rng.chance(0.7) { node - 1 } else { rng.below(node) }
+    offset = match rng.below(12) {
+      0..=2 => arrivals[parent]
+      3 => arrivals[parent] + any_vector(edit rng) * 10.0.powi(-rng.between(7, 12))
+      4 => arrivals[parent] * -0.5
+      5 => vec3(0.0, 0.0, 0.0)
+      else => any_vector(edit rng)
+    }
+
+    points.push(points[parent] + offset)
+    arrivals.push(offset)
+    links.push(if rng.chance(0.5) { (parent, node) } else { (node, parent) })
+  }
+
+  for _ in 0..rng.below(max_rings + 1) {
+    (a, b) = (rng.below(size), rng.below(size))
+    if a != b and not links.has((a, b)) and not links.has((b, a)) { links.push((a, b)) }
+  }
+
+  rng.shuffle(edit links)
+  Sample { points, links, root: rng.below(size) }
+}
+
+pub fn any_vector(edit rng: random.Rng) -> Point { vec3(rng.normal(), rng.normal(), rng.normal()) }
