@@ -5,6 +5,8 @@
 
 pub module
 
+part src/references
+
 import math { pi }
 import vectors { vec3 }
 import ./src/frame { Frame, Joint, wrapped }

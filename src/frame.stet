@@ -9,8 +9,15 @@ pub type Vector = vectors.Vec3<F64>
 // that, its twist would only describe the rounding of its coordinates.
 const straight_within = 1e-9
 
+// A point must be this many radians off a link's line to be a reference for twists about the link.
+// Any nearer, and an error of `straight_within` in the line would show in the twists.
+const off_line_by = 1e-3
+
 // A link as seen from the link before it.
 pub data Joint { length: F64, bend: F64, twist: F64 }
+
+// Whether the link leaves the line of the one before, so that its twist has a meaning.
+pub fn Joint.is_bent(self) -> Bool { 0.0 < @bend < pi }
 
 // The directions at the end of a link, as unit vectors at right angles. `heading` runs along the
 // link, and `side` is where a following link with a twist of 0 bends to.
@@ -30,7 +37,7 @@ pub fn Frame.of(heading: Vector, side: Vector) -> Frame? {
 pub fn Frame.fitting(offsets: [Vector]) -> Frame {
   heading = offsets.filter_map(direction_of).first() else vec3(1.0, 0.0, 0.0)
   trial = squared_up(heading, heading.unit_perpendicular() else panic("a heading has length 1"))
-  bent = offsets.first_where(offset => 0.0 < trial.measure(offset).bend < pi) else return trial
+  bent = offsets.first_where(offset => trial.measure(offset).is_bent()) else return trial
   trial.after(Joint { ..trial.measure(bent), bend: 0.0 })
 }
 
@@ -56,6 +63,15 @@ pub fn Frame.measure(self, offset: Vector) -> Joint {
   }
 
   Joint { length, bend: across.atan2(ahead), twist: y.atan2(x) }
+}
+
+// Whether a point at this offset shows where bends are measured from.
+pub fn Frame.has_behind(self, offset: Vector) -> Bool { @measure(offset).bend == pi }
+
+// Whether a point at this offset shows where twists are measured from.
+pub fn Frame.has_beside(self, offset: Vector) -> Bool {
+  seen = @measure(offset)
+  off_line_by <= seen.bend <= pi - off_line_by and seen.twist.abs() <= straight_within
 }
 
 // Returns the same turn as an angle from -pi to pi, and leaves one that's in that range as it is.

@@ -1,0 +1,51 @@
+// Names the three points that each node is measured from, as the rows of a Z-matrix do.
+
+part of chains
+
+// `node` is none for a stand-in, which is a point that's made up where no node would serve.
+pub data Reference { node: Int?, point: Point }
+
+// A node's length is its distance from `length_from`. Its bend is the turn at that point, coming
+// from `bend_from`. Its twist is the dihedral angle of `twist_from`, `bend_from`, `length_from` and
+// the node itself.
+pub data References { length_from: Reference, bend_from: Reference, twist_from: Reference }
+
+// Returns the references of each node, or none for the root. They're the node's three nearest
+// ancestors, except that `twist_from` goes back past a straight run to the last point off its line.
+// Stand-ins are used next to the root, and after a link that has no length, is barely bent, or is
+// straight and has been twisted.
+pub fn Chain.references(self) -> List<References?> {
+  var references = List<References?>.filled(@points.size, none)
+
+  // For each node, the nearest ancestor that's off the line of its link.
+  var off_line = List<Int?>.filled(@points.size, none)
+  for node in @skeleton.order {
+    parent = @skeleton.parents[node] else continue
+    chosen = @references_of(node, parent, off_line[parent])
+    off_line[node] = if @joints[node].is_bent() { chosen.bend_from.node } else { off_line[parent] }
+    references[node] = chosen
+  }
+
+  references
+}
+
+fn Chain.references_of(self, node: Int, parent: Int, off_line: Int?) -> References {
+  (frame, corner) = (@frames[parent], @points[parent])
+  reach = if @joints[node].length > 0.0 { @joints[node].length } else { 1.0 }
+  bend_from = if @skeleton.parents[parent] is some(behind)
+      and frame.has_behind(@points[behind] - corner) {
+    @reference_to(behind)
+  } else {
+    Reference { node: none, point: corner - frame.heading * reach }
+  }
+
+  twist_from = if off_line is some(beside) and frame.has_beside(@points[beside] - corner) {
+    @reference_to(beside)
+  } else {
+    Reference { node: none, point: bend_from.point + frame.side * reach }
+  }
+
+  References { length_from: @reference_to(parent), bend_from, twist_from }
+}
+
+fn Chain.reference_to(self, node: Int) -> Reference { Reference { node, point: @points[node] } }

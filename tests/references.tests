@@ -1,0 +1,56 @@
+import chains { Chain, Point, References, Step }
+import math { pi }
+import ./helpers { chain_of, sample, wire }
+
+// The textbook way to place a point from three others.
+fn placed_from(references: References, step: Step) -> Point {
+  (a, b, c) =
+    (references.twist_from.point, references.bend_from.point, references.length_from.point)
+  axis = (c - b).normalize() else panic("two references coincide")
+  normal = (b - a).cross(axis).normalize() else panic("the references are in line")
+  outward = normal.cross(axis) * step.twist.cos() + normal * step.twist.sin()
+  c + (axis * step.bend.cos() + outward * step.bend.sin()) * step.length
+}
+
+fn expect_usable_references(chain: Chain) {
+  references = chain.references()
+  expect references.size == chain.points.size and references[chain.root()] is none
+  for step in chain.shape().steps {
+    chosen = references[step.to] else panic("only the root has no references")
+    point = chain.points[step.to]
+    rounding = 8.0 * F64.epsilon() * point.length()
+    expect (placed_from(chosen, step) - point).length() <= 1e-5 * step.length + rounding
+    for reference in [chosen.length_from, chosen.bend_from, chosen.twist_from] {
+      if reference.node is some(node) { expect reference.point == chain.points[node] }
+    }
+  }
+}
+
+// Returns the three reference nodes of the last node, with -1 for a stand-in.
+fn last_references(turns: [(F64, F64)]) -> [Int; 3] {
+  chosen = chain_of(wire(turns)).references()[turns.size] else panic("this isn't the root")
+  [chosen.length_from.node else -1, chosen.bend_from.node else -1, chosen.twist_from.node else -1]
+}
+
+test "every measured node can be placed from its references" (seed: u32) {
+  expect_usable_references(sample(seed).chain())
+}
+
+test "references hold after straight or doubled links with a twist of their own" {
+  turn = (each(0.0, 1e-6, 1.0, pi), each(0.0, 0.7, pi))
+  expect_usable_references(chain_of(wire([(0.3, 0.1), (1.0, 2.0), turn, turn, (1.0, -1.0)])))
+}
+
+test "references are the nearest ancestors, past any straight run" {
+  straight = (0.0, 0.0)
+  bent = (1.0, 2.0)
+  expect last_references([straight, bent, bent, bent]) == [3, 2, 1]
+  expect last_references([straight, bent, straight, straight, bent]) == [4, 3, 0]
+}
+
+test "stand-ins are used where no ancestor would serve" {
+  bent = (1.0, 2.0)
+  expect last_references([bent]) == [0, -1, -1]
+  expect last_references([bent, bent]) == [1, 0, -1]
+  expect last_references([bent, bent, each((0.0, 0.5), (1e-6, 0.0)), bent]) == [3, 2, -1]
+}
