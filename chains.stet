@@ -134,6 +134,13 @@ pub fn Chain.root(self) -> Int { @skeleton.root }
 // Returns each link once, including those that close rings.
 pub fn Chain.links(self) -> [Link] { @skeleton.links }
 
+// Returns the nodes of a smallest ring that a link is in, or none if it isn't in one. They run from
+// one end of the link the long way round to the other.
+pub fn Chain.ring_through(self, link: Link) -> List<Int>? fails Problem {
+  (near, far) = @skeleton.outward(link)
+  @skeleton.ring_through(near, far)
+}
+
 fn checked_length(node: Int, length: F64) -> F64 {
   if not (length.is_finite() and length >= 0.0) { fail Problem.bad_length(node) }
   length

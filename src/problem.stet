@@ -1,6 +1,7 @@
 // Why a chain couldn't be made, or an edit was refused. An Int is the number of a node.
 pub type Problem =
   | no_such_node(Int)
+  | no_such_link((Int, Int))
   | linked_to_itself(Int)
   | not_connected(Int)
   | toward_root(Int)
@@ -14,6 +15,7 @@ Problem is Shown {
   fn text(self) -> Text {
     match self {
       :no_such_node(node) => "there is no node {node}"
+      :no_such_link((a, b)) => "there is no link between nodes {a} and {b}"
       :linked_to_itself(node) => "node {node} is linked to itself"
       :not_connected(node) => "node {node} isn't connected to the root"
       :toward_root(node) => "the step to node {node} leads toward the root, and not away from it"

@@ -57,6 +57,45 @@ pub fn Skeleton.closures(self) -> List<Link> {
   @links.filter(((a, b)) => @parents[a] != b and @parents[b] != a)
 }
 
+// Returns a link with the end that's nearer the root first. Either end of a closure may come first.
+pub fn Skeleton.outward(self, link: Link) -> Link {
+  (a, b) = link
+  if not 0 <= a < @neighbors.size { fail Problem.no_such_node(a) }
+  if not 0 <= b < @neighbors.size { fail Problem.no_such_node(b) }
+  if not are_linked(@neighbors, a, b) { fail Problem.no_such_link(link) }
+  if @parents[a] == b { (b, a) } else { (a, b) }
+}
+
+// Returns the nodes of a smallest ring that a link is in, from `near` the long way round to `far`.
+// The search spreads out from `far`, so if there's no ring it only visits what's beyond the link.
+pub fn Skeleton.ring_through(self, near: Int, far: Int) -> List<Int>? {
+  var came_from = Map.of_pairs([(far, far)]), queue: List<Int> = [far], done = 0
+  while done < queue.size {
+    node = queue[done]
+    for next in @neighbors[node] {
+      if (node == far and next == near) or came_from.has(next) { continue }
+      came_from[next] = node
+      if next == near { return trail(came_from, near, far) }
+      queue.push(next)
+    }
+
+    done += 1
+  }
+
+  none
+}
+
+// Follows a search back to where it began.
+fn trail(came_from: Map<Int, Int>, end: Int, start: Int) -> List<Int> {
+  var nodes: List<Int> = [end], node = end
+  while node != start {
+    node = came_from.get(node) else panic("the search reached each node from another")
+    nodes.push(node)
+  }
+
+  nodes
+}
+
 // Returns false if the two nodes were linked already.
 fn connect(edit neighbors: List<List<Int>>, link: Link) -> Bool {
   (a, b) = link

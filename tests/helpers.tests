@@ -63,3 +63,22 @@ pub fn sample(seed: u32, max_rings: Int = 2) -> Sample {
 }
 
 pub fn any_vector(edit rng: random.Rng) -> Point { vec3(rng.normal(), rng.normal(), rng.normal()) }
+
+// Returns the fewest links from `start` to each node, or none where there's no way.
+pub fn hops_from(start: Int, links: [Link], size: Int) -> List<Int?> {
+  var hops = List<Int?>.filled(size, none)
+  hops[start] = 0
+  for count in 0..size {
+    for (a, b) in links {
+      if hops[a] == count and hops[b] is none { hops[b] = count + 1 }
+      if hops[b] == count and hops[a] is none { hops[a] = count + 1 }
+    }
+  }
+
+  hops
+}
+
+// The same, in a sample that has had one link cut.
+pub fn Sample.hops_without(self, cut: Link, start: Int) -> List<Int?> {
+  hops_from(start, @links.filter(link => link != cut and link != (cut.1, cut.0)), @points.size)
+}
