@@ -5,7 +5,7 @@
 
 pub module
 
-part src/references
+part src/edits, src/references
 
 import math { pi }
 import vectors { vec3 }
@@ -102,8 +102,9 @@ pub fn Chain.from_shape(shape: Shape) -> Chain fails Problem {
   var points = List.filled(size, checked_point(shape.root, shape.origin))
   for node in skeleton.order {
     parent = skeleton.parents[node] else continue
-    frames[node] = frames[parent].after(joints[node])
-    points[node] = checked_point(node, points[parent] + frames[node].heading * joints[node].length)
+    move = placed(node, joints[node], frames[parent], points[parent])
+    frames[node] = move.frame
+    points[node] = move.point
   }
 
   Chain { skeleton, joints, frames, points }

@@ -12,7 +12,7 @@ pub type Skeleton {
   pub readonly parents: List<Int?>,
   // Every node, with each parent before its children.
   pub readonly order: List<Int>,
-  neighbors: List<List<Int>>,
+  pub readonly neighbors: List<List<Int>>,
 }
 
 // Hangs each node from a neighbor that's on a shortest route to the root. A link that's given
@@ -55,6 +55,11 @@ pub fn Skeleton.close_rings(edit self, closures: [Link]) {
 // The links that no node hangs by.
 pub fn Skeleton.closures(self) -> List<Link> {
   @links.filter(((a, b)) => @parents[a] != b and @parents[b] != a)
+}
+
+pub fn Skeleton.parent(self, node: Int) -> Int {
+  if not 0 <= node < @parents.size { fail Problem.no_such_node(node) }
+  @parents[node] else fail Problem.is_root(node)
 }
 
 // Returns a link with the end that's nearer the root first. Either end of a closure may come first.

@@ -1,0 +1,95 @@
+// Local edits. Each is made at one link, its hinge, and moves what's beyond that link as one piece.
+
+part of chains
+
+pub type Edit =
+  // Swings all that's beyond a link by an angle. It's right-handed about the link's direction away
+  // from the root, whichever way round the link is written.
+  | twist(Link, F64)
+  // Sets the twist of the step to a node, by twisting the link before that step. Any other steps
+  // from the same node swing along. For a step from the root, that turns the whole chain.
+  | set_twist(Int, F64)
+
+// A node's new place, which is held back until the whole edit is known to fit.
+data Move { node: Int, joint: Joint, frame: Frame, point: Point }
+
+// Makes an edit, or fails and changes nothing. It takes time in proportion to what moves.
+pub fn Chain.apply_ignoring_clashes(edit self, change: Edit) fails Problem {
+  if @hinge(change) is some((near, far)) and @skeleton.ring_through(near, far) is some(ring) {
+    fail Problem.in_ring(ring)
+  }
+
+  moves = @with_descendants(@first_moves(change))
+  for move in moves {
+    @joints[move.node] = move.joint
+    @frames[move.node] = move.frame
+    @points[move.node] = move.point
+  }
+}
+
+// Returns the link that an edit is made at, with its end that's nearer the root first. An edit that
+// turns the whole chain has none.
+fn Chain.hinge(self, change: Edit) -> Link? {
+  match change {
+    :twist(link, _) => @skeleton.outward(link)
+    :set_twist(node, _) => {
+      pivot = @skeleton.parent(node)
+      (try @skeleton.parents[pivot], pivot)
+    }
+  }
+}
+
+// Places the nodes whose own joints an edit changes.
+fn Chain.first_moves(self, change: Edit) -> List<Move> {
+  match change {
+    :twist(link, angle) => {
+      (_, pivot) = @skeleton.outward(link)
+      @swing(pivot, 0.0, checked_twist(pivot, angle))
+    }
+    :set_twist(node, angle) => {
+      pivot = @skeleton.parent(node)
+      @swing(pivot, @joints[node].twist, checked_twist(node, angle))
+    }
+  }
+}
+
+// Turns all the steps from a node together, so that one whose twist was `from` gets exactly `to`.
+fn Chain.swing(self, pivot: Int, from: F64, to: F64) -> List<Move> {
+  var moves = List<Move>()
+  for child in @skeleton.neighbors[pivot] {
+    if @skeleton.parents[child] != pivot { continue }
+    joint = Joint { ..@joints[child], twist: wrapped(to + (@joints[child].twist - from)) }
+    moves.push(placed(child, joint, @frames[pivot], @points[pivot]))
+  }
+
+  moves
+}
+
+// Places what hangs from the moved nodes afresh, from its joints. Rotating its points instead would
+// let rounding change its lengths and angles a little more with every edit.
+fn Chain.with_descendants(self, take first: List<Move>) -> List<Move> {
+  var moves = first, done = 0
+  while done < moves.size {
+    Move { node, frame, point, .. } = moves[done]
+    for child in @skeleton.neighbors[node] {
+      if @skeleton.parents[child] == node {
+        moves.push(placed(child, @joints[child], frame, point))
+      }
+    }
+
+    done += 1
+  }
+
+  moves
+}
+
+// Places a node, given the frame and the point of its parent.
+fn placed(node: Int, joint: Joint, parent_frame: Frame, parent_point: Point) -> Move {
+  frame = parent_frame.after(joint)
+  Move {
+    node,
+    joint,
+    frame,
+    point: checked_point(node, parent_point + frame.heading * joint.length),
+  }
+}

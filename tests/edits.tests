@@ -1,0 +1,124 @@
+import chains { Chain, Edit, Link, Point, Shape, Step }
+import math { pi }
+import vectors { vec3 }
+import ./helpers { Sample, are_near, chain_of, sample, wire }
+
+// Rodrigues' formula.
+fn rotated(point: Point, center: Point, axis: Point, angle: F64) -> Point {
+  arm = point - center
+  center
+    + arm * angle.cos()
+    + axis.cross(arm) * angle.sin()
+    + axis * axis.dot(arm) * (1.0 - angle.cos())
+}
+
+// Makes an edit at a link, and compares it with the spec: it's refused if the link has a way round,
+// and otherwise the root's side stays exactly as it is and the rest goes where `move` takes it.
+fn expect_edit(given: Sample, change: Edit, link: Link, move: fn(Point) -> Point) {
+  var chain = given.chain()
+  before = chain.shape()
+  if given.hops_without(link, link.0)[link.1] is not none {
+    ring = chain.ring_through(link) else panic("the link has a way round")
+    expect chain.apply_ignoring_clashes(change) fails :in_ring(ring)
+    expect chain.points == given.points and chain.shape() == before
+    return
+  }
+
+  chain.apply_ignoring_clashes(change)
+  for node, hops in given.hops_without(link, given.root) {
+    if hops is none {
+      expect (chain.points[node] - move(given.points[node])).length() <= 1e-7
+    } else {
+      expect chain.points[node] == given.points[node]
+    }
+  }
+
+  expect are_near(Chain.from_shape(chain.shape()).points, chain.points, 1e-7)
+}
+
+// Returns a link's direction. It's none if the link is too short for its points to show that.
+fn Sample.direction(self, from: Int, to: Int) -> Point? {
+  offset = @points[to] - @points[from]
+  if offset.length() < 1e-4 { none } else { offset.normalize() }
+}
+
+test "twisting a link rotates just what's beyond it" (seed: u32, tenths: i8) {
+  given = sample(seed)
+  angle = F64(tenths) / 10.0
+  for (a, b) in given.links {
+    (near, far) = if given.hops_without((a, b), given.root)[a] is none { (b, a) } else { (a, b) }
+    axis = given.direction(near, far) else continue
+    expect_edit(
+      given,
+      :twist((a, b), angle),
+      (a, b),
+      p => rotated(p, given.points[far], axis, angle),
+    )
+  }
+}
+
+test "setting a twist twists the link before it" (seed: u32, tenths: i8) {
+  given = sample(seed)
+  angle = F64(tenths) / 10.0
+  chain = given.chain()
+  for step in chain.shape().steps {
+    previous = chain.step(step.from) else continue
+    axis = given.direction(previous.from, previous.to) else continue
+    expect_edit(given, :set_twist(step.to, angle), (previous.from, previous.to), p => {
+      rotated(p, given.points[step.from], axis, angle - step.twist)
+    })
+  }
+}
+
+test "a twist that's set reads back exactly, and no other step changes" {
+  var steps = wire([(0.0, 0.0), (1.0, 0.3), (1.2, -2.9), (0.4, 1.0)])
+  var chain = chain_of(steps)
+  chain.apply_ignoring_clashes(:set_twist(3, 0.1))
+  steps[2].twist = 0.1
+  expect chain.shape().steps == steps
+}
+
+test "setting the twist of a step from the root turns the whole chain about its heading" {
+  var chain = chain_of([
+    Step { from: 0, to: 1, length: 1.0, bend: pi / 2.0 },
+    Step { from: 0, to: 2, length: 2.0, bend: pi / 2.0, twist: pi },
+  ])
+  chain.apply_ignoring_clashes(:set_twist(1, pi / 2.0))
+  expect are_near(chain.points, [vec3(0.0, 0.0, 0.0), vec3(0.0, 0.0, 1.0), vec3(0.0, 0.0, -2.0)])
+}
+
+test "a link with no length is twisted about the direction of the one before" {
+  var steps = wire([(0.0, 0.0), (0.0, 0.0), (pi / 2.0, 0.0)])
+  steps[1].length = 0.0
+  var chain = chain_of(steps)
+  chain.apply_ignoring_clashes(:twist((1, 2), pi / 2.0))
+  expect are_near(chain.points[3..], [vec3(1.0, 0.0, 1.0)])
+}
+
+test "twisting a link of a ring is refused, and the ring is listed" {
+  corner = (pi / 2.0, 0.0)
+  var chain =
+    Chain.from_shape(Shape { steps: wire([corner, corner, corner, corner]), closures: [(4, 1)] })
+  expect chain.apply_ignoring_clashes(:twist((2, 3), 1.0)) fails :in_ring([2, 1, 4, 3])
+  expect chain.apply_ignoring_clashes(:twist((4, 1), 1.0)) fails :in_ring([4, 3, 2, 1])
+  expect "{chains.Problem.in_ring([2, 1, 4, 3])}"
+    == "the link is part of the closed ring [2, 1, 4, 3]"
+}
+
+test "many twists don't wear a chain out of shape" {
+  start = chain_of(wire(List.filled(6, (1.0, 2.0))))
+  var chain = copy start
+  for i in 0..2_000 { chain.apply_ignoring_clashes(:set_twist(2 + i % 5, F64(i))) }
+  for node in 2..=6 { chain.apply_ignoring_clashes(:set_twist(node, 2.0)) }
+  expect chain.points == start.points
+}
+
+test "a twist that makes no sense is refused" {
+  var chain = chain_of(wire([(0.0, 0.0), (1.0, 0.0)]))
+  bad = each(F64.nan(), F64.infinity())
+  expect chain.apply_ignoring_clashes(:twist((0, 1), bad)) fails :bad_twist(1)
+  expect chain.apply_ignoring_clashes(:set_twist(2, bad)) fails :bad_twist(2)
+  expect chain.apply_ignoring_clashes(:twist((0, 2), 1.0)) fails :no_such_link((0, 2))
+  expect chain.apply_ignoring_clashes(:set_twist(0, 1.0)) fails :is_root(0)
+  expect chain.apply_ignoring_clashes(:set_twist(3, 1.0)) fails :no_such_node(3)
+}
