@@ -9,6 +9,10 @@ pub type Edit =
   // Sets the twist of the step to a node, by twisting the link before that step. Any other steps
   // from the same node swing along. For a step from the root, that turns the whole chain.
   | set_twist(Int, F64)
+  // Sets the bend of the step to a node, and keeps its twist.
+  | set_bend(Int, F64)
+  // Sets the length of the step to a node.
+  | set_length(Int, F64)
 
 // A node's new place, which is held back until the whole edit is known to fit.
 data Move { node: Int, joint: Joint, frame: Frame, point: Point }
@@ -36,6 +40,7 @@ fn Chain.hinge(self, change: Edit) -> Link? {
       pivot = @skeleton.parent(node)
       (try @skeleton.parents[pivot], pivot)
     }
+    :set_bend(node, _) | :set_length(node, _) => (@skeleton.parent(node), node)
   }
 }
 
@@ -49,6 +54,16 @@ fn Chain.first_moves(self, change: Edit) -> List<Move> {
     :set_twist(node, angle) => {
       pivot = @skeleton.parent(node)
       @swing(pivot, @joints[node].twist, checked_twist(node, angle))
+    }
+    :set_bend(node, angle) => {
+      parent = @skeleton.parent(node)
+      joint = Joint { ..@joints[node], bend: checked_bend(node, angle) }
+      [placed(node, joint, @frames[parent], @points[parent])]
+    }
+    :set_length(node, length) => {
+      parent = @skeleton.parent(node)
+      joint = Joint { ..@joints[node], length: checked_length(node, length) }
+      [placed(node, joint, @frames[parent], @points[parent])]
     }
   }
 }

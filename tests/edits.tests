@@ -122,3 +122,59 @@ test "a twist that makes no sense is refused" {
   expect chain.apply_ignoring_clashes(:set_twist(0, 1.0)) fails :is_root(0)
   expect chain.apply_ignoring_clashes(:set_twist(3, 1.0)) fails :no_such_node(3)
 }
+
+test "setting a length slides what's beyond the link along it" (seed: u32, tenths: u8) {
+  given = sample(seed)
+  length = F64(tenths) / 10.0
+  for step in given.chain().shape().steps {
+    direction = given.direction(step.from, step.to) else continue
+    expect_edit(given, :set_length(step.to, length), (step.from, step.to), p => {
+      p + direction * (length - step.length)
+    })
+  }
+}
+
+test "setting a bend folds the link and what's beyond it, in the bend's plane" (
+  seed: u32,
+  part: u8,
+) {
+  given = sample(seed)
+  bend = pi * (F64(part) / 255.0)
+  chain = given.chain()
+  for step in chain.shape().steps {
+    previous = chain.step(step.from) else continue
+    incoming = given.direction(previous.from, previous.to) else continue
+    outgoing = given.direction(step.from, step.to) else continue
+
+    // The points of a straight run don't show a plane. The next test has that case.
+    normal = incoming.cross(outgoing)
+    if normal.length() < 0.1 { continue }
+    expect_edit(given, :set_bend(step.to, bend), (step.from, step.to), p => {
+      rotated(p, given.points[step.from], normal / normal.length(), bend - step.bend)
+    })
+  }
+}
+
+test "a link that's straightened, doubled back or shrunk to nothing remembers its twist" {
+  start = chain_of(wire([(0.0, 0.0), (1.0, 0.3), (1.2, -2.9), (0.4, 1.0)]))
+  var chain = copy start
+  chain.apply_ignoring_clashes(each(:set_bend(3, 0.0), :set_bend(3, pi), :set_length(3, 0.0)))
+  chain.apply_ignoring_clashes(:set_bend(3, 1.2))
+  chain.apply_ignoring_clashes(:set_length(3, 1.0))
+  expect chain.points == start.points
+}
+
+test "a length or a bend that makes no sense is refused" {
+  var chain = chain_of(wire([(0.0, 0.0), (1.0, 0.0)]))
+  expect chain.apply_ignoring_clashes(:set_length(2, each(-1.0, F64.nan()))) fails :bad_length(2)
+  expect chain.apply_ignoring_clashes(:set_bend(2, each(-0.1, 90.0))) fails :bad_bend(2)
+  expect chain.apply_ignoring_clashes(:set_length(0, 1.0)) fails :is_root(0)
+  expect chain.apply_ignoring_clashes(:set_bend(-1, 1.0)) fails :no_such_node(-1)
+}
+
+test "an edit that would push a later point out of range changes nothing" {
+  start = chain_of([Step { from: 0, to: 1, length: 1.0 }, Step { from: 1, to: 2, length: 6e299 }])
+  var chain = copy start
+  expect chain.apply_ignoring_clashes(:set_length(1, 6e299)) fails :out_of_range(2)
+  expect chain.points == start.points and chain.shape() == start.shape()
+}
