@@ -5,12 +5,15 @@
 
 pub module
 
-part src/edits, src/references
+part src/clashes, src/edits, src/references
 
 import math { pi }
 import vectors { vec3 }
+import extra/space { Bounds }
+import extra/space/bvh
 import ./src/frame { Frame, Joint, wrapped }
 import ./src/problem
+import ./src/segment { Segment }
 import ./src/skeleton { Skeleton }
 
 pub type Point = vectors.Vec3<F64>

@@ -10,6 +10,7 @@ pub type Problem =
   | bad_twist(Int)
   | bad_directions
   | out_of_range(Int)
+  | bad_clearance
   | is_root(Int)
   // The ring's nodes, from one end of the refused link the long way round to the other.
   | in_ring(List<Int>)
@@ -27,6 +28,7 @@ Problem is Shown {
       :bad_twist(node) => "the twist at node {node} must be finite"
       :bad_directions => "the heading and the side must be directions that aren't in line"
       :out_of_range(node) => "the coordinates of node {node} must be numbers from -1e300 to 1e300"
+      :bad_clearance => "a clearance needs a gap of at least 0, and at least 1 link between"
       :is_root(node) => "node {node} is the root, so no link leads to it"
       :in_ring(ring) => "the link is part of the closed ring {ring}"
     }

@@ -101,6 +101,24 @@ fn trail(came_from: Map<Int, Int>, end: Int, start: Int) -> List<Int> {
   nodes
 }
 
+// Sets `marks` to `mark` at each node that's fewer than `hops` links from either end of a link.
+// Giving each call a mark of its own saves clearing the list in between.
+pub fn Skeleton.mark_around(self, link: Link, hops: Int, edit marks: [Int], mark: Int) {
+  marks[link.0] = mark
+  marks[link.1] = mark
+  var queue: List<(Int, Int)> = [(link.0, 1), (link.1, 1)], done = 0
+  while queue.get(done) is some((node, next_hops)) and next_hops < hops {
+    for next in @neighbors[node] {
+      if marks[next] != mark {
+        marks[next] = mark
+        queue.push((next, next_hops + 1))
+      }
+    }
+
+    done += 1
+  }
+}
+
 // Returns false if the two nodes were linked already.
 fn connect(edit neighbors: List<List<Int>>, link: Link) -> Bool {
   (a, b) = link
