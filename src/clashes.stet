@@ -21,6 +21,26 @@ pub fn Chain.clashes(self, clearance: Clearance) -> List<Clash> fails Problem {
   closest_first(@clashes_between(all, all, clearance, (a, b) => a < b))
 }
 
+// Returns the clashes whose links aren't both on the same side of a hinge. An edit there can't
+// change the distance between any others.
+fn Chain.clashes_across(self, far: Int, clearance: Clearance) -> List<Clash> {
+  is_beyond = @skeleton.branch(far)
+  var rooted = List<Int>(), hinge = List<Int>(), beyond = List<Int>()
+  for index, (a, b) in @links() {
+    match (is_beyond[a], is_beyond[b]) {
+      (false, false) => rooted.push(index)
+      (true, true) => beyond.push(index)
+      else => hinge.push(index)
+    }
+  }
+
+  (more, fewer) = if rooted.size > beyond.size { (rooted, beyond) } else { (beyond, rooted) }
+  closest_first(
+    @clashes_between(more, fewer + hinge, clearance, (_, _) => true)
+      + @clashes_between(fewer, hinge, clearance, (_, _) => true)
+  )
+}
+
 fn Clearance.check(self) {
   if not (@gap >= 0.0 and @links_between >= 1) { fail Problem.bad_clearance }
 }

@@ -17,7 +17,16 @@ pub type Edit =
 // A node's new place, which is held back until the whole edit is known to fit.
 data Move { node: Int, joint: Joint, frame: Frame, point: Point }
 
-// Makes an edit, or fails and changes nothing. It takes time in proportion to what moves.
+// Makes an edit, or fails and changes nothing. Returns the clashes that there now are between the
+// root's side, the hinge and what's beyond it, closest first. A clash doesn't stop the edit.
+pub fn Chain.apply(edit self, change: Edit, clearance: Clearance) -> List<Clash> fails Problem {
+  clearance.check()
+  hinge = @hinge(change)
+  @apply_ignoring_clashes(change)
+  if hinge is some((_, far)) { @clashes_across(far, clearance) } else { [] }
+}
+
+// Like `apply`, but it only takes time in proportion to what moves.
 pub fn Chain.apply_ignoring_clashes(edit self, change: Edit) fails Problem {
   if @hinge(change) is some((near, far)) and @skeleton.ring_through(near, far) is some(ring) {
     fail Problem.in_ring(ring)

@@ -101,6 +101,16 @@ fn trail(came_from: Map<Int, Int>, end: Int, start: Int) -> List<Int> {
   nodes
 }
 
+// Says for each node whether it's `top` or hangs from it.
+pub fn Skeleton.branch(self, top: Int) -> List<Bool> {
+  var is_in = List.filled(@parents.size, false)
+  for node in @order {
+    is_in[node] = node == top or (@parents[node] is some(parent) and is_in[parent])
+  }
+
+  is_in
+}
+
 // Sets `marks` to `mark` at each node that's fewer than `hops` links from either end of a link.
 // Giving each call a mark of its own saves clearing the list in between.
 pub fn Skeleton.mark_around(self, link: Link, hops: Int, edit marks: [Int], mark: Int) {

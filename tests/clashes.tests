@@ -1,4 +1,4 @@
-import chains { Chain, Clash, Clearance, Link }
+import chains { Chain, Clash, Clearance, Edit, Link }
 import math { pi }
 import vectors { vec3 }
 import ../src/segment { Segment }
@@ -68,3 +68,66 @@ test "a clearance that makes no sense is refused" {
 }
 
 expect chain_of([]).clashes(Clearance { gap: 1.0, links_between: 1 }).is_empty()
+
+test "an edit reports the clashes across its hinge, which include every new one" (
+  seed: u32,
+  links_between: Between,
+) {
+  given = sample(seed)
+  clearance = Clearance { gap: 0.8, links_between }
+  var chain = given.chain()
+  for step in chain.shape().steps {
+    hinge = (step.from, step.to)
+    if chain.ring_through(hinge) is not none { continue }
+
+    change: Edit = match (Int(seed) + step.to) % 3 {
+      0 => :twist(hinge, 2.0)
+      1 => :set_bend(step.to, 2.5)
+      else => :set_length(step.to, 0.3)
+    }
+
+    before = plain_clashes(chain, clearance)
+    reported = chain.apply(change, clearance)
+    after = plain_clashes(chain, clearance)
+    hops = given.hops_without(hinge, given.root)
+    expect reported == after.filter(clash => {
+      ends = [clash.first.0, clash.first.1, clash.second.0, clash.second.1]
+      ends.any(node => hops[node] is none) and ends.any(node => hops[node] is not none)
+    })
+
+    for clash in after.filter(clash => not reported.has(clash)) {
+      expect before.any(earlier => {
+        (earlier.first, earlier.second) == (clash.first, clash.second)
+          and earlier.distance.is_near(clash.distance, 1e-7)
+      })
+    }
+  }
+}
+
+test "a twist that swings the end onto the start is reported until it's clear again" {
+  corner = (pi / 2.0, 0.0)
+  var chain = chain_of(wire([(0.0, 0.0), corner, (pi / 2.0, pi), corner]))
+  clearance = Clearance { gap: 0.2, links_between: 2 }
+  expect chain.clashes(clearance).is_empty()
+  for angle in [0.0, 0.1] {
+    expect chain.apply(:set_twist(3, angle), clearance).map(clash => (clash.first, clash.second))
+      == [((0, 1), (3, 4))]
+  }
+
+  expect chain.apply(:set_twist(3, 1.0), clearance).is_empty()
+}
+
+test "turning the whole chain brings nothing closer" {
+  var chain = crossing()
+  expect chain.apply(:set_twist(1, 1.0), Clearance { gap: 0.3, links_between: 1 }).is_empty()
+}
+
+test "an edit with a bad clearance isn't made" {
+  var chain = crossing()
+  expect chain.apply(:twist((1, 2), 1.0), Clearance {
+    gap: -1.0,
+    links_between: 1,
+  }) fails :bad_clearance
+
+  expect chain.points == crossing().points
+}
