@@ -14,7 +14,7 @@ import extra/space/bvh
 import ./src/frame { Frame, Joint, wrapped }
 import ./src/problem
 import ./src/segment { Segment }
-import ./src/skeleton { Skeleton }
+import ./src/skeleton { Skeleton, is_way, joins }
 
 pub type Point = vectors.Vec3<F64>
 pub type Link = skeleton.Link
@@ -141,6 +141,11 @@ pub fn Chain.links(self) -> [Link] { @skeleton.links }
 // Returns the nodes of a smallest ring that a link is in, or none if it isn't in one. They run from
 // one end of the link the long way round to the other.
 pub fn Chain.ring_through(self, link: Link) -> List<Int>? fails Problem {
+  claim fails == not joins(@links(), link.0, link.1)
+  claim if succeeds {
+    if result is some(ring) { @is_ring(ring, link) } else { not @is_in_ring(link) }
+  }
+
   (near, far) = @skeleton.outward(link)
   @skeleton.ring_through(near, far)
 }
@@ -167,4 +172,16 @@ fn checked_point(node: Int, point: Point) -> Point {
   }
 
   point
+}
+
+// The claims are written in terms of these definitions, which are never compiled.
+
+// Whether some nodes lead from one end of a link to the other, by other links.
+pub spec fn Chain.is_ring(self, nodes: [Int], link: Link) -> Bool {
+  is_way(nodes, link.0, link.1, @skeleton.links, link)
+    or is_way(nodes, link.1, link.0, @skeleton.links, link)
+}
+
+pub spec fn Chain.is_in_ring(self, link: Link) -> Bool {
+  any nodes: List<Int> { @is_ring(nodes, link) }
 }

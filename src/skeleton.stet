@@ -14,21 +14,44 @@ pub type Skeleton {
   pub readonly order: List<Int>,
   pub readonly neighbors: List<List<Int>>,
 }
+  claim @parents.size == @neighbors.size and 0 <= @root < @parents.size
+  claim agree(@neighbors, @links)
+  claim every node, parent in @parents {
+    if parent is some(above) { joins(@links, node, above) } else { node == @root }
+  }
 
 // Hangs each node from a neighbor that's on a shortest route to the root. A link that's given
 // twice counts once, since connection tables often list it from both ends.
 pub fn Skeleton.new(size: Size, root: Int, links: [Link]) -> Skeleton {
+  claim if succeeds { result.root == root and result.parents.size == size }
+  claim if succeeds {
+    every a: Int, b: Int { joins(result.links, a, b) == joins(links, a, b) }
+  }
+
   if not 0 <= root < size { fail Problem.no_such_node(root) }
 
   var neighbors = List.filled(size, List<Int>()), distinct = List<Link>()
-  for link in links {
+  for at, link in links {
+    invariant neighbors.size == size and agree(neighbors, distinct)
+    invariant every a: Int, b: Int { joins(distinct, a, b) == joins(links[..at], a, b) }
+
     if connect(edit neighbors, link) { distinct.push(link) }
   }
 
   var parents = List<Int?>.filled(size, none), order: List<Int> = [root], done = 0
   while done < order.size {
+    invariant parents.size == size
+    invariant every n, parent in parents {
+      if parent is some(above) { joins(distinct, n, above) }
+    }
+
     node = order[done]
     for next in neighbors[node] {
+      invariant parents.size == size
+      invariant every n, parent in parents {
+        if parent is some(above) { joins(distinct, n, above) }
+      }
+
       if next != root and parents[next] is none {
         parents[next] = node
         order.push(next)
@@ -47,7 +70,12 @@ pub fn Skeleton.new(size: Size, root: Int, links: [Link]) -> Skeleton {
 
 // Adds links that close rings, and leaves every node's parent as it is.
 pub fn Skeleton.close_rings(edit self, closures: [Link]) {
+  claim @root == old @root and @parents == old @parents
+
   for link in closures {
+    invariant @neighbors.size == @parents.size and agree(@neighbors, @links)
+    invariant every known in old @links { @links.has(known) }
+
     if connect(edit @neighbors, link) { @links.push(link) }
   }
 }
@@ -64,6 +92,9 @@ pub fn Skeleton.parent(self, node: Int) -> Int {
 
 // Returns a link with the end that's nearer the root first. Either end of a closure may come first.
 pub fn Skeleton.outward(self, link: Link) -> Link {
+  claim fails == not joins(@links, link.0, link.1)
+  claim if succeeds { result == link or result == (link.1, link.0) }
+
   (a, b) = link
   if not 0 <= a < @neighbors.size { fail Problem.no_such_node(a) }
   if not 0 <= b < @neighbors.size { fail Problem.no_such_node(b) }
@@ -74,10 +105,45 @@ pub fn Skeleton.outward(self, link: Link) -> Link {
 // Returns the nodes of a smallest ring that a link is in, from `near` the long way round to `far`.
 // The search spreads out from `far`, so if there's no ring it only visits what's beyond the link.
 pub fn Skeleton.ring_through(self, near: Int, far: Int) -> List<Int>? {
+  proved require joins(@links, near, far)
+  claim if result is some(ring) { is_way(ring, near, far, @links, (near, far)) }
+  claim if result is none { not @is_beyond((near, far), near) }
+  claim if result is none {
+    every way: List<Int> {
+      not is_way(way, near, far, @links, (near, far))
+        and not is_way(way, far, near, @links, (near, far))
+    }
+  }
+
   var came_from = Map.of_pairs([(far, far)]), queue: List<Int> = [far], done = 0
   while done < queue.size {
+    invariant 0 <= done <= queue.size and came_from.has(far) and not came_from.has(near)
+    invariant every n: Int { came_from.has(n) == queue.has(n) }
+    invariant every n in queue { 0 <= n < @neighbors.size }
+    invariant leads_back(came_from, @links, (near, far))
+    invariant every n in queue[..done] {
+      every m in @neighbors[n] {
+        came_from.has(m) or (n, m) == (near, far) or (n, m) == (far, near)
+      }
+    }
+
     node = queue[done]
-    for next in @neighbors[node] {
+    for at, next in @neighbors[node] {
+      invariant done < queue.size
+        and queue[done] == node
+        and came_from.has(far)
+        and not came_from.has(near)
+      invariant every n: Int { came_from.has(n) == queue.has(n) }
+      invariant every n in queue { 0 <= n < @neighbors.size }
+      invariant leads_back(came_from, @links, (near, far))
+      invariant every n in queue[..done] {
+        every m in @neighbors[n] {
+          came_from.has(m) or (n, m) == (near, far) or (n, m) == (far, near)
+        }
+      }
+
+      invariant every m in @neighbors[node][..at] { came_from.has(m) or (node, m) == (far, near) }
+
       if (node == far and next == near) or came_from.has(next) { continue }
       came_from[next] = node
       if next == near { return trail(came_from, near, far) }
@@ -87,13 +153,31 @@ pub fn Skeleton.ring_through(self, near: Int, far: Int) -> List<Int>? {
     done += 1
   }
 
+  prove is_closed(queue, @links, (near, far))
+  prove every way: List<Int> {
+    not is_way(way, near, far, @links, (near, far))
+      and not is_way(way, far, near, @links, (near, far))
+  } by {
+    stays_on_one_side(way, queue, @links, (near, far))
+  }
+
   none
 }
 
 // Follows a search back to where it began.
 fn trail(came_from: Map<Int, Int>, end: Int, start: Int) -> List<Int> {
+  claim result.size > 0 and result[0] == end and result[result.size - 1] == start
+  claim every i in 1..result.size {
+    result[i - 1] != start and came_from.get(result[i - 1]) == result[i]
+  }
+
   var nodes: List<Int> = [end], node = end
   while node != start {
+    invariant nodes.size > 0 and nodes[0] == end and nodes[nodes.size - 1] == node
+    invariant every i in 1..nodes.size {
+      nodes[i - 1] != start and came_from.get(nodes[i - 1]) == nodes[i]
+    }
+
     node = came_from.get(node) else panic("the search reached each node from another")
     nodes.push(node)
   }
@@ -145,4 +229,57 @@ fn connect(edit neighbors: List<List<Int>>, link: Link) -> Bool {
 // Searches the shorter list, so that a hub with many spokes stays cheap.
 fn are_linked(neighbors: [List<Int>], a: Int, b: Int) -> Bool {
   if neighbors[a].size <= neighbors[b].size { neighbors[a].has(b) } else { neighbors[b].has(a) }
+}
+
+// The claims are written in terms of these definitions, which are never compiled.
+
+pub spec fn joins(links: [Link], a: Int, b: Int) -> Bool { links.has((a, b)) or links.has((b, a)) }
+
+// Whether one can go from `a` to `b` by a link other than `avoided`.
+pub spec fn is_hop(links: [Link], a: Int, b: Int, avoided: Link) -> Bool {
+  joins(links, a, b) and (a, b) != avoided and (b, a) != avoided
+}
+
+// Whether some nodes lead from `start` to `end` along links, without using `avoided`.
+pub spec fn is_way(nodes: [Int], start: Int, end: Int, links: [Link], avoided: Link) -> Bool {
+  nodes.size > 0
+    and nodes[0] == start
+    and nodes[nodes.size - 1] == end
+    and every i in 1..nodes.size { is_hop(links, nodes[i - 1], nodes[i], avoided) }
+}
+
+// Whether `hinge` is the only link that may lead out of a group of nodes.
+pub spec fn is_closed(group: [Int], links: [Link], hinge: Link) -> Bool {
+  every a: Int, b: Int {
+    if group.has(a) and is_hop(links, a, b, hinge) { group.has(b) }
+  }
+}
+
+// Whether a node can be reached from a hinge's second end without using the hinge.
+pub spec fn Skeleton.is_beyond(self, hinge: Link, node: Int) -> Bool {
+  every group: List<Int> {
+    if group.has(hinge.1) and is_closed(group, @links, hinge) { group.has(node) }
+  }
+}
+
+// Whether two lists describe the same links, each of which joins two different nodes.
+pub spec fn agree(neighbors: [List<Int>], links: [Link]) -> Bool {
+  (every link in links {
+    0 <= link.0 < neighbors.size and 0 <= link.1 < neighbors.size and link.0 != link.1
+  })
+    and every a in 0..neighbors.size {
+      every b: Int { neighbors[a].has(b) == joins(links, a, b) }
+    }
+}
+
+spec fn leads_back(came_from: Map<Int, Int>, links: [Link], hinge: Link) -> Bool {
+  every node, previous in came_from { node == hinge.1 or is_hop(links, node, previous, hinge) }
+}
+
+// A way that avoids the hinge is all inside a closed group, or all outside it.
+proof fn stays_on_one_side(way: [Int], group: [Int], links: [Link], hinge: Link) {
+  require is_closed(group, links, hinge)
+  claim if every i in 1..way.size { is_hop(links, way[i - 1], way[i], hinge) } {
+    every i in 0..way.size { group.has(way[i]) == group.has(way[0]) }
+  }
 }
