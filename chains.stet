@@ -5,7 +5,7 @@
 
 pub module
 
-part src/clashes, src/edits, src/references
+part src/clashes, src/edits, src/proofs/moves, src/references
 
 import math { pi }
 import vectors { vec3 }
@@ -14,7 +14,7 @@ import extra/space/bvh
 import ./src/frame { Frame, Joint, wrapped }
 import ./src/problem
 import ./src/segment { Segment }
-import ./src/skeleton { Skeleton, is_way, joins }
+import ./src/skeleton { Skeleton, children_are_beyond, is_way, joins, root_side_is_not_beyond }
 
 pub type Point = vectors.Vec3<F64>
 pub type Link = skeleton.Link
@@ -59,6 +59,7 @@ pub type Chain {
   frames: List<Frame>,
   pub readonly points: List<Point>,
 }
+  claim @joints.size == @frames.size == @points.size == @skeleton.parents.size
 
 // The root's joint, which only fills its place in the list.
 const no_joint = Joint { length: 0.0, bend: 0.0, twist: 0.0 }
@@ -66,6 +67,14 @@ const no_joint = Joint { length: 0.0, bend: 0.0, twist: 0.0 }
 // Measures connected points. The links may come in any order and either way round, and may close
 // rings. Edits hold the root's side still.
 pub fn Chain.from_points(points: [Point], links: [Link], root: Int = 0) -> Chain fails Problem {
+  claim if succeeds {
+    identical(result.points[..], points) and result.root() == root
+  }
+
+  claim if succeeds {
+    every a: Int, b: Int { joins(result.links(), a, b) == joins(links, a, b) }
+  }
+
   skeleton = Skeleton.new(points.size, root, links)
   for node, point in points { _ = checked_point(node, point) }
 
@@ -184,4 +193,9 @@ pub spec fn Chain.is_ring(self, nodes: [Int], link: Link) -> Bool {
 
 pub spec fn Chain.is_in_ring(self, link: Link) -> Bool {
   any nodes: List<Int> { @is_ring(nodes, link) }
+}
+
+// Whether a node can be reached from the root without using a link.
+pub spec fn Chain.is_on_roots_side(self, node: Int, link: Link) -> Bool {
+  any way: List<Int> { is_way(way, @skeleton.root, node, @skeleton.links, link) }
 }

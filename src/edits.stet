@@ -20,6 +20,11 @@ data Move { node: Int, joint: Joint, frame: Frame, point: Point }
 // Makes an edit, or fails and changes nothing. Returns the clashes that there now are between the
 // root's side, the hinge and what's beyond it, closest first. A clash doesn't stop the edit.
 pub fn Chain.apply(edit self, change: Edit, clearance: Clearance) -> List<Clash> fails Problem {
+  claim if fails { identical(self, old self) } else { @is_edit_of(old self, change) }
+  claim if fails Problem.in_ring(ring) {
+    (old self).hinge_of(change) is some(link) and (old self).is_ring(ring, link)
+  }
+
   clearance.check()
   hinge = @hinge(change)
   @apply_ignoring_clashes(change)
@@ -28,12 +33,26 @@ pub fn Chain.apply(edit self, change: Edit, clearance: Clearance) -> List<Clash>
 
 // Like `apply`, but it only takes time in proportion to what moves.
 pub fn Chain.apply_ignoring_clashes(edit self, change: Edit) fails Problem {
+  claim if fails { identical(self, old self) } else { @is_edit_of(old self, change) }
+  claim if fails Problem.in_ring(ring) {
+    (old self).hinge_of(change) is some(link) and (old self).is_ring(ring, link)
+  }
+
   if @hinge(change) is some((near, far)) and @skeleton.ring_through(near, far) is some(ring) {
     fail Problem.in_ring(ring)
   }
 
   moves = @with_descendants(@first_moves(change))
+  proof root_side_is_not_loose(self, change)
   for move in moves {
+    invariant identical(@skeleton, old @skeleton)
+    invariant @joints.size == @frames.size == @points.size == @skeleton.parents.size
+    invariant every node, point in old @points {
+      (old self).is_loose(change, node) or identical(@points[node], point)
+    }
+
+    invariant every node, joint in old @joints { keeps_size(change, node, @joints[node], joint) }
+
     @joints[move.node] = move.joint
     @frames[move.node] = move.frame
     @points[move.node] = move.point
@@ -43,6 +62,9 @@ pub fn Chain.apply_ignoring_clashes(edit self, change: Edit) fails Problem {
 // Returns the link that an edit is made at, with its end that's nearer the root first. An edit that
 // turns the whole chain has none.
 fn Chain.hinge(self, change: Edit) -> Link? {
+  claim if succeeds { result == @outward_hinge(change) }
+  claim if succeeds and result is some((near, far)) { joins(@skeleton.links, near, far) }
+
   match change {
     :twist(link, _) => @skeleton.outward(link)
     :set_twist(node, _) => {
@@ -55,6 +77,11 @@ fn Chain.hinge(self, change: Edit) -> Link? {
 
 // Places the nodes whose own joints an edit changes.
 fn Chain.first_moves(self, change: Edit) -> List<Move> {
+  claim if succeeds {
+    every move in result { @allows(change, move) }
+  }
+
+  proof children_are_loose(self, change)
   match change {
     :twist(link, angle) => {
       (_, pivot) = @skeleton.outward(link)
@@ -79,6 +106,15 @@ fn Chain.first_moves(self, change: Edit) -> List<Move> {
 
 // Turns all the steps from a node together, so that one whose twist was `from` gets exactly `to`.
 fn Chain.swing(self, pivot: Int, from: F64, to: F64) -> List<Move> {
+  claim if succeeds {
+    every move in result {
+      0 <= move.node < @joints.size
+        and @skeleton.parents[move.node] == pivot
+        and identical(move.joint.length, @joints[move.node].length)
+        and identical(move.joint.bend, @joints[move.node].bend)
+    }
+  }
+
   var moves = List<Move>()
   for child in @skeleton.neighbors[pivot] {
     if @skeleton.parents[child] != pivot { continue }
@@ -92,10 +128,17 @@ fn Chain.swing(self, pivot: Int, from: F64, to: F64) -> List<Move> {
 // Places what hangs from the moved nodes afresh, from its joints. Rotating its points instead would
 // let rounding change its lengths and angles a little more with every edit.
 fn Chain.with_descendants(self, take first: List<Move>) -> List<Move> {
+  claim if succeeds { @allows_too(old first, result) }
+
+  prove every change: Edit { @passes_down(change) } by { children_are_loose(self, change) }
   var moves = first, done = 0
   while done < moves.size {
+    invariant @allows_too(old first, moves)
+
     Move { node, frame, point, .. } = moves[done]
     for child in @skeleton.neighbors[node] {
+      invariant @allows_too(old first, moves)
+
       if @skeleton.parents[child] == node {
         moves.push(placed(child, @joints[child], frame, point))
       }
@@ -116,4 +159,44 @@ fn placed(node: Int, joint: Joint, parent_frame: Frame, parent_point: Point) -> 
     frame,
     point: checked_point(node, parent_point + frame.heading * joint.length),
   }
+}
+
+// The claims are written in terms of these definitions, which are never compiled.
+
+// The link that an edit is made at, either way round.
+pub spec fn Chain.hinge_of(self, change: Edit) -> Link? {
+  match change {
+    :twist(link, _) => link
+    :set_twist(node, _) => @link_to((try @link_to(node)).0)
+    :set_bend(node, _) | :set_length(node, _) => @link_to(node)
+  }
+}
+
+pub spec fn Chain.link_to(self, node: Int) -> Link? {
+  if 0 <= node < @skeleton.parents.size and @skeleton.parents[node] is some(parent) {
+    (parent, node)
+  } else {
+    none
+  }
+}
+
+// What an edit guarantees if it isn't refused: the links are the same, no other length or bend has
+// changed, its hinge wasn't in a ring, and the root and its side of the hinge haven't moved.
+pub spec fn Chain.is_edit_of(self, before: Chain, change: Edit) -> Bool {
+  identical(@skeleton, before.skeleton)
+    and (every node, joint in before.joints { keeps_size(change, node, @joints[node], joint) })
+    and identical(@points[@root()], before.points[@root()])
+    and if before.hinge_of(change) is some(link) {
+      not before.is_in_ring(link) and every node, point in before.points {
+        if before.is_on_roots_side(node, link) { identical(@points[node], point) }
+      }
+    } else {
+      true
+    }
+}
+
+// A node's length and its bend each stay exactly as they were, unless the edit sets it.
+spec fn keeps_size(change: Edit, node: Int, after: Joint, before: Joint) -> Bool {
+  (identical(after.length, before.length) or (change is :set_length(target, _) and target == node))
+    and (identical(after.bend, before.bend) or (change is :set_bend(target, _) and target == node))
 }

@@ -1,5 +1,7 @@
 // Which nodes are linked, and which node each one hangs from. It knows nothing of positions.
 
+part proofs/ways
+
 import ./problem { Problem }
 
 // The numbers of a link's two nodes, in either order.
@@ -13,12 +15,15 @@ pub type Skeleton {
   // Every node, with each parent before its children.
   pub readonly order: List<Int>,
   pub readonly neighbors: List<List<Int>>,
+  // Each parent ranks below its children, which shows that following parents ends at the root.
+  ranks: ProofOnly<List<Int>>,
 }
   claim @parents.size == @neighbors.size and 0 <= @root < @parents.size
   claim agree(@neighbors, @links)
   claim every node, parent in @parents {
     if parent is some(above) { joins(@links, node, above) } else { node == @root }
   }
+  claim @parents[@root] is none and is_ranked(@parents, @ranks)
 
 // Hangs each node from a neighbor that's on a shortest route to the root. A link that's given
 // twice counts once, since connection tables often list it from both ends.
@@ -39,21 +44,38 @@ pub fn Skeleton.new(size: Size, root: Int, links: [Link]) -> Skeleton {
   }
 
   var parents = List<Int?>.filled(size, none), order: List<Int> = [root], done = 0
+  var ranks: ProofOnly<List<Int>> = proof_only(range_list(0, size).map(_ => 0))
   while done < order.size {
-    invariant parents.size == size
+    invariant parents.size == size and parents[root] is none and is_ranked(parents, ranks)
+    invariant every n in order { 0 <= n < size and (n == root or parents[n] is not none) }
+    invariant every parent in parents {
+      if parent is some(above) { above == root or parents[above] is not none }
+    }
+
+    invariant every rank in ranks { rank <= done }
     invariant every n, parent in parents {
       if parent is some(above) { joins(distinct, n, above) }
     }
 
     node = order[done]
     for next in neighbors[node] {
-      invariant parents.size == size
+      invariant parents.size == size and parents[root] is none and is_ranked(parents, ranks)
+      invariant every n in order { 0 <= n < size and (n == root or parents[n] is not none) }
+      invariant every parent in parents {
+        if parent is some(above) { above == root or parents[above] is not none }
+      }
+
+      invariant every rank in ranks { rank <= done + 1 }
+      invariant ranks[node] <= done
+        and (node == root or parents[node] is not none)
+        and done < order.size
       invariant every n, parent in parents {
         if parent is some(above) { joins(distinct, n, above) }
       }
 
       if next != root and parents[next] is none {
         parents[next] = node
+        ranks = proof_only(ranks.with_item_at(next, done + 1))
         order.push(next)
       }
     }
@@ -65,7 +87,7 @@ pub fn Skeleton.new(size: Size, root: Int, links: [Link]) -> Skeleton {
     if parent is none and node != root { fail Problem.not_connected(node) }
   }
 
-  Skeleton { root, links: distinct, parents, order, neighbors }
+  Skeleton { root, links: distinct, parents, order, neighbors, ranks }
 }
 
 // Adds links that close rings, and leaves every node's parent as it is.
@@ -93,7 +115,9 @@ pub fn Skeleton.parent(self, node: Int) -> Int {
 // Returns a link with the end that's nearer the root first. Either end of a closure may come first.
 pub fn Skeleton.outward(self, link: Link) -> Link {
   claim fails == not joins(@links, link.0, link.1)
-  claim if succeeds { result == link or result == (link.1, link.0) }
+  claim if succeeds {
+    result == if @parents[link.0] == link.1 { (link.1, link.0) } else { link }
+  }
 
   (a, b) = link
   if not 0 <= a < @neighbors.size { fail Problem.no_such_node(a) }
@@ -272,14 +296,14 @@ pub spec fn agree(neighbors: [List<Int>], links: [Link]) -> Bool {
     }
 }
 
-spec fn leads_back(came_from: Map<Int, Int>, links: [Link], hinge: Link) -> Bool {
-  every node, previous in came_from { node == hinge.1 or is_hop(links, node, previous, hinge) }
-}
-
-// A way that avoids the hinge is all inside a closed group, or all outside it.
-proof fn stays_on_one_side(way: [Int], group: [Int], links: [Link], hinge: Link) {
-  require is_closed(group, links, hinge)
-  claim if every i in 1..way.size { is_hop(links, way[i - 1], way[i], hinge) } {
-    every i in 0..way.size { group.has(way[i]) == group.has(way[0]) }
+// Whether each parent is a node that ranks below its children.
+pub spec fn is_ranked(parents: [Int?], ranks: [Int]) -> Bool {
+  ranks.size == parents.size and every node, parent in parents {
+    ranks[node] >= 0
+      and if parent is some(above) {
+        0 <= above < parents.size and ranks[above] < ranks[node]
+      } else {
+        true
+      }
   }
 }
