@@ -14,7 +14,7 @@ import extra/space/bvh
 import ./src/frame { Frame, Joint, wrapped }
 import ./src/problem
 import ./src/segment { Segment }
-import ./src/skeleton { Skeleton, children_are_beyond, is_way, joins, root_side_is_not_beyond }
+import ./src/skeleton { Skeleton, is_way, joins, root_side_is_not_beyond }
 
 pub type Point = vectors.Vec3<F64>
 pub type Link = skeleton.Link

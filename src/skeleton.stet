@@ -60,12 +60,7 @@ pub fn Skeleton.new(size: Size, root: Int, links: [Link]) -> Skeleton {
     node = order[done]
     for next in neighbors[node] {
       invariant parents.size == size and parents[root] is none and is_ranked(parents, ranks)
-      invariant every n in order { 0 <= n < size and (n == root or parents[n] is not none) }
-      invariant every parent in parents {
-        if parent is some(above) { above == root or parents[above] is not none }
-      }
 
-      invariant every rank in ranks { rank <= done + 1 }
       invariant ranks[node] <= done
         and (node == root or parents[node] is not none)
         and done < order.size
@@ -96,7 +91,6 @@ pub fn Skeleton.close_rings(edit self, closures: [Link]) {
 
   for link in closures {
     invariant @neighbors.size == @parents.size and agree(@neighbors, @links)
-    invariant every known in old @links { @links.has(known) }
 
     if connect(edit @neighbors, link) { @links.push(link) }
   }
@@ -198,9 +192,6 @@ fn trail(came_from: Map<Int, Int>, end: Int, start: Int) -> List<Int> {
   var nodes: List<Int> = [end], node = end
   while node != start {
     invariant nodes.size > 0 and nodes[0] == end and nodes[nodes.size - 1] == node
-    invariant every i in 1..nodes.size {
-      nodes[i - 1] != start and came_from.get(nodes[i - 1]) == nodes[i]
-    }
 
     node = came_from.get(node) else panic("the search reached each node from another")
     nodes.push(node)

@@ -37,11 +37,7 @@ spec fn Chain.passes_down(self, change: Edit) -> Bool {
   }
 }
 
-proof fn children_are_loose(chain: Chain, change: Edit) {
-  claim chain.passes_down(change)
-
-  if chain.outward_hinge(change) is some(hinge) { children_are_beyond(chain.skeleton, hinge) }
-}
+proof fn children_are_loose(chain: Chain, change: Edit) { claim chain.passes_down(change) }
 
 proof fn root_side_is_not_loose(chain: Chain, change: Edit) {
   require if chain.outward_hinge(change) is some(hinge) {

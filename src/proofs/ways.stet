@@ -43,13 +43,3 @@ proof fn root_is_not_beyond(skeleton: Skeleton, hinge: Link, node: Int) {
 
   if skeleton.parents[node] is some(parent) { root_is_not_beyond(skeleton, hinge, parent) }
 }
-
-// What hangs from a node that's beyond a hinge is beyond it too.
-pub proof fn children_are_beyond(skeleton: Skeleton, hinge: Link) {
-  require not (0 <= hinge.0 < skeleton.parents.size and skeleton.parents[hinge.0] == hinge.1)
-  claim every child, parent in skeleton.parents {
-    if child == hinge.1 or (parent is some(above) and skeleton.is_beyond(hinge, above)) {
-      skeleton.is_beyond(hinge, child)
-    }
-  }
-}
