@@ -12,8 +12,8 @@ pub data References { length_from: Reference, bend_from: Reference, twist_from: 
 
 // Returns the references of each node, or none for the root. They're the node's three nearest
 // ancestors, except that `twist_from` goes back past a straight run to the last point off its line.
-// Stand-ins are used next to the root, and after a link that has no length, is barely bent, or is
-// straight and has been twisted.
+// Stand-ins are used next to the root, after a link that has no length or a straight one that has
+// been twisted, and where the three ancestors are too nearly in line to measure a twist from.
 pub fn Chain.references(self) -> List<References?> {
   var references = List<References?>.filled(@points.size, none)
 
@@ -39,7 +39,8 @@ fn Chain.references_of(self, node: Int, parent: Int, off_line: Int?) -> Referenc
     Reference { node: none, point: corner - frame.heading * reach }
   }
 
-  twist_from = if off_line is some(beside) and frame.has_beside(@points[beside] - corner) {
+  twist_from = if off_line is some(beside)
+      and [corner, bend_from.point].all(on_line => frame.has_beside(@points[beside] - on_line)) {
     @reference_to(beside)
   } else {
     Reference { node: none, point: bend_from.point + frame.side * reach }

@@ -54,3 +54,11 @@ test "stand-ins are used where no ancestor would serve" {
   expect last_references([bent, bent]) == [1, 0, -1]
   expect last_references([bent, bent, each((0.0, 0.5), (1e-6, 0.0)), bent]) == [3, 2, -1]
 }
+
+test "a point that's all but on top of another reference isn't one" {
+  expect_usable_references(sample(3519996816).chain())
+
+  var steps = wire([(0.0, 0.0), (1.0, 2.0), (1.0, 2.0), (1.0, 2.0)])
+  steps[1].length = 1e-5
+  expect chain_of(steps).references()[4] is some(chosen) and chosen.twist_from.node is none
+}
