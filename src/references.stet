@@ -15,13 +15,17 @@ pub data References { length_from: Reference, bend_from: Reference, twist_from: 
 // Stand-ins are used next to the root, after a link that has no length or a straight one that has
 // been twisted, and where the three ancestors are too nearly in line to measure a twist from.
 pub fn Chain.references(self) -> List<References?> {
+  // Stand-ins are as far off as the longest link. A node's own link may be so short that they'd be
+  // lost in the rounding of its coordinates.
+  longest = @joints.max_by(joint => joint.length) else panic("a chain has a root")
+  reach = if longest.length > 0.0 { longest.length } else { 1.0 }
   var references = List<References?>.filled(@points.size, none)
 
   // For each node, the nearest ancestor that's off the line of its link.
   var off_line = List<Int?>.filled(@points.size, none)
   for node in @skeleton.order {
     parent = @skeleton.parents[node] else continue
-    chosen = @references_of(node, parent, off_line[parent])
+    chosen = @references_from(parent, off_line[parent], reach)
     off_line[node] = if @joints[node].is_bent() { chosen.bend_from.node } else { off_line[parent] }
     references[node] = chosen
   }
@@ -29,9 +33,8 @@ pub fn Chain.references(self) -> List<References?> {
   references
 }
 
-fn Chain.references_of(self, node: Int, parent: Int, off_line: Int?) -> References {
+fn Chain.references_from(self, parent: Int, off_line: Int?, reach: F64) -> References {
   (frame, corner) = (@frames[parent], @points[parent])
-  reach = if @joints[node].length > 0.0 { @joints[node].length } else { 1.0 }
   bend_from = if @skeleton.parents[parent] is some(behind)
       and frame.has_behind(@points[behind] - corner) {
     @reference_to(behind)

@@ -62,3 +62,11 @@ test "a point that's all but on top of another reference isn't one" {
   steps[1].length = 1e-5
   expect chain_of(steps).references()[4] is some(chosen) and chosen.twist_from.node is none
 }
+
+test "the stand-ins of a very short link aren't lost in rounding" {
+  expect_usable_references(sample(180).chain())
+
+  var steps = wire([(1.0, 2.0), (1.0, 2.0)])
+  steps[1].length = 1e-17
+  expect_usable_references(chain_of(steps))
+}
