@@ -21,3 +21,16 @@
 5. A refused edit changes nothing.
 6. I'm told of every distant pair of links that an edit brings too close, and never of a pair that
    is clear.
+
+## Other rules
+- A link that's given twice, either way round, counts once. A link from a node to itself is refused,
+  and so is a node that isn't connected to the root.
+- Where points form a ring, each node's step comes from a neighbor on a shortest way to the root.
+  A shape keeps the steps that it was given, even if a closure offers a shorter way.
+- A measured link that doubles back gets a twist of pi, and one that's straight or has no length
+  gets 0. Each of those hands the last bend's direction on unchanged.
+- A link with no length is twisted about the direction that its step would have, which is that of
+  the link before unless the step was given a bend.
+- A bend outside 0 to pi is refused. Any finite twist is accepted, and kept as one from -pi to pi.
+- A link that's straightened keeps its twist, so bending it again restores the chain.
+- Links that are exactly the gap apart don't clash, and links that share a node never do.
