@@ -34,3 +34,5 @@
 - A bend outside 0 to pi is refused. Any finite twist is accepted, and kept as one from -pi to pi.
 - A link that's straightened keeps its twist, so bending it again restores the chain.
 - Links that are exactly the gap apart don't clash, and links that share a node never do.
+- A point that a shape or an edit would put out of range by no more than the tolerance is put on the
+  range's edge. A point or an origin that's given has to be in range.

@@ -12,6 +12,7 @@ import vectors { vec3 }
 import extra/space { Bounds }
 import extra/space/bvh
 import ./src/frame { Frame, Joint, wrapped }
+import ./src/place { Place, is_in_range, within_range }
 import ./src/problem
 import ./src/segment { Segment }
 import ./src/skeleton { Skeleton, is_way, joins, root_side_is_not_beyond }
@@ -19,9 +20,6 @@ import ./src/skeleton { Skeleton, is_way, joins, root_side_is_not_beyond }
 pub type Point = vectors.Vec3<F64>
 pub type Link = skeleton.Link
 pub type Problem = problem.Problem
-
-// This leaves room in a float for the distance between any two points.
-const max_coordinate = 1e300
 
 // A link, described by how it leaves the previous link, which is the one that leads to `from`.
 pub data Step {
@@ -76,7 +74,9 @@ pub fn Chain.from_points(points: [Point], links: [Link], root: Int = 0) -> Chain
   }
 
   skeleton = Skeleton.new(points.size, root, links)
-  for node, point in points { _ = checked_point(node, point) }
+  for node, point in points {
+    if not is_in_range(point) { fail Problem.out_of_range(node) }
+  }
 
   offsets = skeleton.order.filter_map(node => points[node] - points[try skeleton.parents[node]])
   var joints = List.filled(points.size, no_joint)
@@ -110,15 +110,19 @@ pub fn Chain.from_shape(shape: Shape) -> Chain fails Problem {
   }
 
   start = Frame.of(shape.heading, shape.side) else fail Problem.bad_directions
-  var frames = List.filled(size, start)
-  var points = List.filled(size, checked_point(shape.root, shape.origin))
+  if not is_in_range(shape.origin) { fail Problem.out_of_range(shape.root) }
+  var frames = List.filled(size, start), points = List.filled(size, shape.origin)
+  var leeways = List.filled(size, 0.0)
   for node in skeleton.order {
     parent = skeleton.parents[node] else continue
-    move = placed(node, joints[node], frames[parent], points[parent])
-    frames[node] = move.frame
-    points[node] = move.point
+    from = Place { frame: frames[parent], point: points[parent], leeway: leeways[parent] }
+    Place { frame, point, leeway } = placed(node, joints[node], from).place
+    frames[node] = frame
+    points[node] = point
+    leeways[node] = leeway
   }
 
+  for node in 0..size { points[node] = within_range(points[node]) }
   Chain { skeleton, joints, frames, points }
 }
 
@@ -173,14 +177,6 @@ fn checked_bend(node: Int, bend: F64) -> F64 {
 fn checked_twist(node: Int, twist: F64) -> F64 {
   if not twist.is_finite() { fail Problem.bad_twist(node) }
   wrapped(twist)
-}
-
-fn checked_point(node: Int, point: Point) -> Point {
-  if not (point.is_finite() and point.max_abs_component() <= max_coordinate) {
-    fail Problem.out_of_range(node)
-  }
-
-  point
 }
 
 // The claims are written in terms of these definitions, which are never compiled.

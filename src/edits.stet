@@ -15,7 +15,7 @@ pub type Edit =
   | set_length(Int, F64)
 
 // A node's new place, which is held back until the whole edit is known to fit.
-data Move { node: Int, joint: Joint, frame: Frame, point: Point }
+data Move { node: Int, joint: Joint, place: Place }
 
 // Makes an edit, or fails and changes nothing. Returns the clashes that there now are between the
 // root's side, the hinge and what's beyond it, closest first. A clash doesn't stop the edit.
@@ -54,8 +54,8 @@ pub fn Chain.apply_ignoring_clashes(edit self, change: Edit) fails Problem {
     invariant every node, joint in old @joints { keeps_size(change, node, @joints[node], joint) }
 
     @joints[move.node] = move.joint
-    @frames[move.node] = move.frame
-    @points[move.node] = move.point
+    @frames[move.node] = move.place.frame
+    @points[move.node] = within_range(move.place.point)
   }
 }
 
@@ -94,12 +94,12 @@ fn Chain.first_moves(self, change: Edit) -> List<Move> {
     :set_bend(node, angle) => {
       parent = @skeleton.parent(node)
       joint = Joint { ..@joints[node], bend: checked_bend(node, angle) }
-      [placed(node, joint, @frames[parent], @points[parent])]
+      [placed(node, joint, @place(parent))]
     }
     :set_length(node, length) => {
       parent = @skeleton.parent(node)
       joint = Joint { ..@joints[node], length: checked_length(node, length) }
-      [placed(node, joint, @frames[parent], @points[parent])]
+      [placed(node, joint, @place(parent))]
     }
   }
 }
@@ -119,7 +119,7 @@ fn Chain.swing(self, pivot: Int, from: F64, to: F64) -> List<Move> {
   for child in @skeleton.neighbors[pivot] {
     if @skeleton.parents[child] != pivot { continue }
     joint = Joint { ..@joints[child], twist: wrapped(to + (@joints[child].twist - from)) }
-    moves.push(placed(child, joint, @frames[pivot], @points[pivot]))
+    moves.push(placed(child, joint, @place(pivot)))
   }
 
   moves
@@ -135,13 +135,11 @@ fn Chain.with_descendants(self, take first: List<Move>) -> List<Move> {
   while done < moves.size {
     invariant @allows_too(old first, moves)
 
-    Move { node, frame, point, .. } = moves[done]
+    Move { node, place, .. } = moves[done]
     for child in @skeleton.neighbors[node] {
       invariant @allows_too(old first, moves)
 
-      if @skeleton.parents[child] == node {
-        moves.push(placed(child, @joints[child], frame, point))
-      }
+      if @skeleton.parents[child] == node { moves.push(placed(child, @joints[child], place)) }
     }
 
     done += 1
@@ -150,15 +148,13 @@ fn Chain.with_descendants(self, take first: List<Move>) -> List<Move> {
   moves
 }
 
-// Places a node, given the frame and the point of its parent.
-fn placed(node: Int, joint: Joint, parent_frame: Frame, parent_point: Point) -> Move {
-  frame = parent_frame.after(joint)
-  Move {
-    node,
-    joint,
-    frame,
-    point: checked_point(node, parent_point + frame.heading * joint.length),
-  }
+fn Chain.place(self, node: Int) -> Place { Place { frame: @frames[node], point: @points[node] } }
+
+// Places a node, given the place of its parent.
+fn placed(node: Int, joint: Joint, parent: Place) -> Move {
+  place = parent.after(joint)
+  if not place.fits() { fail Problem.out_of_range(node) }
+  Move { node, joint, place }
 }
 
 // The claims are written in terms of these definitions, which are never compiled.

@@ -178,3 +178,11 @@ test "an edit that would push a later point out of range changes nothing" {
   expect chain.apply_ignoring_clashes(:set_length(1, 6e299)) fails :out_of_range(2)
   expect chain.points == start.points and chain.shape() == start.shape()
 }
+
+test "an edit that leaves a point on the edge of the range is accepted" {
+  points = [vec3(0.0, 0.0, 0.0), vec3(1.0, 0.0, 0.0), vec3(1e300, 1e300, 1e300)]
+  var chain = Chain.from_points(points, [(0, 1), (1, 2)])
+  chain.apply_ignoring_clashes(each(:set_length(1, 2.0), :twist((0, 1), pi / 2.0)))
+  corner = chain.points[2].abs()
+  expect corner.max_abs_component() <= 1e300 and are_near([corner / 1e300], [vec3(1.0, 1.0, 1.0)])
+}

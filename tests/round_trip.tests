@@ -79,3 +79,27 @@ test "a point that isn't a usable number is refused" {
 }
 
 expect Chain.from_points([], []) fails :no_such_node(0)
+
+const edge = 1e300
+
+test "a link to the corner of the range makes the round trip" {
+  expect_round_trip(row_of([vec3(0.0, 0.0, 0.0), vec3(edge, edge, edge)]))
+}
+
+test "a round trip works with points on the edge of the range" (seed: u32) {
+  given = sample(seed)
+  points = given.points.map(point => (point * edge).map(x => x.clamp(-edge, edge)))
+  expect_round_trip(Sample { ..given, points })
+}
+
+// These links count as doubling back, so the rebuilt chain doesn't sink as the real one does. It's
+// then too high by far more than one link's tolerance, when the last link rises to the edge.
+test "an error that has built up along the chain doesn't put a point out of range" {
+  var points: List<Point> = [vec3(0.0, 0.0, 0.0)]
+  for i in 0..100 {
+    points.push(vec3(if i % 2 == 0 { edge } else { 0.0 }, F64(i) * -9e290, 0.0))
+  }
+
+  points.push(vec3(0.0, edge, 0.0))
+  expect_round_trip(row_of(points))
+}

@@ -74,3 +74,9 @@ test "steps that don't make a tree from the root are refused" {
 expect chain_of([]).points == [vec3(0.0, 0.0, 0.0)]
 expect chain_of([Step { from: 0, to: 1, length: 1e301 }]) fails :out_of_range(1)
 expect Chain.from_shape(Shape { steps: [], side: vec3(-2.0, 0.0, 0.0) }) fails :bad_directions
+
+test "a point that's out of range by less than the tolerance is put on the edge" {
+  first = Step { from: 0, to: 1, length: 1e300 + 6e291 }
+  expect chain_of([first]).points[1] == vec3(1e300, 0.0, 0.0)
+  expect chain_of([first, Step { from: 1, to: 2, length: 6e291 }]) fails :out_of_range(2)
+}

@@ -1,0 +1,35 @@
+// Places a node from its parent, and keeps its point within the range of coordinates.
+
+import ./frame { Frame, Joint, Vector }
+
+// This leaves room in a float for the distance between any two points.
+const max_coordinate = 1e300
+
+// How far a placed point may be off, as a share of the length of the links that lead to it.
+const tolerance = 1e-8
+
+// Where a node's joints put it. `point` may be off by `leeway`, so one that belongs on the edge of
+// the range can land just outside it.
+pub data Place { frame: Frame, point: Vector, leeway: F64 = 0.0 }
+
+// Returns the place at the end of the next link.
+pub fn Place.after(self, joint: Joint) -> Place {
+  frame = @frame.after(joint)
+  Place {
+    frame,
+    point: @point + frame.heading * joint.length,
+    leeway: @leeway + tolerance * joint.length,
+  }
+}
+
+pub fn Place.fits(self) -> Bool { is_in_range(@point, @leeway) }
+
+// Returns the nearest point that's in range, for a chain to keep. The next node is still placed
+// from the point as it was, or many small steps could each use the same leeway.
+pub fn within_range(point: Vector) -> Vector {
+  point.map(x => x.clamp(-max_coordinate, max_coordinate))
+}
+
+pub fn is_in_range(point: Vector, leeway: F64 = 0.0) -> Bool {
+  point.is_finite() and point.max_abs_component() - max_coordinate <= leeway
+}
