@@ -53,7 +53,7 @@ pub fn Frame.after(self, joint: Joint) -> Frame {
 // frame's line has no twist to measure, and gets the twist that hands `side` on unchanged.
 pub fn Frame.measure(self, offset: Vector) -> Joint {
   direction = direction_of(offset) else return Joint { length: 0.0, bend: 0.0, twist: 0.0 }
-  length = offset.x.hypot(offset.y).hypot(offset.z)
+  length = length_of(offset)
   ahead = direction.dot(@heading)
   (x, y) = (direction.dot(@side), direction.dot(@heading.cross(@side)))
   across = x.hypot(y)
@@ -77,6 +77,14 @@ pub fn Frame.has_beside(self, offset: Vector) -> Bool {
 // Returns the same turn as an angle from -pi to pi, and leaves one that's in that range as it is.
 pub fn wrapped(angle: F64) -> F64 {
   if angle.abs() <= pi { angle } else { angle.sin_full_range().atan2(angle.cos_full_range()) }
+}
+
+// Floats have few digits below 1e-308, so a tiny vector is scaled up, and its length is only
+// rounded to those once. The scale is a power of two, which changes no digits.
+fn length_of(vector: Vector) -> F64 {
+  if vector.max_abs_component() >= 1e-300 { return vector.x.hypot(vector.y).hypot(vector.z) }
+  scale = F64(1).ldexp(600)
+  (vector * scale).length() / scale
 }
 
 // Returns none for a vector that's zero or isn't finite.

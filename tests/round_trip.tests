@@ -103,3 +103,9 @@ test "an error that has built up along the chain doesn't put a point out of rang
   points.push(vec3(0.0, edge, 0.0))
   expect_round_trip(row_of(points))
 }
+
+test "a round trip works with the smallest numbers that there are" (seed: u32) {
+  given = sample(seed)
+  scale = each(5e-324, 1e-320, 1e-316, 1e-315, 1e-308)
+  expect_round_trip(Sample { ..given, points: given.points.map(point => point * scale) })
+}
