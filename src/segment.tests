@@ -1,3 +1,4 @@
+import random
 import vectors { vec3 }
 
 type Coordinate = Int where -3 <= it <= 3
@@ -13,7 +14,7 @@ fn segment_of(ends: [Coordinate; 6], scale: F64 = 1.0) -> Segment {
 // Finds the least value of a convex function between 0 and 1.
 fn least(f: fn(F64) -> F64) -> F64 {
   var low = 0.0, high = 1.0
-  for _ in 0..50 {
+  for _ in 0..90 {
     third = (high - low) / 3.0
     if f(low + third) < f(high - third) { high -= third } else { low += third }
   }
@@ -42,3 +43,20 @@ test "segments that cross at a very small angle are found to touch" {
   a = Segment { start: -along, end: along }
   expect a.distance_to(Segment { start: -along - across, end: along + across }) <= 1e-15
 }
+
+test "the distance is right when one segment is far shorter, or they're nearly parallel" (
+  seed: u32,
+) {
+  var rng = random.new(seed)
+  a = Segment { start: any_vector(edit rng), end: any_vector(edit rng) }
+  start = a.start.mix(a.end, rng.normal()) + small_vector(edit rng)
+  along = if rng.chance(0.5) { rng.normal() } else { 0.0 }
+  b = Segment { start, end: start + (a.end - a.start) * along + small_vector(edit rng) }
+
+  searched = least(s => least(t => (a.start.mix(a.end, s) - b.start.mix(b.end, t)).length()))
+  expect a.distance_to(b).is_near(searched, 1e-13) and b.distance_to(a).is_near(searched, 1e-13)
+}
+
+fn any_vector(edit rng: random.Rng) -> Vector { vec3(rng.normal(), rng.normal(), rng.normal()) }
+
+fn small_vector(edit rng: random.Rng) -> Vector { any_vector(edit rng) * 10.0.powi(-rng.below(17)) }

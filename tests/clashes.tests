@@ -1,40 +1,36 @@
-import chains { Chain, Clash, Clearance, Edit, Link }
+import chains { Chain, Clash, Clearance, Edit }
 import math { pi }
 import vectors { vec3 }
-import ../src/segment { Segment }
-import ./helpers { chain_of, hops_from, in_a_row, sample, wire }
+import ./all_pairs { expect_report, plain_clashes }
+import ./helpers { Sample, chain_of, in_a_row, sample, tangle, wire }
 
 type Between = Int where 1 <= it <= 4
-
-// Tries every pair of links. The distance between two has its own tests, in src/segment.tests.
-fn plain_clashes(chain: Chain, clearance: Clearance) -> List<Clash> {
-  links = chain.links()
-  hops = List.filled_by(chain.points.size, node => hops_from(node, links, chain.points.size))
-  var clashes = List<Clash>()
-  for i, first in links {
-    for second in links[i + 1..] {
-      is_distant = [first.0, first.1].all(a => {
-        [second.0, second.1].all(
-          b => hops[a][b] is some(count) and count >= clearance.links_between
-        )
-      })
-
-      distance = segment_of(chain, first).distance_to(segment_of(chain, second))
-      if is_distant and distance < clearance.gap { clashes.push(Clash { first, second, distance }) }
-    }
-  }
-
-  clashes.sorted_by(clash => (clash.distance, clash.first, clash.second))
-}
-
-fn segment_of(chain: Chain, link: Link) -> Segment {
-  Segment { start: chain.points[link.0], end: chain.points[link.1] }
-}
 
 test "the clashes are those that trying every pair finds" (seed: u32, links_between: Between) {
   chain = sample(seed).chain()
   clearance = Clearance { gap: each(0.1, 1.5, F64.infinity()), links_between }
   expect chain.clashes(clearance) == plain_clashes(chain, clearance)
+}
+
+test "the clashes of a tangle are those that trying every pair finds, at any scale" (
+  seed: u32,
+  links_between: Between,
+) {
+  set_time_limit(120s)
+  given = tangle(seed, 200)
+  (scale, shift) = [(1.0, 0.0), (1e-300, 0.0), (2e299, 0.0), (1.0, 1e15)][Int(seed) / 4 % 4]
+  points = given.points.map(point => point * scale + vec3(shift, 0.0, -shift))
+  chain = Sample { ..given, points }.chain()
+  clearance = Clearance { gap: [0.05, 0.4, 1.0, 2.0][Int(seed) % 4] * scale, links_between }
+  expect chain.clashes(clearance) == plain_clashes(chain, clearance)
+}
+
+test "the clashes of a tangle of 2,000 nodes are those that trying every pair finds" {
+  set_time_limit(120s)
+  chain = tangle(each(1, 2), 2_000).chain()
+  clearance = Clearance { gap: 0.25, links_between: 7 }
+  clashes = chain.clashes(clearance)
+  expect clashes.size > 1_000 and clashes == plain_clashes(chain, clearance)
 }
 
 // Its first and last links cross at their middles, 0.25 apart, with two links between them.
@@ -89,18 +85,30 @@ test "an edit reports the clashes across its hinge, which include every new one"
     before = plain_clashes(chain, clearance)
     reported = chain.apply(change, clearance)
     after = plain_clashes(chain, clearance)
-    hops = given.hops_without(hinge, given.root)
-    expect reported == after.filter(clash => {
-      ends = [clash.first.0, clash.first.1, clash.second.0, clash.second.1]
-      ends.any(node => hops[node] is none) and ends.any(node => hops[node] is not none)
-    })
+    expect_report(reported, before, after, given.hops_without(hinge, given.root))
+  }
+}
 
-    for clash in after.filter(clash => not reported.has(clash)) {
-      expect before.any(earlier => {
-        (earlier.first, earlier.second) == (clash.first, clash.second)
-          and earlier.distance.is_near(clash.distance, 1e-7)
-      })
-    }
+test "edits of a large tangle report the clashes across their hinges" (
+  seed: u32,
+  links_between: Between,
+) {
+  set_time_limit(120s)
+  given = tangle(seed, 150)
+  clearance = Clearance { gap: 0.3, links_between }
+  var chain = given.chain(), before = plain_clashes(chain, clearance)
+
+  // Steps come nearest the root first, so these swing most of the chain, about half and a little.
+  free = chain.shape().steps.filter(step => chain.ring_through((step.from, step.to)) is none)
+  for step in [free[0], free[free.size / 8], free[free.size / 2]] {
+    hinge = (step.from, step.to)
+    reported = chain.apply(
+      if step.to % 2 == 0 { :twist(hinge, 2.0) } else { :set_bend(step.to, 1.0) },
+      clearance,
+    )
+    after = plain_clashes(chain, clearance)
+    expect_report(reported, before, after, given.hops_without(hinge, given.root))
+    before = after
   }
 }
 

@@ -64,11 +64,40 @@ pub fn sample(seed: u32, max_rings: Int = 2) -> Sample {
 
 pub fn any_vector(edit rng: random.Rng) -> Point { vec3(rng.normal(), rng.normal(), rng.normal()) }
 
-// Returns the fewest links from `start` to each node, or none where there's no way.
-pub fn hops_from(start: Int, links: [Link], size: Int) -> List<Int?> {
+// Makes a chain that's packed into a cube 8 wide, so that its links cross everywhere. It has rings,
+// a hub, and links that span the cube. Half the seeds put it on a grid, where many distances are
+// equal.
+pub fn tangle(seed: u32, size: Int) -> Sample {
+  var rng = random.new(seed)
+  is_on_grid = rng.chance(0.5)
+  var points: List<Point> = [vec3(0.0, 0.0, 0.0)], links = List<Link>()
+  for node in 1..size {
+    parent = match rng.below(20) {
+      0 => 0
+      1 | 2 => rng.below(node)
+      else => node - 1
+    }
+
+    point = points[parent] + any_vector(edit rng) * if rng.chance(0.03) { 5.0 } else { 0.6 }
+    points.push(point.map(x => (if is_on_grid { x.round() } else { x }).clamp(-4.0, 4.0)))
+    links.push(if rng.chance(0.5) { (parent, node) } else { (node, parent) })
+  }
+
+  for _ in 0..size / 40 {
+    a = rng.below(size)
+    b = if rng.chance(0.2) { rng.below(size) } else { (a + rng.between(2, 6)) % size }
+    if a != b and not links.has((a, b)) and not links.has((b, a)) { links.push((a, b)) }
+  }
+
+  rng.shuffle(edit links)
+  Sample { points, links, root: rng.below(size) }
+}
+
+// Returns the fewest links from `start` to each node, or none where `limit` links aren't enough.
+pub fn hops_from(start: Int, links: [Link], size: Int, limit: Int) -> List<Int?> {
   var hops = List<Int?>.filled(size, none)
   hops[start] = 0
-  for count in 0..size {
+  for count in 0..limit {
     for (a, b) in links {
       if hops[a] == count and hops[b] is none { hops[b] = count + 1 }
       if hops[b] == count and hops[a] is none { hops[a] = count + 1 }
@@ -78,7 +107,8 @@ pub fn hops_from(start: Int, links: [Link], size: Int) -> List<Int?> {
   hops
 }
 
-// The same, in a sample that has had one link cut.
+// The same, with no limit, in a sample that has had one link cut.
 pub fn Sample.hops_without(self, cut: Link, start: Int) -> List<Int?> {
-  hops_from(start, @links.filter(link => link != cut and link != (cut.1, cut.0)), @points.size)
+  kept = @links.filter(link => link != cut and link != (cut.1, cut.0))
+  hops_from(start, kept, @points.size, @points.size)
 }
