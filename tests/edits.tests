@@ -1,16 +1,7 @@
 import chains { Chain, Edit, Link, Point, Shape, Step }
 import math { pi }
 import vectors { vec3 }
-import ./helpers { Sample, are_near, chain_of, sample, wire }
-
-// Rodrigues' formula.
-fn rotated(point: Point, center: Point, axis: Point, angle: F64) -> Point {
-  arm = point - center
-  center
-    + arm * angle.cos()
-    + axis.cross(arm) * angle.sin()
-    + axis * axis.dot(arm) * (1.0 - angle.cos())
-}
+import ./helpers { Sample, are_near, chain_of, rotated, sample, wire }
 
 // Makes an edit at a link, and compares it with the spec: it's refused if the link has a way round,
 // and otherwise the root's side stays exactly as it is and the rest goes where `move` takes it.

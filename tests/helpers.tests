@@ -1,6 +1,7 @@
 // Samples and plain geometry for the tests. Nothing here uses the package's own arithmetic.
 
 import chains { Chain, Link, Point, Shape, Step }
+import math { pi }
 import random
 import vectors { vec3 }
 
@@ -9,6 +10,15 @@ pub fn are_near(actual: [Point], expected: [Point], tolerance: F64 = 1e-12) -> B
     and List
       .filled_by(actual.size, i => (actual[i] - expected[i]).length())
       .all(gap => gap <= tolerance)
+}
+
+// Rodrigues' formula.
+pub fn rotated(point: Point, center: Point, axis: Point, angle: F64) -> Point {
+  arm = point - center
+  center
+    + arm * angle.cos()
+    + axis.cross(arm) * angle.sin()
+    + axis * axis.dot(arm) * (1.0 - angle.cos())
 }
 
 // The steps of an unbranched chain with links of length 1, from each link's bend and twist.
@@ -63,6 +73,44 @@ pub fn sample(seed: u32, max_rings: Int = 2) -> Sample {
 }
 
 pub fn any_vector(edit rng: random.Rng) -> Point { vec3(rng.normal(), rng.normal(), rng.normal()) }
+
+// Makes a branching shape whose nodes are numbered, and whose steps are listed, in any order. Many
+// of its links have no length, or are straight or doubled back with a twist of their own.
+pub fn any_shape(edit rng: random.Rng) -> Shape {
+  size = rng.between(2, 24)
+  var nodes = List.filled_by(size, i => i), steps = List<Step>(), closures = List<Link>()
+  rng.shuffle(edit nodes)
+  for i in 1..size {
+    steps.push(Step {
+      from: nodes[if rng.chance(0.7) { i - 1 } else { rng.below(i) }],
+      to: nodes[i],
+      length: any_length(edit rng),
+      bend: any_bend(edit rng),
+      twist: any_twist(edit rng),
+    })
+  }
+
+  for _ in 0..rng.below(3) {
+    (a, b) = (rng.below(size), rng.below(size))
+    if a != b { closures.push((a, b)) }
+  }
+
+  rng.shuffle(edit steps)
+  (origin, heading, side) = (any_vector(edit rng), any_vector(edit rng), any_vector(edit rng))
+  Shape { steps, closures, root: nodes[0], origin, heading, side }
+}
+
+pub fn any_length(edit rng: random.Rng) -> F64 {
+  if rng.chance(0.1) { 0.0 } else { 3.0 * rng.float() }
+}
+
+pub fn any_bend(edit rng: random.Rng) -> F64 {
+  if rng.chance(0.4) { [0.0, 0.0, 1e-10, pi][rng.below(4)] } else { pi * rng.float() }
+}
+
+pub fn any_twist(edit rng: random.Rng) -> F64 {
+  if rng.chance(0.3) { [0.0, pi, -pi][rng.below(3)] } else { 5.0 * rng.normal() }
+}
 
 // Makes a chain that's packed into a cube 8 wide, so that its links cross everywhere. It has rings,
 // a hub, and links that span the cube. Half the seeds put it on a grid, where many distances are

@@ -1,6 +1,7 @@
 import chains { Chain, Point, References, Step }
 import math { pi }
-import ./helpers { chain_of, sample, wire }
+import random
+import ./helpers { any_shape, chain_of, sample, wire }
 
 // The textbook way to place a point from three others.
 fn placed_from(references: References, step: Step) -> Point {
@@ -34,6 +35,11 @@ fn last_references(turns: [(F64, F64)]) -> [Int; 3] {
 
 test "every measured node can be placed from its references" (seed: u32) {
   expect_usable_references(sample(seed).chain())
+}
+
+test "every node of a drawn shape can be placed from its references" (seed: u32) {
+  var rng = random.new(seed)
+  expect_usable_references(Chain.from_shape(any_shape(edit rng)))
 }
 
 test "references hold after straight or doubled links with a twist of their own" {
