@@ -15,7 +15,7 @@ import ./src/frame { Frame, Joint, wrapped }
 import ./src/place { Place, is_in_range, within_range }
 import ./src/problem
 import ./src/segment { Segment }
-import ./src/skeleton { Skeleton, is_way, joins, root_side_is_not_beyond }
+import ./src/skeleton { Skeleton, is_network, is_way, joins, root_side_is_not_beyond }
 
 pub type Point = vectors.Vec3<F64>
 pub type Link = skeleton.Link
@@ -65,6 +65,8 @@ const no_joint = Joint { length: 0.0, bend: 0.0, twist: 0.0 }
 // Measures connected points. The links may come in any order and either way round, and may close
 // rings. Edits hold the root's side still.
 pub fn Chain.from_points(points: [Point], links: [Link], root: Int = 0) -> Chain fails Problem {
+  claim succeeds
+    == (is_network(points.size, root, links) and every point in points { is_in_range(point) })
   claim if succeeds {
     identical(result.points[..], points) and result.root() == root
   }

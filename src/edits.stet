@@ -81,6 +81,8 @@ fn Chain.first_moves(self, change: Edit) -> List<Move> {
     every move in result { @allows(change, move) }
   }
 
+  claim never fails Problem.in_ring(_)
+
   proof children_are_loose(self, change)
   match change {
     :twist(link, angle) => {
@@ -128,7 +130,7 @@ fn Chain.swing(self, pivot: Int, from: F64, to: F64) -> List<Move> {
 // Places what hangs from the moved nodes afresh, from its joints. Rotating its points instead would
 // let rounding change its lengths and angles a little more with every edit.
 fn Chain.with_descendants(self, take first: List<Move>) -> List<Move> {
-  claim if succeeds { @allows_too(old first, result) }
+  claim if succeeds { @allows_too(old first, result) } else { fails Problem.out_of_range(_) }
 
   prove every change: Edit { @passes_down(change) } by { children_are_loose(self, change) }
   var moves = first, done = 0

@@ -15,19 +15,23 @@ pub type Skeleton {
   // Every node, with each parent before its children.
   pub readonly order: List<Int>,
   pub readonly neighbors: List<List<Int>>,
-  // Each parent ranks below its children, which shows that following parents ends at the root.
+  // Where each node is in `order`. It shows that following parents ends at the root.
   ranks: ProofOnly<List<Int>>,
 }
   claim @parents.size == @neighbors.size and 0 <= @root < @parents.size
-  claim agree(@neighbors, @links)
+  claim agree(@neighbors, @links) and has_no_repeats(@neighbors, @links)
   claim every node, parent in @parents {
     if parent is some(above) { joins(@links, node, above) } else { node == @root }
   }
   claim @parents[@root] is none and is_ranked(@parents, @ranks)
+  claim @order.size == @parents.size and @order[0] == @root
+  claim every at, node in @order { 0 <= node < @parents.size and @ranks[node] == at }
+  claim every node, rank in @ranks { 0 <= rank < @order.size and @order[rank] == node }
 
 // Hangs each node from a neighbor that's on a shortest route to the root. A link that's given
 // twice counts once, since connection tables often list it from both ends.
 pub fn Skeleton.new(size: Size, root: Int, links: [Link]) -> Skeleton {
+  claim succeeds == is_network(size, root, links)
   claim if succeeds { result.root == root and result.parents.size == size }
   claim if succeeds {
     every a: Int, b: Int { joins(result.links, a, b) == joins(links, a, b) }
@@ -38,39 +42,65 @@ pub fn Skeleton.new(size: Size, root: Int, links: [Link]) -> Skeleton {
   var neighbors = List.filled(size, List<Int>()), distinct = List<Link>()
   for at, link in links {
     invariant neighbors.size == size and agree(neighbors, distinct)
+    invariant has_no_repeats(neighbors, distinct) and are_links(links[..at], size)
     invariant every a: Int, b: Int { joins(distinct, a, b) == joins(links[..at], a, b) }
 
-    if connect(edit neighbors, link) { distinct.push(link) }
+    connect(edit neighbors, edit distinct, link)
   }
 
+  Search { parents, order, ranks } = search_from(root, neighbors)
+  for node, parent in parents {
+    if parent is none and node != root {
+      prove not is_connected(links, root, node) by { is_cut_off(order, links, root, node) }
+      fail Problem.not_connected(node)
+    }
+  }
+
+  prove every node in 0..size { is_connected(links, root, node) } by {
+    parents_lead_to_root(parents, ranks, links, root, node)
+  }
+
+  Skeleton { root, links: distinct, parents, order, neighbors, ranks }
+}
+
+// The nodes that a search has reached. Any other has no parent, and isn't in `order`.
+data Search { parents: List<Int?>, order: List<Int>, ranks: ProofOnly<List<Int>> }
+
+fn search_from(root: Int, neighbors: [List<Int>]) -> Search {
+  proved require 0 <= root < neighbors.size
+  proved require every near in neighbors {
+    every node in near { 0 <= node < neighbors.size }
+  }
+
+  claim is_search(result.parents, result.order, result.ranks, root, neighbors)
+  claim every node in result.order {
+    every next in neighbors[node] { next == root or result.parents[next] is not none }
+  }
+
+  size = neighbors.size
   var parents = List<Int?>.filled(size, none), order: List<Int> = [root], done = 0
   var ranks: ProofOnly<List<Int>> = proof_only(range_list(0, size).map(_ => 0))
   while done < order.size {
-    invariant parents.size == size and parents[root] is none and is_ranked(parents, ranks)
-    invariant every n in order { 0 <= n < size and (n == root or parents[n] is not none) }
-    invariant every parent in parents {
-      if parent is some(above) { above == root or parents[above] is not none }
+    invariant is_search(parents, order, ranks, root, neighbors) and 0 <= done <= order.size
+    invariant every n in order[..done] {
+      every m in neighbors[n] { m == root or parents[m] is not none }
     }
 
-    invariant every rank in ranks { rank <= done }
-    invariant every n, parent in parents {
-      if parent is some(above) { joins(distinct, n, above) }
-    }
+    decreases size - done
 
     node = order[done]
-    for next in neighbors[node] {
-      invariant parents.size == size and parents[root] is none and is_ranked(parents, ranks)
-
-      invariant ranks[node] <= done
-        and (node == root or parents[node] is not none)
-        and done < order.size
-      invariant every n, parent in parents {
-        if parent is some(above) { joins(distinct, n, above) }
+    for at, next in neighbors[node] {
+      invariant is_search(parents, order, ranks, root, neighbors)
+      invariant done < order.size and order[done] == node
+      invariant every n in order[..done] {
+        every m in neighbors[n] { m == root or parents[m] is not none }
       }
+
+      invariant every m in neighbors[node][..at] { m == root or parents[m] is not none }
 
       if next != root and parents[next] is none {
         parents[next] = node
-        ranks = proof_only(ranks.with_item_at(next, done + 1))
+        ranks = proof_only(ranks.with_item_at(next, order.size))
         order.push(next)
       }
     }
@@ -78,21 +108,27 @@ pub fn Skeleton.new(size: Size, root: Int, links: [Link]) -> Skeleton {
     done += 1
   }
 
-  for node, parent in parents {
-    if parent is none and node != root { fail Problem.not_connected(node) }
-  }
-
-  Skeleton { root, links: distinct, parents, order, neighbors, ranks }
+  Search { parents, order, ranks }
 }
 
 // Adds links that close rings, and leaves every node's parent as it is.
 pub fn Skeleton.close_rings(edit self, closures: [Link]) {
   claim @root == old @root and @parents == old @parents
+  claim succeeds == are_links(closures, @parents.size)
+  claim if succeeds {
+    every a: Int, b: Int {
+      joins(@links, a, b) == (joins(old @links, a, b) or joins(closures, a, b))
+    }
+  }
 
-  for link in closures {
+  for at, link in closures {
     invariant @neighbors.size == @parents.size and agree(@neighbors, @links)
+    invariant has_no_repeats(@neighbors, @links) and are_links(closures[..at], @parents.size)
+    invariant every a: Int, b: Int {
+      joins(@links, a, b) == (joins(old @links, a, b) or joins(closures[..at], a, b))
+    }
 
-    if connect(edit @neighbors, link) { @links.push(link) }
+    connect(edit @neighbors, edit @links, link)
   }
 }
 
@@ -228,17 +264,24 @@ pub fn Skeleton.mark_around(self, link: Link, hops: Int, edit marks: [Int], mark
   }
 }
 
-// Returns false if the two nodes were linked already.
-fn connect(edit neighbors: List<List<Int>>, link: Link) -> Bool {
+// Adds a link, unless its two nodes are linked already.
+fn connect(edit neighbors: List<List<Int>>, edit links: List<Link>, link: Link) {
+  proved require agree(neighbors, links) and has_no_repeats(neighbors, links)
+  claim neighbors.size == old neighbors.size
+  claim agree(neighbors, links) and has_no_repeats(neighbors, links)
+  claim succeeds == is_link(link, neighbors.size)
+  claim links
+    == if fails or joins(old links, link.0, link.1) { old links } else { old links + [link] }
+
   (a, b) = link
   if not 0 <= a < neighbors.size { fail Problem.no_such_node(a) }
   if not 0 <= b < neighbors.size { fail Problem.no_such_node(b) }
   if a == b { fail Problem.linked_to_itself(a) }
-  if are_linked(neighbors, a, b) { return false }
+  if are_linked(neighbors, a, b) { return }
 
   neighbors[a].push(b)
   neighbors[b].push(a)
-  true
+  links.push(link)
 }
 
 // Searches the shorter list, so that a hub with many spokes stays cheap.
@@ -277,14 +320,39 @@ pub spec fn Skeleton.is_beyond(self, hinge: Link, node: Int) -> Bool {
   }
 }
 
+// Whether a link joins two different nodes.
+pub spec fn is_link(link: Link, size: Int) -> Bool {
+  0 <= link.0 < size and 0 <= link.1 < size and link.0 != link.1
+}
+
+pub spec fn are_links(links: [Link], size: Int) -> Bool {
+  every link in links { is_link(link, size) }
+}
+
+// No link joins a node to itself, so this way avoids none.
+pub spec fn is_connected(links: [Link], root: Int, node: Int) -> Bool {
+  any way: List<Int> { is_way(way, root, node, links, (root, root)) }
+}
+
+// Whether some links join a number of nodes into one piece, and the root is one of those nodes.
+pub spec fn is_network(size: Int, root: Int, links: [Link]) -> Bool {
+  0 <= root < size
+    and are_links(links, size)
+    and every node in 0..size { is_connected(links, root, node) }
+}
+
+// Whether each link is there only once, either way round, and so is each of a node's neighbors.
+pub spec fn has_no_repeats(neighbors: [List<Int>], links: [Link]) -> Bool {
+  (every near in neighbors { near.all_distinct(node => node) }) and every j, link in links {
+    every i in 0..j { links[i] != link and links[i] != (link.1, link.0) }
+  }
+}
+
 // Whether two lists describe the same links, each of which joins two different nodes.
 pub spec fn agree(neighbors: [List<Int>], links: [Link]) -> Bool {
-  (every link in links {
-    0 <= link.0 < neighbors.size and 0 <= link.1 < neighbors.size and link.0 != link.1
-  })
-    and every a in 0..neighbors.size {
-      every b: Int { neighbors[a].has(b) == joins(links, a, b) }
-    }
+  are_links(links, neighbors.size) and every a in 0..neighbors.size {
+    every b: Int { neighbors[a].has(b) == joins(links, a, b) }
+  }
 }
 
 // Whether each parent is a node that ranks below its children.

@@ -43,3 +43,81 @@ proof fn root_is_not_beyond(skeleton: Skeleton, hinge: Link, node: Int) {
 
   if skeleton.parents[node] is some(parent) { root_is_not_beyond(skeleton, hinge, parent) }
 }
+
+// Whether a search from the root has recorded each node that it reached just once, after its
+// parent.
+spec fn is_search(
+  parents: [Int?],
+  order: [Int],
+  ranks: [Int],
+  root: Int,
+  neighbors: [List<Int>],
+) -> Bool {
+  parents.size == neighbors.size
+    and 0 <= root < parents.size
+    and parents[root] is none
+    and is_ranked(parents, ranks)
+    and order.size == 1 + parents.count(parent => parent is not none)
+    and order.size <= parents.size
+    and order[0] == root
+    and (every at, node in order {
+      0 <= node < parents.size and ranks[node] == at and (node == root or parents[node] is not none)
+    })
+    and every node, parent in parents {
+      if parent is some(above) {
+        ranks[node] < order.size
+          and order[ranks[node]] == node
+          and neighbors[above].has(node)
+          and (above == root or parents[above] is not none)
+      }
+    }
+}
+
+proof fn is_cut_off(group: [Int], links: [Link], root: Int, node: Int) {
+  require is_closed(group, links, (root, root)), group.has(root), not group.has(node)
+  claim not is_connected(links, root, node)
+
+  prove every way: List<Int> { not is_way(way, root, node, links, (root, root)) } by {
+    stays_on_one_side(way, group, links, (root, root))
+  }
+}
+
+proof fn parents_lead_to_root(parents: [Int?], ranks: [Int], links: [Link], root: Int, node: Int) {
+  require is_ranked(parents, ranks), 0 <= node < parents.size <= 1 << 48, ranks[node] < parents.size
+  require every n, parent in parents {
+    if parent is some(above) { joins(links, n, above) } else { n == root }
+  }
+
+  claim is_connected(links, root, node)
+
+  way_down_is_way(parents, ranks, links, root, node)
+  has_way(way_down(parents, ranks, node), links, root, node)
+}
+
+proof fn has_way(way: [Int], links: [Link], root: Int, node: Int) {
+  require is_way(way, root, node, links, (root, root)), way.size <= 1 << 48
+  require every n in way { 0 <= n <= 1 << 48 }
+  claim is_connected(links, root, node)
+}
+
+// The nodes from the root down to a node, by their parents.
+spec fn way_down(parents: [Int?], ranks: [Int], node: Int) -> [Int] {
+  require is_ranked(parents, ranks), 0 <= node < parents.size
+  decreases ranks[node]
+  claim 1 <= result.size <= ranks[node] + 1 and result[result.size - 1] == node
+  claim every n in result { 0 <= n < parents.size }
+
+  if parents[node] is some(parent) { way_down(parents, ranks, parent) + [node] } else { [node] }
+}
+
+proof fn way_down_is_way(parents: [Int?], ranks: [Int], links: [Link], root: Int, node: Int) {
+  require is_ranked(parents, ranks), 0 <= node < parents.size
+  require every n, parent in parents {
+    if parent is some(above) { joins(links, n, above) } else { n == root }
+  }
+
+  decreases ranks[node]
+  claim is_way(way_down(parents, ranks, node), root, node, links, (root, root))
+
+  if parents[node] is some(parent) { way_down_is_way(parents, ranks, links, root, parent) }
+}
