@@ -158,7 +158,7 @@ pub fn Chain.links(self) -> [Link] { @skeleton.links }
 pub fn Chain.ring_through(self, link: Link) -> List<Int>? fails Problem {
   claim fails == not joins(@links(), link.0, link.1)
   claim if succeeds {
-    if result is some(ring) { @is_ring(ring, link) } else { not @is_in_ring(link) }
+    if result is some(ring) { @is_smallest_ring(ring, link) } else { not @is_in_ring(link) }
   }
 
   (near, far) = @skeleton.outward(link)
@@ -187,6 +187,16 @@ fn checked_twist(node: Int, twist: F64) -> F64 {
 pub spec fn Chain.is_ring(self, nodes: [Int], link: Link) -> Bool {
   is_way(nodes, link.0, link.1, @skeleton.links, link)
     or is_way(nodes, link.1, link.0, @skeleton.links, link)
+}
+
+// Whether they also name each node only once, and no ring through that link has fewer.
+pub spec fn Chain.is_smallest_ring(self, nodes: [Int], link: Link) -> Bool {
+  @is_ring(nodes, link)
+    and nodes.size >= 3
+    and nodes.all_distinct(node => node)
+    and every other: List<Int> {
+      if @is_ring(other, link) { nodes.size <= other.size }
+    }
 }
 
 pub spec fn Chain.is_in_ring(self, link: Link) -> Bool {

@@ -22,7 +22,7 @@ data Move { node: Int, joint: Joint, place: Place }
 pub fn Chain.apply(edit self, change: Edit, clearance: Clearance) -> List<Clash> fails Problem {
   claim if fails { identical(self, old self) } else { @is_edit_of(old self, change) }
   claim if fails Problem.in_ring(ring) {
-    (old self).hinge_of(change) is some(link) and (old self).is_ring(ring, link)
+    (old self).hinge_of(change) is some(link) and (old self).is_smallest_ring(ring, link)
   }
 
   clearance.check()
@@ -35,7 +35,7 @@ pub fn Chain.apply(edit self, change: Edit, clearance: Clearance) -> List<Clash>
 pub fn Chain.apply_ignoring_clashes(edit self, change: Edit) fails Problem {
   claim if fails { identical(self, old self) } else { @is_edit_of(old self, change) }
   claim if fails Problem.in_ring(ring) {
-    (old self).hinge_of(change) is some(link) and (old self).is_ring(ring, link)
+    (old self).hinge_of(change) is some(link) and (old self).is_smallest_ring(ring, link)
   }
 
   if @hinge(change) is some((near, far)) and @skeleton.ring_through(near, far) is some(ring) {

@@ -1,6 +1,6 @@
 // Which nodes are linked, and which node each one hangs from. It knows nothing of positions.
 
-part proofs/ways
+part proofs/rings, proofs/ways
 
 import ./problem { Problem }
 
@@ -160,7 +160,13 @@ pub fn Skeleton.outward(self, link: Link) -> Link {
 // The search spreads out from `far`, so if there's no ring it only visits what's beyond the link.
 pub fn Skeleton.ring_through(self, near: Int, far: Int) -> List<Int>? {
   proved require joins(@links, near, far)
-  claim if result is some(ring) { is_way(ring, near, far, @links, (near, far)) }
+  claim if result is some(ring) {
+    is_way(ring, near, far, @links, (near, far))
+      and ring.size >= 3
+      and ring.all_distinct(node => node)
+      and no_way_is_shorter(ring.size, @links, (near, far))
+  }
+
   claim if result is none { not @is_beyond((near, far), near) }
   claim if result is none {
     every way: List<Int> {
@@ -170,37 +176,37 @@ pub fn Skeleton.ring_through(self, near: Int, far: Int) -> List<Int>? {
   }
 
   var came_from = Map.of_pairs([(far, far)]), queue: List<Int> = [far], done = 0
+  var depths: ProofOnly<List<Int>> = proof_only(@ranks.map(_ => 0))
   while done < queue.size {
-    invariant 0 <= done <= queue.size and came_from.has(far) and not came_from.has(near)
-    invariant every n: Int { came_from.has(n) == queue.has(n) }
-    invariant every n in queue { 0 <= n < @neighbors.size }
-    invariant leads_back(came_from, @links, (near, far))
+    invariant 0 <= done <= queue.size and not came_from.has(near)
+    invariant leads_back(came_from, depths, @links, (near, far))
+    invariant @is_queue_of(came_from, queue, depths, done)
     invariant every n in queue[..done] {
-      every m in @neighbors[n] {
-        came_from.has(m) or (n, m) == (near, far) or (n, m) == (far, near)
-      }
+      are_reached(@neighbors[n], n, came_from, depths, (near, far))
     }
 
+    decreases @neighbors.size - done
+
+    proof pigeonhole_in_range(queue, n => n, 0, @neighbors.size)
     node = queue[done]
     for at, next in @neighbors[node] {
-      invariant done < queue.size
-        and queue[done] == node
-        and came_from.has(far)
-        and not came_from.has(near)
-      invariant every n: Int { came_from.has(n) == queue.has(n) }
-      invariant every n in queue { 0 <= n < @neighbors.size }
-      invariant leads_back(came_from, @links, (near, far))
+      invariant done < queue.size and queue[done] == node and not came_from.has(near)
+      invariant leads_back(came_from, depths, @links, (near, far))
+      invariant @is_queue_of(came_from, queue, depths, done)
       invariant every n in queue[..done] {
-        every m in @neighbors[n] {
-          came_from.has(m) or (n, m) == (near, far) or (n, m) == (far, near)
-        }
+        are_reached(@neighbors[n], n, came_from, depths, (near, far))
       }
 
-      invariant every m in @neighbors[node][..at] { came_from.has(m) or (node, m) == (far, near) }
+      invariant are_reached(@neighbors[node][..at], node, came_from, depths, (near, far))
 
       if (node == far and next == near) or came_from.has(next) { continue }
+      if next == near {
+        proof none_is_shorter(self, came_from, queue, depths, done, (near, far))
+        return trail(came_from, proof_only(depths), near, node, far)
+      }
+
       came_from[next] = node
-      if next == near { return trail(came_from, near, far) }
+      depths = proof_only(depths.with_item_at(next, depths[node] + 1))
       queue.push(next)
     }
 
@@ -218,16 +224,38 @@ pub fn Skeleton.ring_through(self, near: Int, far: Int) -> List<Int>? {
   none
 }
 
-// Follows a search back to where it began.
-fn trail(came_from: Map<Int, Int>, end: Int, start: Int) -> List<Int> {
-  claim result.size > 0 and result[0] == end and result[result.size - 1] == start
-  claim every i in 1..result.size {
+// Follows a search back to where it began, from `end` by way of `last`.
+fn trail(
+  came_from: Map<Int, Int>,
+  depths: ProofOnly<List<Int>>,
+  end: Int,
+  last: Int,
+  start: Int,
+) -> List<Int> {
+  proved require descends(came_from, depths, start)
+    and came_from.has(last)
+    and not came_from.has(end)
+  claim result.size == depths[last] + 2 and result.all_distinct(node => node)
+  claim result[0] == end and result[1] == last and result[result.size - 1] == start
+  claim every i in 2..result.size {
     result[i - 1] != start and came_from.get(result[i - 1]) == result[i]
   }
 
-  var nodes: List<Int> = [end], node = end
+  var nodes: List<Int> = [end, last], node = last
   while node != start {
-    invariant nodes.size > 0 and nodes[0] == end and nodes[nodes.size - 1] == node
+    invariant nodes.size >= 2
+      and nodes[0] == end
+      and nodes[1] == last
+      and nodes[nodes.size - 1] == node
+    invariant every i in 1..nodes.size {
+      came_from.has(nodes[i]) and depths[nodes[i]] == depths[last] + 1 - i
+    }
+
+    invariant every i in 2..nodes.size {
+      nodes[i - 1] != start and came_from.get(nodes[i - 1]) == nodes[i]
+    }
+
+    decreases depths[node]
 
     node = came_from.get(node) else panic("the search reached each node from another")
     nodes.push(node)
@@ -304,6 +332,15 @@ pub spec fn is_way(nodes: [Int], start: Int, end: Int, links: [Link], avoided: L
     and nodes[0] == start
     and nodes[nodes.size - 1] == end
     and every i in 1..nodes.size { is_hop(links, nodes[i - 1], nodes[i], avoided) }
+}
+
+// Whether every way round a link, from either end to the other, has at least this many nodes.
+pub spec fn no_way_is_shorter(size: Int, links: [Link], link: Link) -> Bool {
+  every way: List<Int> {
+    if is_way(way, link.0, link.1, links, link) or is_way(way, link.1, link.0, links, link) {
+      way.size >= size
+    }
+  }
 }
 
 // Whether `hinge` is the only link that may lead out of a group of nodes.

@@ -2,11 +2,6 @@
 
 part of skeleton
 
-// Whether a search recorded only real links, and not the hinge.
-spec fn leads_back(came_from: Map<Int, Int>, links: [Link], hinge: Link) -> Bool {
-  every node, previous in came_from { node == hinge.1 or is_hop(links, node, previous, hinge) }
-}
-
 // A way that avoids the hinge is all inside a closed group, or all outside it.
 proof fn stays_on_one_side(way: [Int], group: [Int], links: [Link], hinge: Link) {
   require is_closed(group, links, hinge)
