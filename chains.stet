@@ -5,7 +5,7 @@
 
 pub module
 
-part src/clashes, src/edits, src/proofs/moves, src/references
+part src/clashes, src/edit_rules, src/edits, src/proofs/moves, src/references
 
 import math { pi }
 import vectors { vec3 }

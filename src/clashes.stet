@@ -87,3 +87,7 @@ fn Chain.segment(self, link: Link) -> Segment {
 fn Chain.box(self, link: Link) -> Bounds<F64> {
   Bounds.from_points([@points[link.0], @points[link.1]])
 }
+
+// The claims are written in terms of these definitions, which are never compiled.
+
+pub spec fn Clearance.is_valid(self) -> Bool { @gap >= 0.0 and @links_between >= 1 }

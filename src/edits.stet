@@ -20,9 +20,16 @@ data Move { node: Int, joint: Joint, place: Place }
 // Makes an edit, or fails and changes nothing. Returns the clashes that there now are between the
 // root's side, the hinge and what's beyond it, closest first. A clash doesn't stop the edit.
 pub fn Chain.apply(edit self, change: Edit, clearance: Clearance) -> List<Clash> fails Problem {
-  claim if fails { identical(self, old self) } else { @is_edit_of(old self, change) }
+  claim succeeds == (clearance.is_valid() and (old self).accepts(change))
+  claim if clearance.is_valid() and (old self).is_at_ring(change) { fails Problem.in_ring(_) }
   claim if fails Problem.in_ring(ring) {
     (old self).hinge_of(change) is some(link) and (old self).is_smallest_ring(ring, link)
+  }
+
+  claim if fails {
+    identical(self, old self)
+  } else {
+    @is_edit_of(old self, change) and @carries_out(old self, change)
   }
 
   clearance.check()
@@ -33,25 +40,38 @@ pub fn Chain.apply(edit self, change: Edit, clearance: Clearance) -> List<Clash>
 
 // Like `apply`, but it only takes time in proportion to what moves.
 pub fn Chain.apply_ignoring_clashes(edit self, change: Edit) fails Problem {
-  claim if fails { identical(self, old self) } else { @is_edit_of(old self, change) }
+  claim succeeds == (old self).accepts(change)
+  claim if (old self).is_at_ring(change) { fails Problem.in_ring(_) }
   claim if fails Problem.in_ring(ring) {
     (old self).hinge_of(change) is some(link) and (old self).is_smallest_ring(ring, link)
+  }
+
+  claim if fails {
+    identical(self, old self)
+  } else {
+    @is_edit_of(old self, change) and @carries_out(old self, change)
   }
 
   if @hinge(change) is some((near, far)) and @skeleton.ring_through(near, far) is some(ring) {
     fail Problem.in_ring(ring)
   }
 
-  moves = @with_descendants(@first_moves(change))
-  proof root_side_is_not_loose(self, change)
-  for move in moves {
+  moves = @moves(change)
+  proof root_side_is_not_moved(self, change)
+  for at, move in moves {
     invariant identical(@skeleton, old @skeleton)
     invariant @joints.size == @frames.size == @points.size == @skeleton.parents.size
-    invariant every node, point in old @points {
-      (old self).is_loose(change, node) or identical(@points[node], point)
+    invariant every node in 0..@points.size {
+      if has_move(moves[..at], node) {
+        identical(@joints[node], (old self).joint_after(change, node))
+          and identical(@frames[node], (old self).place_after(change, node).frame)
+          and identical(@points[node], within_range((old self).place_after(change, node).point))
+      } else {
+        identical(@joints[node], (old @joints)[node])
+          and identical(@frames[node], (old @frames)[node])
+          and identical(@points[node], (old @points)[node])
+      }
     }
-
-    invariant every node, joint in old @joints { keeps_size(change, node, @joints[node], joint) }
 
     @joints[move.node] = move.joint
     @frames[move.node] = move.place.frame
@@ -62,6 +82,7 @@ pub fn Chain.apply_ignoring_clashes(edit self, change: Edit) fails Problem {
 // Returns the link that an edit is made at, with its end that's nearer the root first. An edit that
 // turns the whole chain has none.
 fn Chain.hinge(self, change: Edit) -> Link? {
+  claim succeeds == @has_target(change) and not fails Problem.in_ring(_)
   claim if succeeds { result == @outward_hinge(change) }
   claim if succeeds and result is some((near, far)) { joins(@skeleton.links, near, far) }
 
@@ -75,23 +96,74 @@ fn Chain.hinge(self, change: Edit) -> Link? {
   }
 }
 
-// Places the nodes whose own joints an edit changes.
-fn Chain.first_moves(self, change: Edit) -> List<Move> {
+// Places what hangs from the changed steps afresh, from its joints. Rotating its points instead
+// would let rounding change its lengths and angles a little more with every edit.
+fn Chain.moves(self, change: Edit) -> List<Move> {
+  proved require @has_target(change)
+  claim succeeds == (change.has_usable_number() and @stays_in_range(change))
+  claim never fails Problem.in_ring(_)
   claim if succeeds {
-    every move in result { @allows(change, move) }
+    @are_planned(change, result) and every node in 0..@points.size {
+      if @is_moved(change, node) { has_move(result, node) }
+    }
   }
 
-  claim never fails Problem.in_ring(_)
+  var moves = @first_moves(change), done = 0
+  proof pivot_is_not_moved(self, change)
+  while done < moves.size {
+    invariant 0 <= done <= moves.size and @are_planned(change, moves)
+    invariant @has_moves_up_to(change, moves, done, [])
+    decreases @points.size - done
 
-  proof children_are_loose(self, change)
+    proof pigeonhole_in_range(moves, move => move.node, 0, @points.size)
+    Move { node, place, .. } = moves[done]
+    for at, child in @skeleton.neighbors[node] {
+      invariant done < moves.size and moves[done].node == node and @are_planned(change, moves)
+      invariant @has_moves_up_to(change, moves, done, @skeleton.neighbors[node][..at])
+
+      if @skeleton.parents[child] == node {
+        prove @is_moved(change, child) and not @is_changed(change, child)
+        prove identical(@place_after(change, child), next_place(place, @joints[child]))
+        prove not has_move(moves, child)
+        moves.push(placed(child, @joints[child], place))
+      }
+    }
+
+    done += 1
+  }
+
+  prove every node in 0..@points.size {
+    if @is_moved(change, node) { has_move(moves, node) }
+  } by {
+    is_listed_if_moved(self, change, moves, node)
+  }
+
+  moves
+}
+
+// Places the nodes whose own joints an edit changes.
+fn Chain.first_moves(self, change: Edit) -> List<Move> {
+  proved require @has_target(change)
+  claim if fails { not (change.has_usable_number() and @stays_in_range(change)) }
+  claim never fails Problem.in_ring(_)
+  claim if succeeds {
+    change.has_usable_number()
+      and @are_planned(change, result)
+      and @has_moves_up_to(change, result, 0, [])
+  }
+
+  proof changed_steps_start_from_pivot(self, change)
   match change {
     :twist(link, angle) => {
       (_, pivot) = @skeleton.outward(link)
-      @swing(pivot, 0.0, checked_twist(pivot, angle))
+      turn = checked_twist(pivot, angle)
+      @swing(pivot, child => wrapped(@joints[child].twist + turn))
     }
     :set_twist(node, angle) => {
-      pivot = @skeleton.parent(node)
-      @swing(pivot, @joints[node].twist, checked_twist(node, angle))
+      (from, to) = (@joints[node].twist, checked_twist(node, angle))
+      @swing(@skeleton.parent(node), child => {
+        if child == node { to } else { wrapped(to + (@joints[child].twist - from)) }
+      })
     }
     :set_bend(node, angle) => {
       parent = @skeleton.parent(node)
@@ -106,45 +178,26 @@ fn Chain.first_moves(self, change: Edit) -> List<Move> {
   }
 }
 
-// Turns all the steps from a node together, so that one whose twist was `from` gets exactly `to`.
-fn Chain.swing(self, pivot: Int, from: F64, to: F64) -> List<Move> {
-  claim if succeeds {
-    every move in result {
-      0 <= move.node < @joints.size
-        and @skeleton.parents[move.node] == pivot
-        and identical(move.joint.length, @joints[move.node].length)
-        and identical(move.joint.bend, @joints[move.node].bend)
-    }
-  }
-
+// Gives a new twist to each step from a node.
+inline fn Chain.swing(self, pivot: Int, twist_of: fn(Int) -> F64) -> List<Move> {
   var moves = List<Move>()
-  for child in @skeleton.neighbors[pivot] {
-    if @skeleton.parents[child] != pivot { continue }
-    joint = Joint { ..@joints[child], twist: wrapped(to + (@joints[child].twist - from)) }
-    moves.push(placed(child, joint, @place(pivot)))
-  }
-
-  moves
-}
-
-// Places what hangs from the moved nodes afresh, from its joints. Rotating its points instead would
-// let rounding change its lengths and angles a little more with every edit.
-fn Chain.with_descendants(self, take first: List<Move>) -> List<Move> {
-  claim if succeeds { @allows_too(old first, result) } else { fails Problem.out_of_range(_) }
-
-  prove every change: Edit { @passes_down(change) } by { children_are_loose(self, change) }
-  var moves = first, done = 0
-  while done < moves.size {
-    invariant @allows_too(old first, moves)
-
-    Move { node, place, .. } = moves[done]
-    for child in @skeleton.neighbors[node] {
-      invariant @allows_too(old first, moves)
-
-      if @skeleton.parents[child] == node { moves.push(placed(child, @joints[child], place)) }
+  for at, child in @skeleton.neighbors[pivot] {
+    invariant moves.all_distinct(move => move.node)
+    invariant every move in moves {
+      @skeleton.neighbors[pivot][..at].has(move.node)
+        and 0 <= move.node < @points.size
+        and @skeleton.parents[move.node] == pivot
+        and identical(move.joint, Joint { ..@joints[move.node], twist: twist_of(move.node) })
+        and identical(move.place, next_place(@place(pivot), move.joint))
+        and does_fit(move.place)
     }
 
-    done += 1
+    invariant every node in @skeleton.neighbors[pivot][..at] {
+      if @skeleton.parents[node] == pivot { has_move(moves, node) }
+    }
+
+    if @skeleton.parents[child] != pivot { continue }
+    moves.push(placed(child, Joint { ..@joints[child], twist: twist_of(child) }, @place(pivot)))
   }
 
   moves
@@ -154,47 +207,12 @@ fn Chain.place(self, node: Int) -> Place { Place { frame: @frames[node], point: 
 
 // Places a node, given the place of its parent.
 fn placed(node: Int, joint: Joint, parent: Place) -> Move {
+  claim succeeds == does_fit(next_place(parent, joint))
+  claim if succeeds {
+    identical(result, Move { node, joint, place: next_place(parent, joint) })
+  }
+
   place = parent.after(joint)
   if not place.fits() { fail Problem.out_of_range(node) }
   Move { node, joint, place }
-}
-
-// The claims are written in terms of these definitions, which are never compiled.
-
-// The link that an edit is made at, either way round.
-pub spec fn Chain.hinge_of(self, change: Edit) -> Link? {
-  match change {
-    :twist(link, _) => link
-    :set_twist(node, _) => @link_to((try @link_to(node)).0)
-    :set_bend(node, _) | :set_length(node, _) => @link_to(node)
-  }
-}
-
-pub spec fn Chain.link_to(self, node: Int) -> Link? {
-  if 0 <= node < @skeleton.parents.size and @skeleton.parents[node] is some(parent) {
-    (parent, node)
-  } else {
-    none
-  }
-}
-
-// What an edit guarantees if it isn't refused: the links are the same, no other length or bend has
-// changed, its hinge wasn't in a ring, and the root and its side of the hinge haven't moved.
-pub spec fn Chain.is_edit_of(self, before: Chain, change: Edit) -> Bool {
-  identical(@skeleton, before.skeleton)
-    and (every node, joint in before.joints { keeps_size(change, node, @joints[node], joint) })
-    and identical(@points[@root()], before.points[@root()])
-    and if before.hinge_of(change) is some(link) {
-      not before.is_in_ring(link) and every node, point in before.points {
-        if before.is_on_roots_side(node, link) { identical(@points[node], point) }
-      }
-    } else {
-      true
-    }
-}
-
-// A node's length and its bend each stay exactly as they were, unless the edit sets it.
-spec fn keeps_size(change: Edit, node: Int, after: Joint, before: Joint) -> Bool {
-  (identical(after.length, before.length) or (change is :set_length(target, _) and target == node))
-    and (identical(after.bend, before.bend) or (change is :set_bend(target, _) and target == node))
 }

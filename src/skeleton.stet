@@ -16,7 +16,7 @@ pub type Skeleton {
   pub readonly order: List<Int>,
   pub readonly neighbors: List<List<Int>>,
   // Where each node is in `order`. It shows that following parents ends at the root.
-  ranks: ProofOnly<List<Int>>,
+  pub readonly ranks: ProofOnly<List<Int>>,
 }
   claim @parents.size == @neighbors.size and 0 <= @root < @parents.size
   claim agree(@neighbors, @links) and has_no_repeats(@neighbors, @links)

@@ -1,4 +1,5 @@
-// Shows that an edit only moves nodes that are beyond its hinge.
+// Shows that an edit moves each node that hangs from a changed step once, and none on the root's
+// side.
 
 part of chains
 
@@ -7,50 +8,111 @@ spec fn Chain.outward_hinge(self, change: Edit) -> Link? {
   if @link_to(a) == (b, a) { (b, a) } else { (a, b) }
 }
 
-// Whether an edit may move a node.
-spec fn Chain.is_loose(self, change: Edit, node: Int) -> Bool {
-  @link_to(node) is not none
-    and if @outward_hinge(change) is some(hinge) { @skeleton.is_beyond(hinge, node) } else { true }
+spec fn has_move(moves: [Move], node: Int) -> Bool {
+  any move in moves { move.node == node }
 }
 
-spec fn Chain.allows(self, change: Edit, move: Move) -> Bool {
-  @is_loose(change, move.node) and keeps_size(change, move.node, move.joint, @joints[move.node])
-}
-
-// Whether any edit that allows all of the first moves allows all of the second.
-spec fn Chain.allows_too(self, first: [Move], second: [Move]) -> Bool {
-  every change: Edit {
-    if every move in first { @allows(change, move) } {
-      every move in second { @allows(change, move) }
-    }
+// Whether each move is one that an edit calls for, and no node has two.
+spec fn Chain.are_planned(self, change: Edit, moves: [Move]) -> Bool {
+  moves.all_distinct(move => move.node) and every move in moves {
+    0 <= move.node < @points.size
+      and @is_moved(change, move.node)
+      and identical(move.joint, @joint_after(change, move.node))
+      and identical(move.place, @place_after(change, move.node))
+      and does_fit(move.place)
   }
 }
 
-// Whether an edit may move whatever hangs from its hinge, or from a node that it may move.
-spec fn Chain.passes_down(self, change: Edit) -> Bool {
-  every child, parent in @skeleton.parents {
-    if parent is some(above)
-        and (@is_loose(change, above)
-          or (@outward_hinge(change) is some(hinge) and hinge.1 == above)) {
-      @is_loose(change, child)
-    }
+// Whether there are moves for just the changed steps, the children of the first `done` moves, and
+// those children of the next move that are among `seen`.
+spec fn Chain.has_moves_up_to(self, change: Edit, moves: [Move], done: Int, seen: [Int]) -> Bool {
+  0 <= done <= moves.size and every node, above in @skeleton.parents {
+    has_move(moves, node)
+      == (@is_changed(change, node)
+        or (above is some(parent)
+          and (has_move(moves[..done], parent)
+            or (done < moves.size and moves[done].node == parent and seen.has(node)))))
   }
 }
 
-proof fn children_are_loose(chain: Chain, change: Edit) { claim chain.passes_down(change) }
+proof fn moved_nodes_rank_after_pivot(chain: Chain, change: Edit, node: Int) {
+  require 0 <= node < chain.points.size, chain.is_moved(change, node)
+  decreases chain.skeleton.ranks[node]
+  claim chain.pivot_of(change) is some(pivot)
+    and 0 <= pivot < chain.points.size
+    and chain.skeleton.ranks[pivot] < chain.skeleton.ranks[node]
 
-proof fn root_side_is_not_loose(chain: Chain, change: Edit) {
+  if chain.skeleton.parents[node] is some(parent) and not chain.is_changed(change, node) {
+    moved_nodes_rank_after_pivot(chain, change, parent)
+  }
+}
+
+proof fn pivot_is_not_moved(chain: Chain, change: Edit) {
+  require chain.has_target(change)
+  claim chain.pivot_of(change) is some(pivot)
+    and 0 <= pivot < chain.points.size
+    and not chain.is_moved(change, pivot)
+
+  if chain.pivot_of(change) is some(pivot) and chain.is_moved(change, pivot) {
+    moved_nodes_rank_after_pivot(chain, change, pivot)
+  }
+}
+
+proof fn changed_steps_start_from_pivot(chain: Chain, change: Edit) {
+  require chain.has_target(change)
+  claim every node, above in chain.skeleton.parents {
+    if above is some(parent) and chain.is_changed(change, node) {
+      chain.is_moved(change, node)
+        and identical(
+          chain.place_after(change, node),
+          next_place(chain.place(parent), chain.joint_after(change, node)),
+        )
+    }
+  }
+
+  pivot_is_not_moved(chain, change)
+}
+
+proof fn is_listed_if_moved(chain: Chain, change: Edit, moves: [Move], node: Int) {
+  require chain.has_moves_up_to(change, moves, moves.size, [])
+  require 0 <= node < chain.points.size, chain.is_moved(change, node)
+  decreases chain.skeleton.ranks[node]
+  claim has_move(moves, node)
+
+  if chain.skeleton.parents[node] is some(parent) and not chain.is_changed(change, node) {
+    is_listed_if_moved(chain, change, moves, parent)
+  }
+}
+
+proof fn moved_nodes_are_beyond(chain: Chain, change: Edit, hinge: Link, node: Int) {
+  require chain.outward_hinge(change) == hinge
+  require 0 <= node < chain.points.size, chain.is_moved(change, node)
+  decreases chain.skeleton.ranks[node]
+  claim chain.skeleton.is_beyond(hinge, node)
+
+  if chain.skeleton.parents[node] is some(parent) and not chain.is_changed(change, node) {
+    moved_nodes_are_beyond(chain, change, hinge, parent)
+  }
+}
+
+proof fn root_side_is_not_moved(chain: Chain, change: Edit) {
   require if chain.outward_hinge(change) is some(hinge) {
     joins(chain.skeleton.links, hinge.0, hinge.1) and not chain.skeleton.is_beyond(hinge, hinge.0)
   }
 
   claim every node in 0..chain.points.size {
     if chain.hinge_of(change) is some(link) and chain.is_on_roots_side(node, link) {
-      not chain.is_loose(change, node)
+      not chain.is_moved(change, node)
     }
   }
 
   if chain.outward_hinge(change) is some(hinge) {
+    prove every node in 0..chain.points.size {
+      if chain.is_moved(change, node) { chain.skeleton.is_beyond(hinge, node) }
+    } by {
+      moved_nodes_are_beyond(chain, change, hinge, node)
+    }
+
     prove every way: List<Int>, node: Int {
       if is_way(way, chain.skeleton.root, node, chain.skeleton.links, hinge) {
         not chain.skeleton.is_beyond(hinge, node)

@@ -1,0 +1,152 @@
+// The claims on edits are written in terms of these definitions, which are never compiled.
+
+part of chains
+
+// The link that an edit is made at, either way round.
+pub spec fn Chain.hinge_of(self, change: Edit) -> Link? {
+  match change {
+    :twist(link, _) => link
+    :set_twist(node, _) => @link_to((try @link_to(node)).0)
+    :set_bend(node, _) | :set_length(node, _) => @link_to(node)
+  }
+}
+
+pub spec fn Chain.link_to(self, node: Int) -> Link? {
+  if 0 <= node < @skeleton.parents.size and @skeleton.parents[node] is some(parent) {
+    (parent, node)
+  } else {
+    none
+  }
+}
+
+// Whether an edit names a link of the chain, or a node that a step leads to.
+pub spec fn Chain.has_target(self, change: Edit) -> Bool {
+  match change {
+    :twist((a, b), _) => joins(@skeleton.links, a, b)
+    :set_twist(node, _) | :set_bend(node, _) | :set_length(node, _) => @link_to(node) is not none
+  }
+}
+
+pub spec fn Edit.has_usable_number(self) -> Bool {
+  match self {
+    :twist(_, angle) | :set_twist(_, angle) => angle.is_finite()
+    :set_bend(_, angle) => 0.0 <= angle <= pi
+    :set_length(_, length) => length.is_finite() and length >= 0.0
+  }
+}
+
+pub spec fn Chain.is_at_ring(self, change: Edit) -> Bool {
+  @has_target(change) and @hinge_of(change) is some(link) and @is_in_ring(link)
+}
+
+pub spec fn Chain.stays_in_range(self, change: Edit) -> Bool {
+  every node in 0..@points.size {
+    if @is_moved(change, node) { does_fit(@place_after(change, node)) }
+  }
+}
+
+// These are the only reasons to refuse an edit.
+pub spec fn Chain.accepts(self, change: Edit) -> Bool {
+  @has_target(change)
+    and change.has_usable_number()
+    and not @is_at_ring(change)
+    and @stays_in_range(change)
+}
+
+// The node that the changed steps lead from.
+pub spec fn Chain.pivot_of(self, change: Edit) -> Int? {
+  match change {
+    :twist((a, b), _) => if @link_to(a) == (b, a) { a } else { b }
+    :set_twist(node, _) | :set_bend(node, _) | :set_length(node, _) => (try @link_to(node)).0
+  }
+}
+
+// Whether an edit changes the step to a node.
+pub spec fn Chain.is_changed(self, change: Edit, node: Int) -> Bool {
+  @link_to(node) is some((parent, _)) and match change {
+    :twist(_, _) | :set_twist(_, _) => @pivot_of(change) == parent
+    :set_bend(target, _) | :set_length(target, _) => node == target
+  }
+}
+
+// Whether it changes any of the steps that lead from the root to a node.
+pub spec fn Chain.is_moved(self, change: Edit, node: Int) -> Bool {
+  require 0 <= node < @points.size
+  decreases @skeleton.ranks[node]
+
+  @skeleton.parents[node] is some(parent)
+    and (@is_changed(change, node) or @is_moved(change, parent))
+}
+
+// The length, bend and twist that an edit gives the step to a node.
+spec fn Chain.joint_after(self, change: Edit, node: Int) -> Joint {
+  require 0 <= node < @points.size
+
+  joint = @joints[node]
+  if not @is_changed(change, node) { return joint }
+  match change {
+    :twist(_, angle) => Joint { ..joint, twist: wrapped(joint.twist + wrapped(angle)) }
+    :set_twist(target, angle) if node == target => Joint { ..joint, twist: wrapped(angle) }
+    :set_twist(target, angle) => {
+      Joint { ..joint, twist: wrapped(wrapped(angle) + (joint.twist - @joints[target].twist)) }
+    }
+    :set_bend(_, bend) => Joint { ..joint, bend }
+    :set_length(_, length) => Joint { ..joint, length }
+  }
+}
+
+// Where those steps lead, from the part of the chain that isn't moved.
+spec fn Chain.place_after(self, change: Edit, node: Int) -> Place {
+  require 0 <= node < @points.size
+  decreases @skeleton.ranks[node]
+
+  if @skeleton.parents[node] is some(parent) and @is_moved(change, node) {
+    next_place(@place_after(change, parent), @joint_after(change, node))
+  } else {
+    Place { frame: @frames[node], point: @points[node] }
+  }
+}
+
+// Whether each step is as an edit asks, and each node that it moves is where its steps now lead.
+pub spec fn Chain.carries_out(self, before: Chain, change: Edit) -> Bool {
+  @points.size == before.points.size and every node, point in before.points {
+    place = before.place_after(change, node)
+    identical(@joints[node], before.joint_after(change, node))
+      and identical(@frames[node], place.frame)
+      and identical(
+        @points[node],
+        if before.is_moved(change, node) { within_range(place.point) } else { point },
+      )
+  }
+}
+
+// What an edit guarantees if it isn't refused: the links are the same, no other length or bend has
+// changed, its hinge wasn't in a ring, and the root and its side of the hinge haven't moved.
+pub spec fn Chain.is_edit_of(self, before: Chain, change: Edit) -> Bool {
+  identical(@skeleton, before.skeleton)
+    and (every node, joint in before.joints { keeps_size(change, node, @joints[node], joint) })
+    and identical(@points[@root()], before.points[@root()])
+    and if before.hinge_of(change) is some(link) {
+      not before.is_in_ring(link) and every node, point in before.points {
+        if before.is_on_roots_side(node, link) { identical(@points[node], point) }
+      }
+    } else {
+      true
+    }
+}
+
+// A node's length and its bend each stay exactly as they were, unless the edit sets it.
+spec fn keeps_size(change: Edit, node: Int, after: Joint, before: Joint) -> Bool {
+  (identical(after.length, before.length) or (change is :set_length(target, _) and target == node))
+    and (identical(after.bend, before.bend) or (change is :set_bend(target, _) and target == node))
+}
+
+spec fn next_place(parent: Place, joint: Joint) -> Place {
+  opaque
+  parent.after(joint)
+}
+
+spec fn does_fit(place: Place) -> Bool {
+  opaque
+  place.fits()
+}
