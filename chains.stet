@@ -5,7 +5,13 @@
 
 pub module
 
-part src/clashes, src/edit_rules, src/edits, src/proofs/moves, src/references
+part src/clashes
+part src/edit_rules
+part src/edits
+part src/proofs/moves
+part src/proofs/steps
+part src/references
+part src/shape_rules
 
 import math { pi }
 import vectors { vec3 }
@@ -15,7 +21,10 @@ import ./src/frame { Frame, Joint, wrapped }
 import ./src/place { Place, is_in_range, within_range }
 import ./src/problem
 import ./src/segment { Segment }
-import ./src/skeleton { Skeleton, is_network, is_way, joins, root_side_is_not_beyond }
+import ./src/skeleton {
+  Skeleton, are_links, is_link, is_network, is_network_of_parents, is_way, joins,
+  root_side_is_not_beyond,
+}
 
 pub type Point = vectors.Vec3<F64>
 pub type Link = skeleton.Link
@@ -97,13 +106,56 @@ pub fn Chain.from_points(points: [Point], links: [Link], root: Int = 0) -> Chain
 
 // Works out where each node of a shape is.
 pub fn Chain.from_shape(shape: Shape) -> Chain fails Problem {
-  size = shape.steps.size + 1
-  var skeleton = Skeleton.new(size, shape.root, shape.steps.map(step => (step.from, step.to)))
+  claim if succeeds { shape.is_valid() and result.keeps(shape) }
+  claim if succeeds {
+    any places: List<Place> { shape.leads_to(places) and result.is_at(places) }
+  }
+
+  claim if shape.is_valid() {
+    every places: List<Place> {
+      if shape.leads_to(places) {
+        succeeds == all_fit(places, shape.root) and if succeeds { result.is_at(places) }
+      }
+    }
+  }
+
+  var skeleton = Skeleton.new(shape.steps.size + 1, shape.root, shape.step_links())
+  spec tree = skeleton
   skeleton.close_rings(shape.closures)
 
-  var joints = List.filled(size, no_joint)
-  for step in shape.steps {
-    if skeleton.parents[step.to] != step.from { fail Problem.toward_root(step.to) }
+  proof steps_lead_from_parents(shape, tree)
+  joints = shape.joints(skeleton.parents)
+  frame = Frame.of(shape.heading, shape.side) else fail Problem.bad_directions
+  if not is_in_range(shape.origin) { fail Problem.out_of_range(shape.root) }
+
+  start = Place { frame, point: shape.origin }
+  prove every places: List<Place> {
+    shape.leads_to(places) == is_layout(places, skeleton, joints, start)
+  }
+
+  Chain.placed(skeleton, joints, start)
+}
+
+fn Shape.step_links(self) -> List<Link> { @steps.map(step => (step.from, step.to)) }
+
+// Checks each step, and lists them by the nodes that they lead to.
+fn Shape.joints(self, parents: [Int?]) -> List<Joint> {
+  proved require every step in @steps { 0 <= step.to < parents.size }
+  claim succeeds == every step in @steps { parents[step.to] == step.from and step.is_valid() }
+  claim if succeeds { result.size == parents.size }
+  claim if succeeds and @steps.all_distinct(step => step.to) {
+    every step in @steps { identical(result[step.to], step.joint()) }
+  }
+
+  var joints = List.filled(parents.size, no_joint)
+  for at, step in @steps {
+    invariant joints.size == parents.size
+    invariant every done in @steps[..at] { parents[done.to] == done.from and done.is_valid() }
+    invariant if @steps.all_distinct(each => each.to) {
+      every done in @steps[..at] { identical(joints[done.to], done.joint()) }
+    }
+
+    if parents[step.to] != step.from { fail Problem.toward_root(step.to) }
     joints[step.to] = Joint {
       length: checked_length(step.to, step.length),
       bend: checked_bend(step.to, step.bend),
@@ -111,38 +163,103 @@ pub fn Chain.from_shape(shape: Shape) -> Chain fails Problem {
     }
   }
 
-  start = Frame.of(shape.heading, shape.side) else fail Problem.bad_directions
-  if not is_in_range(shape.origin) { fail Problem.out_of_range(shape.root) }
-  var frames = List.filled(size, start), points = List.filled(size, shape.origin)
-  var leeways = List.filled(size, 0.0)
-  for node in skeleton.order {
-    parent = skeleton.parents[node] else continue
-    from = Place { frame: frames[parent], point: points[parent], leeway: leeways[parent] }
-    Place { frame, point, leeway } = placed(node, joints[node], from).place
-    frames[node] = frame
-    points[node] = point
-    leeways[node] = leeway
+  joints
+}
+
+// Places every node from its parent, starting with the root.
+fn Chain.placed(take skeleton: Skeleton, take joints: List<Joint>, start: Place) -> Chain {
+  proved require joints.size == skeleton.parents.size
+  claim if succeeds {
+    identical(result.skeleton, old skeleton)
+      and identical(result.joints, old joints)
+      and identical(result.points[result.root()], start.point)
   }
 
-  for node in 0..size { points[node] = within_range(points[node]) }
+  claim if succeeds {
+    any places: List<Place> { is_layout(places, old skeleton, old joints, start) }
+  }
+
+  claim every places: List<Place> {
+    if is_layout(places, old skeleton, old joints, start) {
+      succeeds == all_fit(places, (old skeleton).root) and if succeeds { result.is_at(places) }
+    }
+  }
+
+  size = joints.size
+  var frames = List.filled(size, start.frame), points = List.filled(size, start.point)
+  var leeways = List.filled(size, start.leeway)
+  spec var reached = skeleton.ranks.map(_ => start)
+  for at, node in skeleton.order {
+    invariant frames.size == points.size == leeways.size == reached.size == size
+    invariant every n, place in reached {
+      identical(place, Place { frame: frames[n], point: points[n], leeway: leeways[n] })
+    }
+
+    invariant is_layout_up_to(at, reached, skeleton, joints, start)
+
+    parent = skeleton.parents[node] else continue
+    from = Place { frame: frames[parent], point: points[parent], leeway: leeways[parent] }
+    prove every places: List<Place> {
+      if is_layout(places, skeleton, joints, start) {
+        identical(places[node], next_place(from, joints[node]))
+      }
+    } by {
+      layouts_agree(at, reached, places, skeleton, joints, start, parent)
+    }
+
+    place = placed(node, joints[node], from).place
+    frames[node] = place.frame
+    points[node] = place.point
+    leeways[node] = place.leeway
+    spec reached = reached.with_item_at(node, place)
+  }
+
+  proof is_only_layout(reached, skeleton, joints, start)
+  spec unclamped = points
+  for node in 0..size {
+    invariant points.size == size
+    invariant every n, point in unclamped {
+      identical(
+        points[n],
+        if n < node and n != skeleton.root { within_range(point) } else { point },
+      )
+    }
+
+    if node != skeleton.root { points[node] = within_range(points[node]) }
+  }
+
   Chain { skeleton, joints, frames, points }
 }
 
 // Returns the chain by its lengths, bends and twists. Each step comes after the one that it leaves.
 pub fn Chain.shape(self) -> Shape {
+  claim result.is_tree() and are_links(result.closures, @points.size) and @is_described_by(result)
+  claim every at, step in result.steps {
+    step.from == @root() or result.steps[..at].any(earlier => earlier.to == step.from)
+  }
+
   root = @root()
-  Shape {
-    steps: @skeleton.order.filter_map(node => @step(node)),
+  shape = Shape {
+    steps: @skeleton.order[1..].map(node => @step(node) else panic("only the root has no step")),
     closures: @skeleton.closures(),
     root,
     origin: @points[root],
     heading: @frames[root].heading,
     side: @frames[root].side,
   }
+
+  proof steps_in_order_make_a_tree(self, shape)
+  shape
 }
 
 // Returns the step that leads to a node, or none for the root or a number that isn't a node.
 pub fn Chain.step(self, node: Int) -> Step? {
+  claim (result is not none) == (0 <= node < @points.size and node != @root())
+  claim if result is some(step) {
+    Joint { length, bend, twist } = @joints[node]
+    @link_to(node) is some((from, to)) and identical(step, Step { from, to, length, bend, twist })
+  }
+
   parent = try @skeleton.parents.get(node)
   Joint { length, bend, twist } = @joints[node]
   Step { from: try parent, to: node, length, bend, twist }

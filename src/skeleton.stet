@@ -134,6 +134,11 @@ pub fn Skeleton.close_rings(edit self, closures: [Link]) {
 
 // The links that no node hangs by.
 pub fn Skeleton.closures(self) -> List<Link> {
+  claim are_links(result, @parents.size)
+  claim every a: Int, b: Int {
+    joins(result, a, b) == (joins(@links, a, b) and @parents[a] != b and @parents[b] != a)
+  }
+
   @links.filter(((a, b)) => @parents[a] != b and @parents[b] != a)
 }
 

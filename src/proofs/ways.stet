@@ -116,3 +116,17 @@ proof fn way_down_is_way(parents: [Int?], ranks: [Int], links: [Link], root: Int
 
   if parents[node] is some(parent) { way_down_is_way(parents, ranks, links, root, parent) }
 }
+
+// Any links that join each node to its parent connect them all.
+pub proof fn is_network_of_parents(skeleton: Skeleton, links: [Link]) {
+  require are_links(links, skeleton.parents.size)
+  require every node, above in skeleton.parents {
+    if above is some(parent) { joins(links, node, parent) }
+  }
+
+  claim is_network(skeleton.parents.size, skeleton.root, links)
+
+  prove every node in 0..skeleton.parents.size { is_connected(links, skeleton.root, node) } by {
+    parents_lead_to_root(skeleton.parents, skeleton.ranks, links, skeleton.root, node)
+  }
+}
