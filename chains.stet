@@ -22,8 +22,8 @@ import ./src/place { Place, is_in_range, within_range }
 import ./src/problem
 import ./src/segment { Segment }
 import ./src/skeleton {
-  Skeleton, are_links, is_link, is_network, is_network_of_parents, is_way, joins,
-  root_side_is_not_beyond,
+  Skeleton, are_distant, are_links, distance_is_mutual, is_link, is_network, is_network_of_parents,
+  is_way, joins, root_side_is_not_beyond,
 }
 
 pub type Point = vectors.Vec3<F64>

@@ -32,6 +32,8 @@ pub fn Chain.apply(edit self, change: Edit, clearance: Clearance) -> List<Clash>
     @is_edit_of(old self, change) and @carries_out(old self, change)
   }
 
+  claim if succeeds { @are_clashes(result, clearance) and is_closest_first(result) }
+
   clearance.check()
   hinge = @hinge(change)
   @apply_ignoring_clashes(change)

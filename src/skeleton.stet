@@ -1,6 +1,6 @@
 // Which nodes are linked, and which node each one hangs from. It knows nothing of positions.
 
-part proofs/rings, proofs/ways
+part proofs/nearby, proofs/rings, proofs/ways
 
 import ./problem { Problem }
 
@@ -282,12 +282,30 @@ pub fn Skeleton.branch(self, top: Int) -> List<Bool> {
 // Sets `marks` to `mark` at each node that's fewer than `hops` links from either end of a link.
 // Giving each call a mark of its own saves clearing the list in between.
 pub fn Skeleton.mark_around(self, link: Link, hops: Int, edit marks: [Int], mark: Int) {
+  proved require is_link(link, @parents.size) and hops >= 1
+  proved require marks.size == @parents.size and not marks.has(mark)
+  claim marks.size == old marks.size
+  claim every node, before in old marks {
+    marks[node] == if is_within(@links, link, hops, node) { mark } else { before }
+  }
+
   marks[link.0] = mark
   marks[link.1] = mark
   var queue: List<(Int, Int)> = [(link.0, 1), (link.1, 1)], done = 0
+  proof ends_are_within(@links, link)
   while queue.get(done) is some((node, next_hops)) and next_hops < hops {
-    for next in @neighbors[node] {
+    invariant 0 <= done <= queue.size and @is_spread(queue, done, link, hops)
+    invariant are_marked(queue, marks, old marks, mark)
+    decreases @parents.size - done
+
+    proof pigeonhole_in_range(queue, entry => entry.0, 0, @parents.size)
+    for at, next in @neighbors[node] {
+      invariant done < queue.size and queue[done] == (node, next_hops)
+      invariant @is_spread(queue, done, link, hops) and are_marked(queue, marks, old marks, mark)
+      invariant every seen in @neighbors[node][..at] { is_queued(queue, seen, next_hops + 1) }
+
       if marks[next] != mark {
+        proof one_link_further(@links, link, next_hops, node, next)
         marks[next] = mark
         queue.push((next, next_hops + 1))
       }
@@ -295,6 +313,8 @@ pub fn Skeleton.mark_around(self, link: Link, hops: Int, edit marks: [Int], mark
 
     done += 1
   }
+
+  proof queue_has_all_within(self, queue, done, link, hops)
 }
 
 // Adds a link, unless its two nodes are linked already.
@@ -331,6 +351,9 @@ pub spec fn is_hop(links: [Link], a: Int, b: Int, avoided: Link) -> Bool {
   joins(links, a, b) and (a, b) != avoided and (b, a) != avoided
 }
 
+// No link joins a node to itself, so a way that avoids this one may use any.
+pub const no_link: Link = (0, 0)
+
 // Whether some nodes lead from `start` to `end` along links, without using `avoided`.
 pub spec fn is_way(nodes: [Int], start: Int, end: Int, links: [Link], avoided: Link) -> Bool {
   nodes.size > 0
@@ -346,6 +369,20 @@ pub spec fn no_way_is_shorter(size: Int, links: [Link], link: Link) -> Bool {
       way.size >= size
     }
   }
+}
+
+// Whether a way of fewer than `hops` links leads from either end of a link to a node.
+pub spec fn is_within(links: [Link], link: Link, hops: Int, node: Int) -> Bool {
+  any way: List<Int> {
+    0 < way.size <= hops
+      and (way[0] == link.0 or way[0] == link.1)
+      and is_way(way, way[0], node, links, no_link)
+  }
+}
+
+// Whether every way from one link to another has at least `count` links.
+pub spec fn are_distant(links: [Link], first: Link, second: Link, count: Int) -> Bool {
+  not is_within(links, first, count, second.0) and not is_within(links, first, count, second.1)
 }
 
 // Whether `hinge` is the only link that may lead out of a group of nodes.
@@ -371,9 +408,8 @@ pub spec fn are_links(links: [Link], size: Int) -> Bool {
   every link in links { is_link(link, size) }
 }
 
-// No link joins a node to itself, so this way avoids none.
 pub spec fn is_connected(links: [Link], root: Int, node: Int) -> Bool {
-  any way: List<Int> { is_way(way, root, node, links, (root, root)) }
+  any way: List<Int> { is_way(way, root, node, links, no_link) }
 }
 
 // Whether some links join a number of nodes into one piece, and the root is one of those nodes.

@@ -69,11 +69,11 @@ spec fn is_search(
 }
 
 proof fn is_cut_off(group: [Int], links: [Link], root: Int, node: Int) {
-  require is_closed(group, links, (root, root)), group.has(root), not group.has(node)
+  require is_closed(group, links, no_link), group.has(root), not group.has(node)
   claim not is_connected(links, root, node)
 
-  prove every way: List<Int> { not is_way(way, root, node, links, (root, root)) } by {
-    stays_on_one_side(way, group, links, (root, root))
+  prove every way: List<Int> { not is_way(way, root, node, links, no_link) } by {
+    stays_on_one_side(way, group, links, no_link)
   }
 }
 
@@ -90,7 +90,7 @@ proof fn parents_lead_to_root(parents: [Int?], ranks: [Int], links: [Link], root
 }
 
 proof fn has_way(way: [Int], links: [Link], root: Int, node: Int) {
-  require is_way(way, root, node, links, (root, root)), way.size <= 1 << 48
+  require is_way(way, root, node, links, no_link), way.size <= 1 << 48
   require every n in way { 0 <= n <= 1 << 48 }
   claim is_connected(links, root, node)
 }
@@ -112,7 +112,7 @@ proof fn way_down_is_way(parents: [Int?], ranks: [Int], links: [Link], root: Int
   }
 
   decreases ranks[node]
-  claim is_way(way_down(parents, ranks, node), root, node, links, (root, root))
+  claim is_way(way_down(parents, ranks, node), root, node, links, no_link)
 
   if parents[node] is some(parent) { way_down_is_way(parents, ranks, links, root, parent) }
 }
