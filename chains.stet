@@ -23,7 +23,7 @@ import ./src/problem
 import ./src/segment { Segment }
 import ./src/skeleton {
   Skeleton, are_distant, are_links, distance_is_mutual, is_link, is_network, is_network_of_parents,
-  is_way, joins, root_side_is_not_beyond,
+  is_way, joins, only_hinge_leads_beyond, root_side_is_not_beyond,
 }
 
 pub type Point = vectors.Vec3<F64>

@@ -18,17 +18,26 @@ pub data Clash { first: Link, second: Link, distance: F64 }
 pub fn Chain.clashes(self, clearance: Clearance) -> List<Clash> fails Problem {
   claim succeeds == clearance.is_valid()
   claim if succeeds { @are_clashes(result, clearance) and is_closest_first(result) }
+  claim if succeeds {
+    every j, second in @links() {
+      every first in @links()[..j] {
+        if @is_too_close(first, second, clearance) { has_clash(result, first, second) }
+      }
+    }
+  }
 
   clearance.check()
   all = List.filled_by(@links().size, index => index)
+  prove every j in 0..all.size { all[j] == j and all.has(j) }
   closest_first(@clashes_between(all, all, clearance, (a, b) => a < b))
 }
 
 // Returns the clashes whose links aren't both on the same side of a hinge. An edit there can't
 // change the distance between any others.
-fn Chain.clashes_across(self, far: Int, clearance: Clearance) -> List<Clash> {
-  proved require clearance.is_valid()
+fn Chain.clashes_across(self, near: Int, far: Int, clearance: Clearance) -> List<Clash> {
+  proved require clearance.is_valid() and @skeleton.is_only_way(near, far)
   claim @are_clashes(result, clearance) and is_closest_first(result)
+  claim @are_all_across(result, far, clearance)
 
   is_beyond = @skeleton.branch(far)
   var rooted = List<Int>(), hinge = List<Int>(), beyond = List<Int>()
@@ -36,6 +45,11 @@ fn Chain.clashes_across(self, far: Int, clearance: Clearance) -> List<Clash> {
     invariant are_positions(rooted, index)
       and are_positions(beyond, index)
       and are_positions(hinge, index)
+    invariant every at, link in @links() {
+      rooted.has(at) == (at < index and not is_beyond[link.0] and not is_beyond[link.1])
+        and beyond.has(at) == (at < index and is_beyond[link.0] and is_beyond[link.1])
+        and hinge.has(at) == (at < index and is_beyond[link.0] != is_beyond[link.1])
+    }
 
     match (is_beyond[a], is_beyond[b]) {
       (false, false) => rooted.push(index)
@@ -44,11 +58,34 @@ fn Chain.clashes_across(self, far: Int, clearance: Clearance) -> List<Clash> {
     }
   }
 
+  prove every a in hinge {
+    every b in hinge { a == b }
+  }
+
   (more, fewer) = if rooted.size > beyond.size { (rooted, beyond) } else { (beyond, rooted) }
-  closest_first(
-    @clashes_between(more, fewer + hinge, clearance, (_, _) => true)
-      + @clashes_between(fewer, hinge, clearance, (_, _) => true)
-  )
+  found = @clashes_between(more, fewer + hinge, clearance, (_, _) => true)
+    + @clashes_between(fewer, hinge, clearance, (_, _) => true)
+  prove every a in more {
+    every b in fewer { @is_covered(found, a, b, clearance) }
+  }
+
+  prove every a in more {
+    every b in hinge { @is_covered(found, a, b, clearance) }
+  }
+
+  prove every a in fewer {
+    every b in hinge { @is_covered(found, a, b, clearance) }
+  }
+
+  prove every j, second in @links() {
+    every i, first in @links()[..j] {
+      if @is_across(first, second, far) { @is_covered(found, i, j, clearance) }
+    }
+  }
+
+  prove @are_all_across(found, far, clearance)
+
+  closest_first(found)
 }
 
 fn Clearance.check(self) {
@@ -67,6 +104,12 @@ fn Chain.clashes_between(
   proved require clearance.is_valid() and are_positions(probes, @links().size)
   proved require every target in targets { 0 <= target < @links().size }
   claim @are_clashes(result, clearance)
+  claim every clash in result { @is_between(clash, probes, targets) }
+  claim every probe in probes {
+    every target in targets {
+      if is_wanted(probe, target) { @is_covered(result, probe, target, clearance) }
+    }
+  }
 
   links = @links()
   tree = bvh.new(targets.map(target => @box(links[target])))
@@ -74,13 +117,31 @@ fn Chain.clashes_between(
   for at, probe in probes {
     invariant @are_clashes(clashes, clearance) and next_to.size == @points.size
     invariant every mark in next_to { mark == -1 or probes[..at].has(mark) }
+    invariant every clash in clashes { @is_between(clash, probes, targets) }
+    invariant every done in probes[..at] {
+      every target in targets {
+        if is_wanted(done, target) { @is_covered(clashes, done, target, clearance) }
+      }
+    }
 
     tree.query_box(@box(links[probe]).expand(clearance.gap), edit hits)
+    prove every index, target in targets {
+      if @reaches(links[probe], links[target], clearance.gap) { hits.has(index) }
+    }
+
     if hits.is_empty() { continue }
 
     @skeleton.mark_around(links[probe], clearance.links_between, edit next_to, probe)
-    for hit in hits {
+    spec earlier = clashes
+    for seen, hit in hits {
       invariant @are_clashes(clashes, clearance)
+      invariant every clash in clashes { @is_between(clash, probes, targets) }
+      invariant every clash in earlier { has_clash(clashes, clash.first, clash.second) }
+      invariant every index in hits[..seen] {
+        if is_wanted(probe, targets[index]) {
+          @is_covered(clashes, probe, targets[index], clearance)
+        }
+      }
 
       target = targets[hit]
       proof distance_is_mutual(links, links[probe], links[target], clearance.links_between)
@@ -133,6 +194,73 @@ pub spec fn Chain.are_clashes(self, clashes: [Clash], clearance: Clearance) -> B
 
 pub spec fn is_closest_first(clashes: [Clash]) -> Bool {
   every i in 1..clashes.size { clashes[i - 1].distance <= clashes[i].distance }
+}
+
+pub spec fn has_clash(clashes: [Clash], first: Link, second: Link) -> Bool {
+  any clash in clashes { clash.first == first and clash.second == second }
+}
+
+// Whether two distant links are nearer than the gap. But for rounding, it would follow that their
+// boxes reach each other.
+pub spec fn Chain.is_too_close(self, first: Link, second: Link, clearance: Clearance) -> Bool {
+  is_link(first, @points.size)
+    and is_link(second, @points.size)
+    and are_distant(@links(), first, second, clearance.links_between)
+    and @distance(first, second) < clearance.gap
+    and @reaches(first, second, clearance.gap)
+    and @reaches(second, first, clearance.gap)
+}
+
+// Whether the box around one link meets that around another, once it's widened by the gap.
+spec fn Chain.reaches(self, from: Link, to: Link, gap: F64) -> Bool {
+  opaque
+
+  require is_link(from, @points.size), is_link(to, @points.size)
+
+  (wide, box) = (@box(from).expand(gap), @box(to))
+  is_solid(wide) and is_solid(box) and wide.intersects(box)
+}
+
+spec fn is_solid(box: Bounds<F64>) -> Bool {
+  box.low.x <= box.high.x and box.low.y <= box.high.y and box.low.z <= box.high.z
+}
+
+// Whether two links have ends on both sides of the step to `far`.
+pub spec fn Chain.is_across(self, first: Link, second: Link, far: Int) -> Bool {
+  side = @skeleton.hangs_from(first.0, far)
+  @skeleton.hangs_from(first.1, far) != side
+    or @skeleton.hangs_from(second.0, far) != side
+    or @skeleton.hangs_from(second.1, far) != side
+}
+
+// Whether these clashes are all across the step to `far`, and none that is has been left out.
+pub spec fn Chain.are_all_across(self, clashes: [Clash], far: Int, clearance: Clearance) -> Bool {
+  (every clash in clashes { @is_across(clash.first, clash.second, far) })
+    and every j, second in @links() {
+      every first in @links()[..j] {
+        if @is_across(first, second, far) and @is_too_close(first, second, clearance) {
+          has_clash(clashes, first, second)
+        }
+      }
+    }
+}
+
+// Whether the links at two positions are listed if they're too close.
+spec fn Chain.is_covered(self, clashes: [Clash], a: Int, b: Int, clearance: Clearance) -> Bool {
+  0 <= a < @links().size and 0 <= b < @links().size and {
+    (first, second) = (@links()[min(a, b)], @links()[max(a, b)])
+    if @is_too_close(first, second, clearance) { has_clash(clashes, first, second) } else { true }
+  }
+}
+
+spec fn Chain.is_between(self, clash: Clash, probes: [Int], targets: [Int]) -> Bool {
+  any a in probes {
+    any b in targets {
+      0 <= a < @links().size
+        and 0 <= b < @links().size
+        and (clash.first, clash.second) == (@links()[min(a, b)], @links()[max(a, b)])
+    }
+  }
 }
 
 // Whether these are different positions in a list of this size.

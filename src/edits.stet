@@ -33,11 +33,18 @@ pub fn Chain.apply(edit self, change: Edit, clearance: Clearance) -> List<Clash>
   }
 
   claim if succeeds { @are_clashes(result, clearance) and is_closest_first(result) }
+  claim if succeeds {
+    if (old self).outward_hinge(change) is some((_, far)) {
+      @are_all_across(result, far, clearance)
+    } else {
+      result.is_empty()
+    }
+  }
 
   clearance.check()
   hinge = @hinge(change)
   @apply_ignoring_clashes(change)
-  if hinge is some((_, far)) { @clashes_across(far, clearance) } else { [] }
+  if hinge is some((near, far)) { @clashes_across(near, far, clearance) } else { [] }
 }
 
 // Like `apply`, but it only takes time in proportion to what moves.
@@ -54,12 +61,18 @@ pub fn Chain.apply_ignoring_clashes(edit self, change: Edit) fails Problem {
     @is_edit_of(old self, change) and @carries_out(old self, change)
   }
 
+  // No link is pulled apart, since only the hinge joins what hangs from it to the rest.
+  claim if succeeds and (old self).outward_hinge(change) is some((near, far)) {
+    @skeleton.is_only_way(near, far)
+  }
+
   if @hinge(change) is some((near, far)) and @skeleton.ring_through(near, far) is some(ring) {
     fail Problem.in_ring(ring)
   }
 
   moves = @moves(change)
   proof root_side_is_not_moved(self, change)
+  proof hinge_is_only_way(self, change)
   for at, move in moves {
     invariant identical(@skeleton, old @skeleton)
     invariant @joints.size == @frames.size == @points.size == @skeleton.parents.size

@@ -271,8 +271,16 @@ fn trail(
 
 // Says for each node whether it's `top` or hangs from it.
 pub fn Skeleton.branch(self, top: Int) -> List<Bool> {
+  claim result.size == @parents.size
+    and every node, is_in in result { is_in == @hangs_from(node, top) }
+
   var is_in = List.filled(@parents.size, false)
-  for node in @order {
+  for at, node in @order {
+    invariant is_in.size == @parents.size
+    invariant every n, rank in @ranks {
+      if rank < at { is_in[n] == @hangs_from(n, top) }
+    }
+
     is_in[node] = node == top or (@parents[node] is some(parent) and is_in[parent])
   }
 
@@ -389,6 +397,23 @@ pub spec fn are_distant(links: [Link], first: Link, second: Link, count: Int) ->
 pub spec fn is_closed(group: [Int], links: [Link], hinge: Link) -> Bool {
   every a: Int, b: Int {
     if group.has(a) and is_hop(links, a, b, hinge) { group.has(b) }
+  }
+}
+
+// Whether a node is `top`, or its parents lead there.
+pub spec fn Skeleton.hangs_from(self, node: Int, top: Int) -> Bool {
+  decreases @ranks.get(node) else 0
+
+  node == top
+    or (0 <= node < @parents.size and @parents[node] is some(parent) and @hangs_from(parent, top))
+}
+
+// Whether no other link joins the nodes that hang from `far` to the rest.
+pub spec fn Skeleton.is_only_way(self, near: Int, far: Int) -> Bool {
+  every link in @links {
+    if @hangs_from(link.0, far) != @hangs_from(link.1, far) {
+      link == (near, far) or link == (far, near)
+    }
   }
 }
 

@@ -122,3 +122,15 @@ proof fn root_side_is_not_moved(chain: Chain, change: Edit) {
     }
   }
 }
+
+proof fn hinge_is_only_way(chain: Chain, change: Edit) {
+  require if chain.outward_hinge(change) is some(hinge) {
+    joins(chain.skeleton.links, hinge.0, hinge.1) and not chain.skeleton.is_beyond(hinge, hinge.0)
+  }
+
+  claim if chain.outward_hinge(change) is some((near, far)) {
+    chain.skeleton.is_only_way(near, far)
+  }
+
+  if chain.outward_hinge(change) is some(hinge) { only_hinge_leads_beyond(chain.skeleton, hinge) }
+}

@@ -39,6 +39,29 @@ proof fn root_is_not_beyond(skeleton: Skeleton, hinge: Link, node: Int) {
   if skeleton.parents[node] is some(parent) { root_is_not_beyond(skeleton, hinge, parent) }
 }
 
+// If a hinge isn't in a ring, what's beyond it is just what hangs from its far end.
+pub proof fn only_hinge_leads_beyond(skeleton: Skeleton, hinge: Link) {
+  require joins(skeleton.links, hinge.0, hinge.1), skeleton.parents[hinge.0] != hinge.1
+  require not skeleton.is_beyond(hinge, hinge.0)
+  claim skeleton.is_only_way(hinge.0, hinge.1)
+
+  root_is_not_beyond(skeleton, hinge, hinge.0)
+  prove every node in 0..skeleton.parents.size {
+    skeleton.hangs_from(node, hinge.1) == skeleton.is_beyond(hinge, node)
+  } by {
+    hangs_if_beyond(skeleton, hinge, node)
+  }
+}
+
+proof fn hangs_if_beyond(skeleton: Skeleton, hinge: Link, node: Int) {
+  require joins(skeleton.links, hinge.0, hinge.1), skeleton.parents[hinge.0] != hinge.1
+  require 0 <= node < skeleton.parents.size, not skeleton.is_beyond(hinge, skeleton.root)
+  decreases skeleton.ranks[node]
+  claim skeleton.hangs_from(node, hinge.1) == skeleton.is_beyond(hinge, node)
+
+  if skeleton.parents[node] is some(parent) { hangs_if_beyond(skeleton, hinge, parent) }
+}
+
 // Whether a search from the root has recorded each node that it reached just once, after its
 // parent.
 spec fn is_search(
