@@ -5,6 +5,9 @@
 
 pub module
 
+must only panic explicitly
+must terminate
+
 part src/clashes
 part src/edit_rules
 part src/edits
@@ -74,6 +77,7 @@ const no_joint = Joint { length: 0.0, bend: 0.0, twist: 0.0 }
 // Measures connected points. The links may come in any order and either way round, and may close
 // rings. Edits hold the root's side still.
 pub fn Chain.from_points(points: [Point], links: [Link], root: Int = 0) -> Chain fails Problem {
+  claim never panics except [Frame.fitting]
   claim succeeds
     == (is_network(points.size, root, links) and every point in points { is_in_range(point) })
   claim if succeeds {
@@ -106,6 +110,7 @@ pub fn Chain.from_points(points: [Point], links: [Link], root: Int = 0) -> Chain
 
 // Works out where each node of a shape is.
 pub fn Chain.from_shape(shape: Shape) -> Chain fails Problem {
+  claim never panics
   claim if succeeds { shape.is_valid() and result.keeps(shape) }
   claim if succeeds {
     any places: List<Place> { shape.leads_to(places) and result.is_at(places) }
@@ -233,6 +238,7 @@ fn Chain.placed(take skeleton: Skeleton, take joints: List<Joint>, start: Place)
 
 // Returns the chain by its lengths, bends and twists. Each step comes after the one that it leaves.
 pub fn Chain.shape(self) -> Shape {
+  claim never panics
   claim result.is_tree() and are_links(result.closures, @points.size) and @is_described_by(result)
   claim every at, step in result.steps {
     step.from == @root() or result.steps[..at].any(earlier => earlier.to == step.from)
@@ -240,7 +246,7 @@ pub fn Chain.shape(self) -> Shape {
 
   root = @root()
   shape = Shape {
-    steps: @skeleton.order[1..].map(node => @step(node) else panic("only the root has no step")),
+    steps: @skeleton.order[1..].filter_map(node => @step(node)),
     closures: @skeleton.closures(),
     root,
     origin: @points[root],
@@ -254,6 +260,7 @@ pub fn Chain.shape(self) -> Shape {
 
 // Returns the step that leads to a node, or none for the root or a number that isn't a node.
 pub fn Chain.step(self, node: Int) -> Step? {
+  claim never panics
   claim (result is not none) == (0 <= node < @points.size and node != @root())
   claim if result is some(step) {
     Joint { length, bend, twist } = @joints[node]
@@ -273,6 +280,7 @@ pub fn Chain.links(self) -> [Link] { @skeleton.links }
 // Returns the nodes of a smallest ring that a link is in, or none if it isn't in one. They run from
 // one end of the link the long way round to the other.
 pub fn Chain.ring_through(self, link: Link) -> List<Int>? fails Problem {
+  claim never panics
   claim fails == not joins(@links(), link.0, link.1)
   claim if succeeds {
     if result is some(ring) { @is_smallest_ring(ring, link) } else { not @is_in_ring(link) }

@@ -16,6 +16,7 @@ pub data Clash { first: Link, second: Link, distance: F64 }
 
 // Returns every clash in the chain, closest first.
 pub fn Chain.clashes(self, clearance: Clearance) -> List<Clash> fails Problem {
+  claim never panics except ["deep recursion"]  // The tree of boxes is built by recursion.
   claim succeeds == clearance.is_valid()
   claim if succeeds { @are_clashes(result, clearance) and is_closest_first(result) }
   claim if succeeds {
@@ -165,14 +166,22 @@ fn closest_first(clashes: [Clash]) -> List<Clash> {
 }
 
 fn Chain.distance(self, first: Link, second: Link) -> F64 {
+  proved require is_link(first, @points.size) and is_link(second, @points.size)
+  claim never panics
+
   @segment(first).distance_to(@segment(second))
 }
 
 fn Chain.segment(self, link: Link) -> Segment {
+  proved require is_link(link, @points.size)
+
   Segment { start: @points[link.0], end: @points[link.1] }
 }
 
 fn Chain.box(self, link: Link) -> Bounds<F64> {
+  proved require is_link(link, @points.size)
+  claim never panics
+
   Bounds.from_points([@points[link.0], @points[link.1]])
 }
 

@@ -20,6 +20,7 @@ data Move { node: Int, joint: Joint, place: Place }
 // Makes an edit, or fails and changes nothing. Returns the clashes that there now are between the
 // root's side, the hinge and what's beyond it, closest first. A clash doesn't stop the edit.
 pub fn Chain.apply(edit self, change: Edit, clearance: Clearance) -> List<Clash> fails Problem {
+  claim never panics except ["deep recursion"]  // As in `clashes`.
   claim succeeds == (clearance.is_valid() and (old self).accepts(change))
   claim if clearance.is_valid() and (old self).is_at_ring(change) { fails Problem.in_ring(_) }
   claim if fails Problem.in_ring(ring) {
@@ -49,6 +50,7 @@ pub fn Chain.apply(edit self, change: Edit, clearance: Clearance) -> List<Clash>
 
 // Like `apply`, but it only takes time in proportion to what moves.
 pub fn Chain.apply_ignoring_clashes(edit self, change: Edit) fails Problem {
+  claim never panics
   claim succeeds == (old self).accepts(change)
   claim if (old self).is_at_ring(change) { fails Problem.in_ring(_) }
   claim if fails Problem.in_ring(ring) {
@@ -136,6 +138,7 @@ fn Chain.moves(self, change: Edit) -> List<Move> {
       invariant done < moves.size and moves[done].node == node and @are_planned(change, moves)
       invariant @has_moves_up_to(change, moves, done, @skeleton.neighbors[node][..at])
 
+      prove joins(@skeleton.links, node, child)
       if @skeleton.parents[child] == node {
         prove @is_moved(change, child) and not @is_changed(change, child)
         prove identical(@place_after(change, child), next_place(place, @joints[child]))
@@ -218,7 +221,11 @@ inline fn Chain.swing(self, pivot: Int, twist_of: fn(Int) -> F64) -> List<Move> 
   moves
 }
 
-fn Chain.place(self, node: Int) -> Place { Place { frame: @frames[node], point: @points[node] } }
+fn Chain.place(self, node: Int) -> Place {
+  proved require 0 <= node < @points.size
+
+  Place { frame: @frames[node], point: @points[node] }
+}
 
 // Places a node, given the place of its parent.
 fn placed(node: Int, joint: Joint, parent: Place) -> Move {

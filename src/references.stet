@@ -15,6 +15,8 @@ pub data References { length_from: Reference, bend_from: Reference, twist_from: 
 // Stand-ins are used next to the root, after a link that has no length or a straight one that has
 // been twisted, and where the three ancestors are too nearly in line to measure a twist from.
 pub fn Chain.references(self) -> List<References?> {
+  claim never panics
+
   // Stand-ins are as far off as the longest link. A node's own link may be so short that they'd be
   // lost in the rounding of its coordinates.
   longest = @joints.max_by(joint => joint.length) else panic("a chain has a root")
@@ -24,6 +26,9 @@ pub fn Chain.references(self) -> List<References?> {
   // For each node, the nearest ancestor that's off the line of its link.
   var off_line = List<Int?>.filled(@points.size, none)
   for node in @skeleton.order {
+    invariant references.size == off_line.size == @points.size
+    invariant every ancestor in off_line { @is_node_or_none(ancestor) }
+
     parent = @skeleton.parents[node] else continue
     chosen = @references_from(parent, off_line[parent], reach)
     off_line[node] = if @joints[node].is_bent() { chosen.bend_from.node } else { off_line[parent] }
@@ -34,6 +39,9 @@ pub fn Chain.references(self) -> List<References?> {
 }
 
 fn Chain.references_from(self, parent: Int, off_line: Int?, reach: F64) -> References {
+  proved require 0 <= parent < @points.size and @is_node_or_none(off_line)
+  claim result.length_from.node == parent and @is_node_or_none(result.bend_from.node)
+
   (frame, corner) = (@frames[parent], @points[parent])
   bend_from = if @skeleton.parents[parent] is some(behind)
       and frame.has_behind(@points[behind] - corner) {
@@ -52,4 +60,12 @@ fn Chain.references_from(self, parent: Int, off_line: Int?, reach: F64) -> Refer
   References { length_from: @reference_to(parent), bend_from, twist_from }
 }
 
-fn Chain.reference_to(self, node: Int) -> Reference { Reference { node, point: @points[node] } }
+fn Chain.reference_to(self, node: Int) -> Reference {
+  proved require 0 <= node < @points.size
+
+  Reference { node, point: @points[node] }
+}
+
+spec fn Chain.is_node_or_none(self, node: Int?) -> Bool {
+  if node is some(number) { 0 <= number < @points.size } else { true }
+}

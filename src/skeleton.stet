@@ -347,6 +347,8 @@ fn connect(edit neighbors: List<List<Int>>, edit links: List<Link>, link: Link) 
 
 // Searches the shorter list, so that a hub with many spokes stays cheap.
 fn are_linked(neighbors: [List<Int>], a: Int, b: Int) -> Bool {
+  proved require 0 <= a < neighbors.size and 0 <= b < neighbors.size
+
   if neighbors[a].size <= neighbors[b].size { neighbors[a].has(b) } else { neighbors[b].has(a) }
 }
 
