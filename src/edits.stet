@@ -125,14 +125,13 @@ fn Chain.moves(self, change: Edit) -> List<Move> {
     }
   }
 
-  var moves = @first_moves(change), done = 0
+  var moves = @first_moves(change)
   proof pivot_is_not_moved(self, change)
-  while done < moves.size {
+  for done in 0..@points.size {
     invariant 0 <= done <= moves.size and @are_planned(change, moves)
     invariant @has_moves_up_to(change, moves, done, [])
-    decreases @points.size - done
 
-    proof pigeonhole_in_range(moves, move => move.node, 0, @points.size)
+    if done == moves.size { break }
     Move { node, place, .. } = moves[done]
     for at, child in @skeleton.neighbors[node] {
       invariant done < moves.size and moves[done].node == node and @are_planned(change, moves)
@@ -146,10 +145,9 @@ fn Chain.moves(self, change: Edit) -> List<Move> {
         moves.push(placed(child, @joints[child], place))
       }
     }
-
-    done += 1
   }
 
+  proof pigeonhole_in_range(moves, move => move.node, 0, @points.size)
   prove every node in 0..@points.size {
     if @is_moved(change, node) { has_move(moves, node) }
   } by {

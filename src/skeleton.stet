@@ -1,4 +1,7 @@
 // Which nodes are linked, and which node each one hangs from. It knows nothing of positions.
+//
+// A search takes each node once at most, so its loop counts up to the number of nodes. The claims
+// show that this never cuts one short.
 
 part proofs/nearby, proofs/rings, proofs/ways
 
@@ -78,17 +81,15 @@ fn search_from(root: Int, neighbors: [List<Int>]) -> Search {
   }
 
   size = neighbors.size
-  var parents = List<Int?>.filled(size, none), order: List<Int> = [root], done = 0
+  var parents = List<Int?>.filled(size, none), order: List<Int> = [root]
   var ranks: ProofOnly<List<Int>> = proof_only(range_list(0, size).map(_ => 0))
-  while done < order.size {
+  for done in 0..size {
     invariant is_search(parents, order, ranks, root, neighbors) and 0 <= done <= order.size
     invariant every n in order[..done] {
       every m in neighbors[n] { m == root or parents[m] is not none }
     }
 
-    decreases size - done
-
-    node = order[done]
+    node = order.get(done) else break
     for at, next in neighbors[node] {
       invariant is_search(parents, order, ranks, root, neighbors)
       invariant done < order.size and order[done] == node
@@ -104,8 +105,6 @@ fn search_from(root: Int, neighbors: [List<Int>]) -> Search {
         order.push(next)
       }
     }
-
-    done += 1
   }
 
   Search { parents, order, ranks }
@@ -180,9 +179,9 @@ pub fn Skeleton.ring_through(self, near: Int, far: Int) -> List<Int>? {
     }
   }
 
-  var came_from = Map.of_pairs([(far, far)]), queue: List<Int> = [far], done = 0
+  var came_from = Map.of_pairs([(far, far)]), queue: List<Int> = [far]
   var depths: ProofOnly<List<Int>> = proof_only(@ranks.map(_ => 0))
-  while done < queue.size {
+  for done in 0..@neighbors.size {
     invariant 0 <= done <= queue.size and not came_from.has(near)
     invariant leads_back(came_from, depths, @links, (near, far))
     invariant @is_queue_of(came_from, queue, depths, done)
@@ -190,10 +189,7 @@ pub fn Skeleton.ring_through(self, near: Int, far: Int) -> List<Int>? {
       are_reached(@neighbors[n], n, came_from, depths, (near, far))
     }
 
-    decreases @neighbors.size - done
-
-    proof pigeonhole_in_range(queue, n => n, 0, @neighbors.size)
-    node = queue[done]
+    node = queue.get(done) else break
     for at, next in @neighbors[node] {
       invariant done < queue.size and queue[done] == node and not came_from.has(near)
       invariant leads_back(came_from, depths, @links, (near, far))
@@ -214,10 +210,9 @@ pub fn Skeleton.ring_through(self, near: Int, far: Int) -> List<Int>? {
       depths = proof_only(depths.with_item_at(next, depths[node] + 1))
       queue.push(next)
     }
-
-    done += 1
   }
 
+  proof pigeonhole_in_range(queue, n => n, 0, @neighbors.size)
   prove is_closed(queue, @links, (near, far))
   prove every way: List<Int> {
     not is_way(way, near, far, @links, (near, far))
@@ -247,8 +242,8 @@ fn trail(
   }
 
   var nodes: List<Int> = [end, last], node = last
-  while node != start {
-    invariant nodes.size >= 2
+  for steps in 0..came_from.size {
+    invariant nodes.size == steps + 2
       and nodes[0] == end
       and nodes[1] == last
       and nodes[nodes.size - 1] == node
@@ -260,8 +255,7 @@ fn trail(
       nodes[i - 1] != start and came_from.get(nodes[i - 1]) == nodes[i]
     }
 
-    decreases depths[node]
-
+    if node == start { break }
     node = came_from.get(node) else panic("the search reached each node from another")
     nodes.push(node)
   }
@@ -299,14 +293,17 @@ pub fn Skeleton.mark_around(self, link: Link, hops: Int, edit marks: [Int], mark
 
   marks[link.0] = mark
   marks[link.1] = mark
-  var queue: List<(Int, Int)> = [(link.0, 1), (link.1, 1)], done = 0
+  var queue: List<(Int, Int)> = [(link.0, 1), (link.1, 1)]
+  spec var spread = 0
   proof ends_are_within(@links, link)
-  while queue.get(done) is some((node, next_hops)) and next_hops < hops {
-    invariant 0 <= done <= queue.size and @is_spread(queue, done, link, hops)
+  for done in 0..@parents.size {
+    invariant spread == done and done <= queue.size and @is_spread(queue, done, link, hops)
     invariant are_marked(queue, marks, old marks, mark)
-    decreases @parents.size - done
 
-    proof pigeonhole_in_range(queue, entry => entry.0, 0, @parents.size)
+    (node, next_hops) = queue.get(done) else break
+    if next_hops >= hops { break }
+
+    prove 0 <= node < @neighbors.size and next_hops < @parents.size
     for at, next in @neighbors[node] {
       invariant done < queue.size and queue[done] == (node, next_hops)
       invariant @is_spread(queue, done, link, hops) and are_marked(queue, marks, old marks, mark)
@@ -319,10 +316,11 @@ pub fn Skeleton.mark_around(self, link: Link, hops: Int, edit marks: [Int], mark
       }
     }
 
-    done += 1
+    spec spread += 1
   }
 
-  proof queue_has_all_within(self, queue, done, link, hops)
+  proof pigeonhole_in_range(queue, entry => entry.0, 0, @parents.size)
+  proof queue_has_all_within(self, queue, spread, link, hops)
 }
 
 // Adds a link, unless its two nodes are linked already.

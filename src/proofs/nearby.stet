@@ -16,13 +16,14 @@ spec fn are_marked(queue: [(Int, Int)], marks: [Int], before: [Int], mark: Int) 
 
 // Whether a queue has spread out from a link, nearest first, past each of its first `done` nodes.
 spec fn Skeleton.is_spread(self, queue: [(Int, Int)], done: Int, link: Link, hops: Int) -> Bool {
-  is_queued(queue, link.0, 1)
+  queue.size >= 2
+    and is_queued(queue, link.0, 1)
     and is_queued(queue, link.1, 1)
     and queue.all_distinct(entry => entry.0)
     and (every at, entry in queue {
       0 <= entry.0 < @parents.size
         and 1 <= entry.1 <= hops
-        and entry.1 <= at + 1
+        and entry.1 <= max(at, 1)
         and is_within(@links, link, entry.1, entry.0)
         and if at < done {
           every next in @neighbors[entry.0] { is_queued(queue, next, entry.1 + 1) }
