@@ -16,6 +16,13 @@ pub data References { length_from: Reference, bend_from: Reference, twist_from: 
 // been twisted, and where the three ancestors are too nearly in line to measure a twist from.
 pub fn Chain.references(self) -> List<References?> {
   claim never panics
+  claim result.size == @points.size and every node, chosen in result {
+    if @link_to(node) is some((parent, _)) {
+      chosen is some(three) and @are_references_after(three, parent)
+    } else {
+      chosen is none
+    }
+  }
 
   // Stand-ins are as far off as the longest link. A node's own link may be so short that they'd be
   // lost in the rounding of its coordinates.
@@ -25,9 +32,16 @@ pub fn Chain.references(self) -> List<References?> {
 
   // For each node, the nearest ancestor that's off the line of its link.
   var off_line = List<Int?>.filled(@points.size, none)
-  for node in @skeleton.order {
+  for at, node in @skeleton.order {
     invariant references.size == off_line.size == @points.size
     invariant every ancestor in off_line { @is_node_or_none(ancestor) }
+    invariant every n, chosen in references {
+      if @link_to(n) is some((parent, _)) and @skeleton.ranks[n] < at {
+        chosen is some(three) and @are_references_after(three, parent)
+      } else {
+        chosen is none
+      }
+    }
 
     parent = @skeleton.parents[node] else continue
     chosen = @references_from(parent, off_line[parent], reach)
@@ -40,7 +54,7 @@ pub fn Chain.references(self) -> List<References?> {
 
 fn Chain.references_from(self, parent: Int, off_line: Int?, reach: F64) -> References {
   proved require 0 <= parent < @points.size and @is_node_or_none(off_line)
-  claim result.length_from.node == parent and @is_node_or_none(result.bend_from.node)
+  claim @are_references_after(result, parent)
 
   (frame, corner) = (@frames[parent], @points[parent])
   bend_from = if @skeleton.parents[parent] is some(behind)
@@ -64,6 +78,24 @@ fn Chain.reference_to(self, node: Int) -> Reference {
   proved require 0 <= node < @points.size
 
   Reference { node, point: @points[node] }
+}
+
+// The claims are written in terms of these definitions, which are never compiled.
+
+// Whether lengths are measured from `parent`, and each reference that names a node has its point.
+pub spec fn Chain.are_references_after(self, three: References, parent: Int) -> Bool {
+  three.length_from.node == parent
+    and @is_real(three.length_from)
+    and @is_real(three.bend_from)
+    and @is_real(three.twist_from)
+}
+
+spec fn Chain.is_real(self, reference: Reference) -> Bool {
+  if reference.node is some(node) {
+    0 <= node < @points.size and identical(reference.point, @points[node])
+  } else {
+    true
+  }
 }
 
 spec fn Chain.is_node_or_none(self, node: Int?) -> Bool {
