@@ -134,9 +134,6 @@ pub fn Chain.from_shape(shape: Shape) -> Chain fails Problem {
   if not is_in_range(shape.origin) { fail Problem.out_of_range(shape.root) }
 
   start = Place { frame, point: shape.origin }
-  prove every places: List<Place> {
-    shape.leads_to(places) == is_layout(places, skeleton, joints, start)
-  }
 
   Chain.placed(skeleton, joints, start)
 }
@@ -153,13 +150,7 @@ fn Shape.joints(self, parents: [Int?]) -> List<Joint> {
   }
 
   var joints = List.filled(parents.size, no_joint)
-  for at, step in @steps {
-    invariant joints.size == parents.size
-    invariant every done in @steps[..at] { parents[done.to] == done.from and done.is_valid() }
-    invariant if @steps.all_distinct(each => each.to) {
-      every done in @steps[..at] { identical(joints[done.to], done.joint()) }
-    }
-
+  for step in @steps {
     if parents[step.to] != step.from { fail Problem.toward_root(step.to) }
     joints[step.to] = Joint {
       length: checked_length(step.to, step.length),
@@ -200,6 +191,7 @@ fn Chain.placed(take skeleton: Skeleton, take joints: List<Joint>, start: Place)
       identical(place, Place { frame: frames[n], point: points[n], leeway: leeways[n] })
     }
 
+    // The nodes so far are where their joints put them.
     invariant is_layout_up_to(at, reached, skeleton, joints, start)
 
     parent = skeleton.parents[node] else continue
@@ -220,16 +212,7 @@ fn Chain.placed(take skeleton: Skeleton, take joints: List<Joint>, start: Place)
   }
 
   proof is_only_layout(reached, skeleton, joints, start)
-  spec unclamped = points
   for node in 0..size {
-    invariant points.size == size
-    invariant every n, point in unclamped {
-      identical(
-        points[n],
-        if n < node and n != skeleton.root { within_range(point) } else { point },
-      )
-    }
-
     if node != skeleton.root { points[node] = within_range(points[node]) }
   }
 

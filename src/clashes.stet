@@ -29,7 +29,6 @@ pub fn Chain.clashes(self, clearance: Clearance) -> List<Clash> fails Problem {
 
   clearance.check()
   all = List.filled_by(@links().size, index => index)
-  prove every j in 0..all.size { all[j] == j and all.has(j) }
   closest_first(@clashes_between(all, all, clearance, (a, b) => a < b))
 }
 

@@ -33,7 +33,6 @@ pub fn Chain.references(self) -> List<References?> {
   // For each node, the nearest ancestor that's off the line of its link.
   var off_line = List<Int?>.filled(@points.size, none)
   for at, node in @skeleton.order {
-    invariant references.size == off_line.size == @points.size
     invariant every ancestor in off_line { @is_node_or_none(ancestor) }
     invariant every n, chosen in references {
       if @link_to(n) is some((parent, _)) and @skeleton.ranks[n] < at {

@@ -85,6 +85,8 @@ fn search_from(root: Int, neighbors: [List<Int>]) -> Search {
   var ranks: ProofOnly<List<Int>> = proof_only(range_list(0, size).map(_ => 0))
   for done in 0..size {
     invariant is_search(parents, order, ranks, root, neighbors) and 0 <= done <= order.size
+
+    // The search has reached every neighbor of the nodes that it's done with.
     invariant every n in order[..done] {
       every m in neighbors[n] { m == root or parents[m] is not none }
     }
@@ -92,7 +94,6 @@ fn search_from(root: Int, neighbors: [List<Int>]) -> Search {
     node = order.get(done) else break
     for at, next in neighbors[node] {
       invariant is_search(parents, order, ranks, root, neighbors)
-      invariant done < order.size and order[done] == node
       invariant every n in order[..done] {
         every m in neighbors[n] { m == root or parents[m] is not none }
       }
@@ -120,15 +121,7 @@ pub fn Skeleton.close_rings(edit self, closures: [Link]) {
     }
   }
 
-  for at, link in closures {
-    invariant @neighbors.size == @parents.size and agree(@neighbors, @links)
-    invariant has_no_repeats(@neighbors, @links) and are_links(closures[..at], @parents.size)
-    invariant every a: Int, b: Int {
-      joins(@links, a, b) == (joins(old @links, a, b) or joins(closures[..at], a, b))
-    }
-
-    connect(edit @neighbors, edit @links, link)
-  }
+  for link in closures { connect(edit @neighbors, edit @links, link) }
 }
 
 // The links that no node hangs by.
@@ -251,10 +244,6 @@ fn trail(
       came_from.has(nodes[i]) and depths[nodes[i]] == depths[last] + 1 - i
     }
 
-    invariant every i in 2..nodes.size {
-      nodes[i - 1] != start and came_from.get(nodes[i - 1]) == nodes[i]
-    }
-
     if node == start { break }
     node = came_from.get(node) else panic("the search reached each node from another")
     nodes.push(node)
@@ -270,7 +259,6 @@ pub fn Skeleton.branch(self, top: Int) -> List<Bool> {
 
   var is_in = List.filled(@parents.size, false)
   for at, node in @order {
-    invariant is_in.size == @parents.size
     invariant every n, rank in @ranks {
       if rank < at { is_in[n] == @hangs_from(n, top) }
     }

@@ -117,7 +117,7 @@ pub proof fn distance_is_mutual(links: [Link], first: Link, second: Link, count:
   claim are_distant(links, first, second, count) == are_distant(links, second, first, count)
 
   way_back(links, first, second, count)
-  way_back(links, second, first, count)
+  way_back(links, second, first, count)  // The other direction.
 }
 
 proof fn way_back(links: [Link], first: Link, second: Link, count: Int) {

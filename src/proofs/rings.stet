@@ -94,7 +94,6 @@ proof fn none_is_shorter(
   claim no_way_is_shorter(depths[queue[done]] + 2, skeleton.links, hinge)
 
   (depth, links) = (depths[queue[done]], skeleton.links)
-  prove is_searched_to(depth, queue, depths, links, hinge)
   prove every way: List<Int> {
     if is_way(way, hinge.1, hinge.0, links, hinge) { way.size >= depth + 2 }
   } by {

@@ -59,7 +59,6 @@ proof fn is_only_layout(reached: [Place], skeleton: Skeleton, joints: [Joint], s
     }
   }
 
-  prove is_layout(reached, skeleton, joints, start)
   prove every places: List<Place>, node: Int {
     if is_layout(places, skeleton, joints, start) and 0 <= node < places.size {
       identical(places[node], reached[node])
@@ -132,11 +131,6 @@ proof fn steps_in_order_make_a_tree(chain: Chain, shape: Shape) {
   }
 
   (skeleton, links) = (chain.skeleton, shape.steps.map(step => (step.from, step.to)))
-  prove every node, above in skeleton.parents {
-    if above is some(parent) {
-      skeleton.ranks[node] >= 1 and links[skeleton.ranks[node] - 1] == (parent, node)
-    }
-  }
 
   prove every at, step in shape.steps {
     step.from == shape.root

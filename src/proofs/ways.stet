@@ -94,10 +94,6 @@ spec fn is_search(
 proof fn is_cut_off(group: [Int], links: [Link], root: Int, node: Int) {
   require is_closed(group, links, no_link), group.has(root), not group.has(node)
   claim not is_connected(links, root, node)
-
-  prove every way: List<Int> { not is_way(way, root, node, links, no_link) } by {
-    stays_on_one_side(way, group, links, no_link)
-  }
 }
 
 proof fn parents_lead_to_root(parents: [Int?], ranks: [Int], links: [Link], root: Int, node: Int) {
@@ -109,13 +105,6 @@ proof fn parents_lead_to_root(parents: [Int?], ranks: [Int], links: [Link], root
   claim is_connected(links, root, node)
 
   way_down_is_way(parents, ranks, links, root, node)
-  has_way(way_down(parents, ranks, node), links, root, node)
-}
-
-proof fn has_way(way: [Int], links: [Link], root: Int, node: Int) {
-  require is_way(way, root, node, links, no_link), way.size <= 1 << 48
-  require every n in way { 0 <= n <= 1 << 48 }
-  claim is_connected(links, root, node)
 }
 
 // The nodes from the root down to a node, by their parents.
