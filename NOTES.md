@@ -36,3 +36,5 @@
 - Links that are exactly the gap apart don't clash, and links that share a node never do.
 - A point that a shape or an edit would put out of range by no more than the tolerance is put on the
   range's edge. A point or an origin that's given has to be in range.
+- An edit at a ring's link is refused with the ring even if its number is bad too, but a bad
+  clearance comes first.

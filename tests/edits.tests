@@ -92,6 +92,7 @@ test "twisting a link of a ring is refused, and the ring is listed" {
     Chain.from_shape(Shape { steps: wire([corner, corner, corner, corner]), closures: [(4, 1)] })
   expect chain.apply_ignoring_clashes(:twist((2, 3), 1.0)) fails :in_ring([2, 1, 4, 3])
   expect chain.apply_ignoring_clashes(:twist((4, 1), 1.0)) fails :in_ring([4, 3, 2, 1])
+  expect chain.apply_ignoring_clashes(:twist((2, 3), F64.nan())) fails :in_ring([2, 1, 4, 3])
   expect "{chains.Problem.in_ring([2, 1, 4, 3])}"
     == "the link is part of the closed ring [2, 1, 4, 3]"
 }

@@ -1,6 +1,6 @@
 import chains { Chain }
 import vectors { vec3 }
-import ./helpers { sample }
+import ./helpers { hops_from, sample, tangle }
 
 test "a ring is listed just when a link has a way round, and it's a shortest one" (seed: u32) {
   given = sample(seed, max_rings: 4)
@@ -14,6 +14,14 @@ test "a ring is listed just when a link has a way round, and it's a shortest one
     for i in 1..ring.size {
       expect given.links.has((ring[i - 1], ring[i])) or given.links.has((ring[i], ring[i - 1]))
     }
+  }
+}
+
+test "where points form rings, each step is on a shortest way from the root" (seed: u32) {
+  given = if each(true, false) { tangle(seed, 120) } else { sample(seed, max_rings: 4) }
+  hops = hops_from(given.root, given.links, given.points.size, given.points.size)
+  for step in given.chain().shape().steps {
+    expect hops[step.from].map(count => count + 1) == hops[step.to]
   }
 }
 
