@@ -13,6 +13,7 @@ fn expect_round_trip(given: Sample) {
   expect rebuilt.links().size == given.links.size
   expect rebuilt.links().all(((a, b)) => given.links.has((a, b)) or given.links.has((b, a)))
   expect rebuilt.points[given.root] == given.points[given.root]
+  expect rebuilt.points.all(point => point.max_abs_component() <= 1e300)
 
   // These distances add up the axes, since squares wouldn't fit a float at the extreme scales.
   var along = List.filled(given.points.size, 0.0)
