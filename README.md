@@ -4,6 +4,7 @@ changing one twist swings everything beyond it. It suits bent wire, molecular sk
 branching models.
 
 Add it to your project with `stet add PATH/TO/THIS/FOLDER geometry/chains`. It uses `extra/space`.
+The first time, that may take a minute or so, while Stet proves that its indexes are safe.
 
 ```stet
 import geometry/chains { Chain, Clearance }
@@ -82,26 +83,68 @@ Two links clash if they come nearer than the clearance's `gap` anywhere along th
 have at least `links_between` links between them. `apply` returns each clash whose links aren't both
 on the same side of the hinge, even one that was there before. A clash doesn't stop the edit.
 
-On a chain of a million nodes, each call took under half a second. A search for clashes slows down
-if many links crowd one place, as the spokes of a large hub do, since it then tries each pair.
+On a chain of a million nodes, each call took under a second. A search for clashes slows down if
+many links crowd one place, as the spokes of a large hub do, since it then tries each pair.
 
 ## What's proved
-These hold for every chain and every call that returns:
-- An edit leaves the root, and every point that can be reached from it without using the hinge,
-  exactly unchanged.
-- An edit whose hinge is in a ring never succeeds. A list in `:in_ring` leads from one end of the
-  hinge to the other by other links, and `ring_through` finds such a list just when there is one.
+These hold for every chain and every call that returns. The proofs are about which nodes and links
+are chosen, and about how steps are followed from the root. They take the floating-point arithmetic
+of one link, or of one pair of links, as it is, and that's only tested.
+
+**Points and shapes**
+- `from_points` succeeds just when the links join the nodes into one piece, none leads from a node
+  to itself or to no node, the root is a node and the points are in range. It keeps exactly those
+  points, links and root. A chain has each link once.
+- `from_shape` succeeds just when the steps make a tree from the root, the closures join two nodes
+  each, the numbers and directions are usable and every node lands in range. It keeps each step's
+  nodes, length and bend exactly, and its twist as one from -pi to pi. It keeps the root and the
+  origin, has no links but the steps and closures, and puts each node where its steps lead.
+- `shape` returns exactly the chain's steps, as a tree with each step after the one that it leaves.
+  With its closures, they're all of the chain's links.
+- Each node but the root has references, and its length is from its parent. A reference that names
+  a node has that node's point.
+
+**Edits**
+- An edit is accepted just when it names a link or a step of the chain, its number is usable, its
+  hinge isn't in a ring and what it moves lands in range. `apply` also needs a valid clearance.
+- An edit at a ring's link fails with `:in_ring`, unless the clearance is bad. The list leads from
+  one end of the hinge to the other by other links, names each node once, and no ring through that
+  link is smaller. `ring_through` finds such a list just when there is one.
 - A refused edit changes nothing.
-- An edit keeps the links, and changes no step's length or bend but the one that it sets.
-- `from_points` keeps exactly the points, links and root that it was given.
+- An accepted edit leaves the root, and every point that can be reached from it without using the
+  hinge, exactly unchanged. No other link joins the two sides.
+- It gives the step the length, bend or twist that was asked for, or adds the angle to the twist of
+  each step that leaves the twisted link. `:set_twist` adds the same turn to the other steps from
+  the same node, and twists are wrapped. No other length, bend, twist or link changes, and each node
+  that hangs from a changed step is put where its steps now lead.
+
+**Clashes**
+- `clashes` succeeds just when the clearance is valid.
+- Each reported pair has at least `links_between` links between them by every way, and a computed
+  distance that's less than the gap. They come closest first.
+- No such pair is left out, if the boxes that are computed for the two links are within the gap of
+  each other. That close links have close boxes is only tested.
+- `apply` reports just those pairs that aren't both on the same side of the hinge.
+
+**Panics and loops**
+- Every call ends, and no index is out of range. `stet add` counts three calls of `panic`, of which
+  two are proved never to be reached. The third is checked at run time: `from_points` assumes that
+  a unit vector has a perpendicular.
+- This doesn't cover running out of memory, or out of stack while a clash search builds its tree of
+  boxes. It relies on the claims of Stet's own libraries.
 
 ## What's only tested
 - A round trip restores each point to within 1e-8 of its distance from the root along the chain,
-  through straight runs too. With a million links of about 1, the worst miss was 2.5e-6.
-- A valid edit is accepted, and what's beyond it moves as one piece by the right amount.
-- A listed ring is a smallest one.
+  through straight runs too, and from the smallest floats to the edge of the range. With a million
+  links of about 1, the worst miss was 2.5e-6. That includes the steps and directions that
+  `from_points` measures, and that `from_shape` accepts the numbers that `shape` gives.
+- Following a step goes the right way by the right amount, a twist is wrapped to the same turn, and
+  "in range" means within 1e300. So what's beyond an edit moves as one piece. Drawn shapes and
+  measured chains are compared with a rigid model through runs of up to 1,000 mixed edits.
+- The computed distance between two links is the true one, but for rounding in proportion to their
+  lengths and how far apart they are.
+- The clashes are those that trying every pair finds, each once, on tangles of up to 2,000 nodes.
+  Each one that an edit doesn't report was there before.
+- Where points form a ring, each step is on a shortest way from the root.
 - Each node can be placed from its references.
-- The clashes are those that trying every pair finds, and an edit reports every new one.
-- `from_shape` keeps the steps and closures that it was given, and bad input is refused.
-
-Indexes are checked at run time where they aren't proved, and nothing proves that a call ends.
+- Which `Problem` a refusal gives, apart from `:in_ring`.

@@ -134,7 +134,6 @@ pub fn Chain.from_shape(shape: Shape) -> Chain fails Problem {
   if not is_in_range(shape.origin) { fail Problem.out_of_range(shape.root) }
 
   start = Place { frame, point: shape.origin }
-
   Chain.placed(skeleton, joints, start)
 }
 
