@@ -1,15 +1,54 @@
 // The angles that `from_points` measures, against those that the points themselves show.
 
-import chains { Chain }
+import chains { Chain, Point }
 import math { pi }
+import random
 import vectors { vec3 }
-import ./helpers { in_a_row }
+import ./helpers { any_vector, in_a_row, sample }
+
+// The textbook angle at `b`.
+fn bond_angle(a: Point, b: Point, c: Point) -> F64 {
+  (a - b).cross(c - b).length().atan2((a - b).dot(c - b))
+}
+
+// The textbook angle about the line from `b` to `c`.
+fn dihedral_angle(a: Point, b: Point, c: Point, d: Point) -> F64 {
+  (first, second) = ((b - a).cross(c - b), (c - b).cross(d - c))
+  ((c - b).length() * (b - a).dot(second)).atan2(first.dot(second))
+}
+
+// The node that comes before `from` on the way to `to`. Before the root, that's its first other
+// neighbor.
+fn node_before(chain: Chain, from: Int, to: Int) -> Int? {
+  if chain.step(from) is some(step) { return step.from }
+  chain.shape().steps.first_where(step => step.from == from and step.to != to)?.to
+}
+
+test "each bend and twist is the angle that the points show, wherever the root is" (seed: u32) {
+  var rng = random.stream(seed, 1)
+  given = sample(seed)
+  points = List.filled_by(given.points.size, _ => any_vector(edit rng))
+  chain = Chain.from_points(points, given.links, given.root)
+
+  // The first step is the one that the others are measured from.
+  steps = chain.shape().steps
+  for step in steps[1..] {
+    (c, d) = (step.from, step.to)
+    b = node_before(chain, c, d) else panic("only the first step has no link before it")
+    expect step.bend.is_near(pi - bond_angle(points[b], points[c], points[d]), 1e-9)
+
+    // A further branch from the root is twisted from the second.
+    a = if c == given.root { steps[1].to } else { node_before(chain, b, c) else continue }
+    twist = dihedral_angle(points[a], points[b], points[c], points[d])
+    expect ((step.twist - twist) / 2.0).sin().abs() <= 1e-9
+  }
+}
 
 test "a bond angle at the root is pi minus the bend" {
-  bond_angle = 104.5.to_radians()
-  hydrogen = vec3(bond_angle.cos(), bond_angle.sin(), 0.0)
+  angle = 104.5.to_radians()
+  hydrogen = vec3(angle.cos(), angle.sin(), 0.0)
   water = Chain.from_points([vec3(0.0, 0.0, 0.0), vec3(1.0, 0.0, 0.0), hydrogen], [(0, 1), (0, 2)])
-  expect water.step(2) is some(step) and step.bend.is_near(pi - bond_angle, 1e-15)
+  expect water.step(2) is some(step) and step.bend.is_near(pi - angle, 1e-15)
 }
 
 test "a U has a twist of 0, whichever node is the root" {
