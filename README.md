@@ -51,7 +51,8 @@ bend's. A link counts as straight within 1e-9 radians.
 
 A `Shape` has the steps, the links that close rings, and where the chain starts: an `origin`, and a
 `heading` and `side` that stand in for a link before the root. `from_points` takes those from the
-first link and the first bend.
+first link and the first bend. If the root has several links, the heading arrives along the first of
+them, so the others get their real angles from it. That link's own step then has a bend of pi.
 
 | Call | What it does |
 |-|-|
@@ -138,6 +139,7 @@ of one link, or of one pair of links, as it is, and that's only tested.
   through straight runs too, and from the smallest floats to the edge of the range. With a million
   links of about 1, the worst miss was 2.5e-6. That includes the steps and directions that
   `from_points` measures, and that `from_shape` accepts the numbers that `shape` gives.
+- The bends and twists that `from_points` measures are the textbook angles, wherever the root is.
 - Following a step goes the right way by the right amount, a twist is wrapped to the same turn, and
   "in range" means within 1e300. So what's beyond an edit moves as one piece. Drawn shapes and
   measured chains are compared with a rigid model through runs of up to 1,000 mixed edits.

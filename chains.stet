@@ -94,8 +94,8 @@ pub fn Chain.from_points(points: [Point], links: [Link], root: Int = 0) -> Chain
   }
 
   offsets = skeleton.order.filter_map(node => points[node] - points[try skeleton.parents[node]])
-  var joints = List.filled(points.size, no_joint)
-  var frames = List.filled(points.size, Frame.fitting(offsets))
+  start = Frame.fitting(offsets, is_fork: skeleton.neighbors[root].size > 1)
+  var joints = List.filled(points.size, no_joint), frames = List.filled(points.size, start)
   for node in skeleton.order {
     parent = skeleton.parents[node] else continue
     joints[node] = frames[parent].measure(points[node] - points[parent])

@@ -33,9 +33,11 @@ pub fn Frame.of(heading: Vector, side: Vector) -> Frame? {
 }
 
 // Chooses the frame that a chain starts in, from the offsets of its links. It runs along the first
-// link and faces the first bend, so the chain's angles don't depend on how it lies in space.
-pub fn Frame.fitting(offsets: [Vector]) -> Frame {
-  heading = offsets.filter_map(direction_of).first() else vec3(1.0, 0.0, 0.0)
+// link and faces the first bend, so the chain's angles don't depend on how it lies in space. If the
+// root is a fork, its other links carry on from the first, so the frame arrives along that one.
+pub fn Frame.fitting(offsets: [Vector], is_fork: Bool) -> Frame {
+  first = offsets.filter_map(direction_of).first() else vec3(1.0, 0.0, 0.0)
+  heading = if is_fork { -first } else { first }
   trial = squared_up(heading, heading.unit_perpendicular() else panic("a heading has length 1"))
   bent = offsets.first_where(offset => trial.measure(offset).is_bent()) else return trial
   trial.after(Joint { ..trial.measure(bent), bend: 0.0 })
