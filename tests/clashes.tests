@@ -139,3 +139,20 @@ test "an edit with a bad clearance isn't made" {
 
   expect chain.points == crossing().points
 }
+
+test "a wire that's folded to just the gap doesn't clash" {
+  right = pi / 2.0
+  folded = chain_of(wire([(0.0, 0.0), (right, 0.0), (right, 0.0), (right, pi), (right, 0.0)]))
+  expect folded.clashes(Clearance { gap: 1.0, links_between: 1 }) == []
+}
+
+test "slanting links that are exactly the gap apart don't clash" {
+  points = [
+    vec3(42.0, 56.0, 0.0),
+    vec3(0.0, 0.0, 0.0),
+    vec3(-12.0, 9.0, 0.0),
+    vec3(11.0, 23.0, 0.0),
+  ]
+  chain = Chain.from_points(points, in_a_row(4))
+  expect chain.clashes(Clearance { gap: 5.0, links_between: 1 }) == []
+}
