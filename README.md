@@ -81,8 +81,10 @@ If the hinge is in a ring, the edit fails with `:in_ring(nodes)`, which lists th
 Every failure is a `Problem`. Coordinates have to stay within 1e300 of 0.
 
 Two links clash if they come nearer than the clearance's `gap` anywhere along their lengths, and
-have at least `links_between` links between them. `apply` returns each clash whose links aren't both
-on the same side of the hinge, even one that was there before. A clash doesn't stop the edit.
+have at least `links_between` links between them. They have to be nearer by more than 1e-8 of the
+gap, so that rounding doesn't make a clash of two that just touch. `apply` returns each clash whose
+links aren't both on the same side of the hinge, even one that was there before. A clash doesn't
+stop the edit.
 
 On a chain of a million nodes, each call took under a second. A search for clashes slows down if
 many links crowd one place, as the spokes of a large hub do, since it then tries each pair.
@@ -122,7 +124,7 @@ of one link, or of one pair of links, as it is, and that's only tested.
 **Clashes**
 - `clashes` succeeds just when the clearance is valid.
 - Each reported pair has at least `links_between` links between them by every way, and a computed
-  distance that's less than the gap. They come closest first.
+  distance that's less than the gap by more than 1e-8 of it. They come closest first.
 - No such pair is left out, if the boxes that are computed for the two links are within the gap of
   each other. That close links have close boxes is only tested.
 - `apply` reports just those pairs that aren't both on the same side of the hinge.
@@ -146,7 +148,8 @@ of one link, or of one pair of links, as it is, and that's only tested.
 - The computed distance between two links is the true one, but for rounding in proportion to their
   lengths and how far apart they are.
 - The clashes are those that trying every pair finds, each once, on tangles of up to 2,000 nodes.
-  Each one that an edit doesn't report was there before.
+  Each one that an edit doesn't report was there before. On square wires, where many links are
+  exactly the gap apart, they're those that whole-number arithmetic finds.
 - Where points form a ring, each step is on a shortest way from the root.
 - Each node can be placed from its references.
 - Which `Problem` a refusal gives, apart from `:in_ring`.

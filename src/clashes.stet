@@ -2,9 +2,13 @@
 
 part of chains
 
+// A pair has to be inside the gap by this share of it, or rounding would decide whether links that
+// are exactly the gap apart clash.
+const gap_tolerance = 1e-8
+
 pub data Clearance {
-  // Two links clash if any point of one is nearer than this to any point of the other. For a wire,
-  // it's the diameter.
+  // Two links clash if any point of one is nearer than this to any point of the other, by more than
+  // 1e-8 of it. For a wire, it's the diameter.
   gap: F64,
   // Only links with at least this many links between them, by the shortest way, can clash. With 1,
   // that's any two that don't share a node. Use more if the links are shorter than the gap.
@@ -150,7 +154,10 @@ fn Chain.clashes_between(
 
       (first, second) = (links[min(probe, target)], links[max(probe, target)])
       distance = @distance(first, second)
-      if distance < clearance.gap { clashes.push(Clash { first, second, distance }) }
+      proof tolerance_narrows_gap(clearance.gap)
+      if distance < clearance.gap * (1.0 - gap_tolerance) {
+        clashes.push(Clash { first, second, distance })
+      }
     }
   }
 
@@ -188,6 +195,9 @@ fn Chain.box(self, link: Link) -> Bounds<F64> {
 
 pub spec fn Clearance.is_valid(self) -> Bool { @gap >= 0.0 and @links_between >= 1 }
 
+// Whether a distance is less than the gap, by more than rounding would explain.
+pub spec fn Clearance.is_broken_by(self, distance: F64) -> Bool { distance < @gap * (1.0 - 1e-8) }
+
 // Whether each names two links of the chain that are distant along it, and a distance between them
 // that's less than the gap.
 pub spec fn Chain.are_clashes(self, clashes: [Clash], clearance: Clearance) -> Bool {
@@ -197,6 +207,7 @@ pub spec fn Chain.are_clashes(self, clashes: [Clash], clearance: Clearance) -> B
       and are_distant(@links(), clash.first, clash.second, clearance.links_between)
       and identical(clash.distance, @distance(clash.first, clash.second))
       and clash.distance < clearance.gap
+      and clearance.is_broken_by(clash.distance)
   }
 }
 
@@ -214,7 +225,7 @@ pub spec fn Chain.is_too_close(self, first: Link, second: Link, clearance: Clear
   is_link(first, @points.size)
     and is_link(second, @points.size)
     and are_distant(@links(), first, second, clearance.links_between)
-    and @distance(first, second) < clearance.gap
+    and clearance.is_broken_by(@distance(first, second))
     and @reaches(first, second, clearance.gap)
     and @reaches(second, first, clearance.gap)
 }
@@ -274,4 +285,9 @@ spec fn Chain.is_between(self, clash: Clash, probes: [Int], targets: [Int]) -> B
 // Whether these are different positions in a list of this size.
 spec fn are_positions(positions: [Int], size: Int) -> Bool {
   positions.all_distinct(at => at) and every at in positions { 0 <= at < size }
+}
+
+proof fn tolerance_narrows_gap(gap: F64) {
+  require gap >= 0.0
+  claim gap * (1.0 - gap_tolerance) <= gap
 }

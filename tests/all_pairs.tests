@@ -16,7 +16,9 @@ pub fn plain_clashes(chain: Chain, clearance: Clearance) -> List<Clash> {
     for second in links[i + 1..] {
       is_distant = nearby.all(hops => hops[second.0] is none and hops[second.1] is none)
       distance = segment_of(chain, first).distance_to(segment_of(chain, second))
-      if is_distant and distance < clearance.gap { clashes.push(Clash { first, second, distance }) }
+      if is_distant and distance < clearance.gap * 0.99999999 {
+        clashes.push(Clash { first, second, distance })
+      }
     }
   }
 
