@@ -156,3 +156,11 @@ test "slanting links that are exactly the gap apart don't clash" {
   chain = Chain.from_points(points, in_a_row(4))
   expect chain.clashes(Clearance { gap: 5.0, links_between: 1 }) == []
 }
+
+// This runs into the test's limit if the search walks the whole coil from each link.
+test "a large links_between doesn't slow the search of a clear coil" {
+  size = 50_000
+  coil = List.filled_by(size, i => vec3(F64(i).cos(), F64(i).sin(), 0.2 * F64(i)))
+  chain = Chain.from_points(coil, in_a_row(size))
+  expect chain.clashes(Clearance { gap: 0.4, links_between: size / 2 }) == []
+}
