@@ -86,8 +86,10 @@ gap, so that rounding doesn't make a clash of two that just touch. `apply` retur
 links aren't both on the same side of the hinge, even one that was there before. A clash doesn't
 stop the edit.
 
-On a chain of a million nodes, each call took under a second. A search for clashes slows down if
-many links crowd one place, as the spokes of a large hub do, since it then tries each pair.
+On a chain of a million nodes, each call took about a second or less. A search for clashes slows
+down if many links crowd one place, as the spokes of a large hub do, since it then tries each pair.
+A large `links_between` only costs time at links that come within the gap of a far-off part, since
+the search walks up to that many links along the chain from each of those.
 
 ## What's proved
 These hold for every chain and every call that returns. The proofs are about which nodes and links

@@ -117,10 +117,12 @@ fn Chain.clashes_between(
 
   links = @links()
   tree = bvh.new(targets.map(target => @box(links[target])))
-  var clashes = List<Clash>(), hits = List<Int>(), next_to = List.filled(@points.size, -1)
+  var clashes = List<Clash>()
+  var hits = List<Int>()
+  var walk = @skeleton.new_walk(clearance.links_between)
   for at, probe in probes {
-    invariant @are_clashes(clashes, clearance) and next_to.size == @points.size
-    invariant every mark in next_to { mark == -1 or probes[..at].has(mark) }
+    invariant @are_clashes(clashes, clearance)
+    invariant @skeleton.can_walk(walk) and walk.hops == clearance.links_between
     invariant every clash in clashes { @is_between(clash, probes, targets) }
     invariant every done in probes[..at] {
       every target in targets {
@@ -135,9 +137,11 @@ fn Chain.clashes_between(
 
     if hits.is_empty() { continue }
 
-    @skeleton.mark_around(links[probe], clearance.links_between, edit next_to, probe)
+    @skeleton.start_walk(edit walk, links[probe])
     spec earlier = clashes
     for seen, hit in hits {
+      invariant @skeleton.can_walk(walk) and walk.hops == clearance.links_between
+      invariant @skeleton.is_under_way(walk) and walk.link == links[probe]
       invariant @are_clashes(clashes, clearance)
       invariant every clash in clashes { @is_between(clash, probes, targets) }
       invariant every clash in earlier { has_clash(clashes, clash.first, clash.second) }
@@ -149,13 +153,14 @@ fn Chain.clashes_between(
 
       target = targets[hit]
       proof distance_is_mutual(links, links[probe], links[target], clearance.links_between)
-      (a, b) = links[target]
-      if not is_wanted(probe, target) or next_to[a] == probe or next_to[b] == probe { continue }
+      if not is_wanted(probe, target) or @skeleton.has_reached(walk, links[target]) { continue }
 
+      // The distance comes first, since a walk may have to cover the whole chain.
       (first, second) = (links[min(probe, target)], links[max(probe, target)])
       distance = @distance(first, second)
       proof tolerance_narrows_gap(clearance.gap)
-      if distance < clearance.gap * (1.0 - gap_tolerance) {
+      if distance < clearance.gap * (1.0 - gap_tolerance)
+          and @skeleton.is_distant(edit walk, links[target]) {
         clashes.push(Clash { first, second, distance })
       }
     }

@@ -3,7 +3,7 @@
 // A search takes each node once at most, so its loop counts up to the number of nodes. The claims
 // show that this never cuts one short.
 
-part proofs/nearby, proofs/rings, proofs/ways
+part proofs/nearby, proofs/rings, proofs/ways, walk
 
 import ./problem { Problem }
 
@@ -267,48 +267,6 @@ pub fn Skeleton.branch(self, top: Int) -> List<Bool> {
   }
 
   is_in
-}
-
-// Sets `marks` to `mark` at each node that's fewer than `hops` links from either end of a link.
-// Giving each call a mark of its own saves clearing the list in between.
-pub fn Skeleton.mark_around(self, link: Link, hops: Int, edit marks: [Int], mark: Int) {
-  proved require is_link(link, @parents.size) and hops >= 1
-  proved require marks.size == @parents.size and not marks.has(mark)
-  claim marks.size == old marks.size
-  claim every node, before in old marks {
-    marks[node] == if is_within(@links, link, hops, node) { mark } else { before }
-  }
-
-  marks[link.0] = mark
-  marks[link.1] = mark
-  var queue: List<(Int, Int)> = [(link.0, 1), (link.1, 1)]
-  spec var spread = 0
-  proof ends_are_within(@links, link)
-  for done in 0..@parents.size {
-    invariant spread == done and done <= queue.size and @is_spread(queue, done, link, hops)
-    invariant are_marked(queue, marks, old marks, mark)
-
-    (node, next_hops) = queue.get(done) else break
-    if next_hops >= hops { break }
-
-    prove 0 <= node < @neighbors.size and next_hops < @parents.size
-    for at, next in @neighbors[node] {
-      invariant done < queue.size and queue[done] == (node, next_hops)
-      invariant @is_spread(queue, done, link, hops) and are_marked(queue, marks, old marks, mark)
-      invariant every seen in @neighbors[node][..at] { is_queued(queue, seen, next_hops + 1) }
-
-      if marks[next] != mark {
-        proof one_link_further(@links, link, next_hops, node, next)
-        marks[next] = mark
-        queue.push((next, next_hops + 1))
-      }
-    }
-
-    spec spread += 1
-  }
-
-  proof pigeonhole_in_range(queue, entry => entry.0, 0, @parents.size)
-  proof queue_has_all_within(self, queue, spread, link, hops)
 }
 
 // Adds a link, unless its two nodes are linked already.

@@ -1,17 +1,9 @@
-// Shows that `mark_around` marks just the nodes that are near a link. Each entry in its queue has a
-// node, and how many nodes the way to it has.
+// Shows that a walk reaches just the nodes that are near its link.
 
 part of skeleton
 
 spec fn is_queued(queue: [(Int, Int)], node: Int, hops: Int) -> Bool {
   any entry in queue { entry.0 == node and entry.1 <= hops }
-}
-
-// Whether the queued nodes have the mark, and the rest are as they were.
-spec fn are_marked(queue: [(Int, Int)], marks: [Int], before: [Int], mark: Int) -> Bool {
-  marks.size == before.size and every node, earlier in before {
-    marks[node] == if any entry in queue { entry.0 == node } { mark } else { earlier }
-  }
 }
 
 // Whether a queue has spread out from a link, nearest first, past each of its first `done` nodes.
