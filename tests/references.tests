@@ -1,6 +1,7 @@
 import chains { Chain, Point, References, Step }
 import math { pi }
 import random
+import vectors { vec3 }
 import ./helpers { any_shape, chain_of, sample, wire }
 
 // The textbook way to place a point from three others.
@@ -75,4 +76,9 @@ test "the stand-ins of a very short link aren't lost in rounding" {
   var steps = wire([(1.0, 2.0), (1.0, 2.0)])
   steps[1].length = 1e-17
   expect_usable_references(chain_of(steps))
+}
+
+test "the stand-ins of a chain that's far from the origin aren't lost in rounding" {
+  points = [vec3(0.0, 1e17, 1e17), vec3(each(1.0, 0.0), 1e17, 1e17)]
+  expect_usable_references(Chain.from_points(points, [(0, 1)]))
 }
