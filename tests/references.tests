@@ -2,14 +2,22 @@ import chains { Chain, Point, References, Step }
 import math { pi }
 import random
 import vectors { vec3 }
-import ./helpers { any_shape, chain_of, sample, wire }
+import ./helpers { Sample, any_shape, any_vector, chain_of, sample, wire }
+
+fn length_of(vector: Point) -> F64 { vector.x.hypot(vector.y).hypot(vector.z) }
+
+// Dividing first keeps the squares within a float's range at any scale.
+fn direction(from: Point, to: Point) -> Point {
+  size = (to - from).max_abs_component()
+  (to - from).map(x => x / size).normalize() else panic("two references coincide")
+}
 
 // The textbook way to place a point from three others.
 fn placed_from(references: References, step: Step) -> Point {
   (a, b, c) =
     (references.twist_from.point, references.bend_from.point, references.length_from.point)
-  axis = (c - b).normalize() else panic("two references coincide")
-  normal = (b - a).cross(axis).normalize() else panic("the references are in line")
+  axis = direction(b, c)
+  normal = direction(a, b).cross(axis).normalize() else panic("the references are in line")
   outward = normal.cross(axis) * step.twist.cos() + normal * step.twist.sin()
   c + (axis * step.bend.cos() + outward * step.bend.sin()) * step.length
 }
@@ -20,8 +28,8 @@ fn expect_usable_references(chain: Chain) {
   for step in chain.shape().steps {
     chosen = references[step.to] else panic("only the root has no references")
     point = chain.points[step.to]
-    rounding = 8.0 * F64.epsilon() * point.length()
-    expect (placed_from(chosen, step) - point).length() <= 1e-5 * step.length + rounding
+    rounding = 8.0 * F64.epsilon() * length_of(point) + 1e-323
+    expect length_of(placed_from(chosen, step) - point) <= 1e-5 * step.length + rounding
     for reference in [chosen.length_from, chosen.bend_from, chosen.twist_from] {
       if reference.node is some(node) { expect reference.point == chain.points[node] }
     }
@@ -36,6 +44,16 @@ fn last_references(turns: [(F64, F64)]) -> [Int; 3] {
 
 test "every measured node can be placed from its references" (seed: u32) {
   expect_usable_references(sample(seed).chain())
+}
+
+test "every node can be placed from its references, at any scale and however far out" (seed: u32) {
+  var rng = random.stream(seed, 1)
+  given = sample(seed)
+  exponent = if rng.chance(0.2) { rng.between(-323, -305) } else { rng.between(-305, 270) }
+  scale = 10.0.pow(F64(exponent))
+  shift = any_vector(edit rng).map(x => max(x, 0.0)) * (scale * 10.0.powi(rng.below(24)))
+  points = given.points.map(point => point * scale + shift)
+  expect_usable_references(Sample { ..given, points }.chain())
 }
 
 test "every node of a drawn shape can be placed from its references" (seed: u32) {
