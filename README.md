@@ -153,5 +153,6 @@ of one link, or of one pair of links, as it is, and that's only tested.
   Each one that an edit doesn't report was there before. On square wires, where many links are
   exactly the gap apart, they're those that whole-number arithmetic finds.
 - Where points form a ring, each step is on a shortest way from the root.
-- Each node can be placed from its references.
+- Each node can be placed from its references, at any scale, to within 1e-5 of its link's length and
+  the rounding of its coordinates.
 - Which `Problem` a refusal gives, apart from `:in_ring`.

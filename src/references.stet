@@ -13,7 +13,8 @@ pub data References { length_from: Reference, bend_from: Reference, twist_from: 
 // Returns the references of each node, or none for the root. They're the node's three nearest
 // ancestors, except that `twist_from` goes back past a straight run to the last point off its line.
 // Stand-ins are used next to the root, after a link that has no length or a straight one that has
-// been twisted, and where the three ancestors are too nearly in line to measure a twist from.
+// been twisted, and where the three ancestors are too nearly in line to measure a twist from, or so
+// far from the origin that rounding has moved them.
 pub fn Chain.references(self) -> List<References?> {
   claim never panics
   claim result.size == @points.size and every node, chosen in result {
@@ -27,7 +28,7 @@ pub fn Chain.references(self) -> List<References?> {
   // Stand-ins are as far off as the longest link. A node's own link may be so short that they'd be
   // lost in the rounding of its coordinates.
   longest = @joints.max_by(joint => joint.length) else panic("a chain has a root")
-  reach = if longest.length > 0.0 { longest.length } else { 1.0 }
+  least_reach = if longest.length > 0.0 { longest.length } else { 1.0 }
   var references = List<References?>.filled(@points.size, none)
 
   // For each node, the nearest ancestor that's off the line of its link.
@@ -43,7 +44,7 @@ pub fn Chain.references(self) -> List<References?> {
     }
 
     parent = @skeleton.parents[node] else continue
-    chosen = @references_from(parent, off_line[parent], reach)
+    chosen = @references_from(parent, off_line[parent], least_reach)
     off_line[node] = if @joints[node].is_bent() { chosen.bend_from.node } else { off_line[parent] }
     references[node] = chosen
   }
@@ -51,11 +52,14 @@ pub fn Chain.references(self) -> List<References?> {
   references
 }
 
-fn Chain.references_from(self, parent: Int, off_line: Int?, reach: F64) -> References {
+fn Chain.references_from(self, parent: Int, off_line: Int?, least_reach: F64) -> References {
   proved require 0 <= parent < @points.size and @is_node_or_none(off_line)
   claim @are_references_after(result, parent)
 
   (frame, corner) = (@frames[parent], @points[parent])
+
+  // Even the longest link may leave a stand-in few digits, far from the origin or below 1e-308.
+  reach = max(least_reach, max(1e-8 * corner.max_abs_component(), 1e-300))
   bend_from = if @skeleton.parents[parent] is some(behind)
       and frame.has_behind(@points[behind] - corner) {
     @reference_to(behind)
