@@ -12,6 +12,16 @@
   between the two. Otherwise a second edit that left a clash in place would look like a cure.
 - **May a ring's link be bent or stretched?** The spec only refuses twists. The other two edits
   would pull the ring apart as well, so they're refused in the same way.
+- **What should setting the twist of a step from the root do?** It turns the whole chain about its
+  heading, so the root's other branches move too, and no real angle changes. It could be refused.
+- **Should a twist inside a straight run show at the next bend?** It's kept on the straight step, so
+  the next bend's twist is then no longer the dihedral that the points show, and setting that to 0
+  doesn't make a U. Handing it on would fix that, but would change steps that weren't edited.
+- **Is it enough that what's beyond an edit is rigid within tolerance?** Those points are placed
+  afresh, so even a twist of 0 may shift a measured one by 1e-9 of its distance along the chain. A
+  pair among them that was clear by less than that can come to clash, and `apply` won't report it.
+- **Do the slow searches that README.md lists matter?** They're left as they are. Hubs and long
+  slanting links would need something other than a box around each link.
 
 ## Rules that must always hold
 1. My points come back from a round trip within tolerance, even through straight runs.
@@ -19,8 +29,8 @@
 3. Everything beyond an edit moves as one piece, by the amount that I asked for.
 4. No edit pulls a ring apart. It's refused, and I'm shown a real ring through that link.
 5. A refused edit changes nothing.
-6. I'm told of every distant pair of links that an edit brings too close, and never of a pair that
-   is clear.
+6. Within tolerance, I'm told of every distant pair of links that an edit brings too close, and
+   never of a pair that is clear.
 
 ## Other rules
 - A link that's given twice, either way round, counts once. A link from a node to itself is refused,

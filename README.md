@@ -86,10 +86,15 @@ gap, so that rounding doesn't make a clash of two that just touch. `apply` retur
 links aren't both on the same side of the hinge, even one that was there before. A clash doesn't
 stop the edit.
 
-On a chain of a million nodes, each call took about a second or less. A search for clashes slows
-down if many links crowd one place, as the spokes of a large hub do, since it then tries each pair.
-A large `links_between` only costs time at links that come within the gap of a far-off part, since
-the search walks up to that many links along the chain from each of those.
+On a chain of a million nodes, each call took about a second or less. A search for clashes tries
+each pair of links whose boxes are within the gap, and is slower in these cases:
+
+- Many links crowd one place. A hub with 40,000 spokes took 30 s.
+- Long links lie side by side, aslant the axes. A zigzag of 100,000 links, whose runs are 1,000 long
+  and 1 apart, took 3 s that way, and 0.1 s along an axis.
+- The gap spans many links. A million, with a gap of 130 links, took 7 s.
+- Many links come close to a far-off part, and `links_between` is large, since the search walks up
+  to that far along the chain from each. A hairpin of 100,000 links took over 10 s with 10,000.
 
 ## What's proved
 These hold for every chain and every call that returns. The proofs are about which nodes and links
@@ -144,14 +149,17 @@ of one link, or of one pair of links, as it is, and that's only tested.
   links of about 1, the worst miss was 2.5e-6. That includes the steps and directions that
   `from_points` measures, and that `from_shape` accepts the numbers that `shape` gives.
 - The bends and twists that `from_points` measures are the textbook angles, wherever the root is.
-- Following a step goes the right way by the right amount, a twist is wrapped to the same turn, and
-  "in range" means within 1e300. So what's beyond an edit moves as one piece. Drawn shapes and
-  measured chains are compared with a rigid model through runs of up to 1,000 mixed edits.
+- Following a step goes the right way by the right amount, and a twist is wrapped to the same turn.
+  So what's beyond an edit moves as one piece, within the tolerance of a round trip. Drawn shapes
+  and measured chains are compared with a rigid model through runs of up to 1,000 mixed edits.
+- "In range" means within 1e300, and a heading and a side are usable if they aren't in line.
 - The computed distance between two links is the true one, but for rounding in proportion to their
   lengths and how far apart they are.
 - The clashes are those that trying every pair finds, each once, on tangles of up to 2,000 nodes.
-  Each one that an edit doesn't report was there before. On square wires, where many links are
-  exactly the gap apart, they're those that whole-number arithmetic finds.
+  On square wires, where many links are exactly the gap apart, they're those that whole-number
+  arithmetic finds.
+- Each clash that an edit doesn't report was there before, or was clear by less than the tolerance.
+- A large `links_between` doesn't slow the search where no far-off parts are close.
 - Where points form a ring, each step is on a shortest way from the root.
 - Each node can be placed from its references, at any scale, to within 1e-5 of its link's length and
   the rounding of its coordinates.

@@ -1,4 +1,5 @@
-// Where nothing clashes, a search should take about as long however large `links_between` is.
+// Where no far-off parts are close, a search should take about as long however large
+// `links_between` is.
 
 import chains { Chain, Clearance, Link, Point }
 import vectors { vec3 }
