@@ -121,9 +121,8 @@ fn Chain.clashes_between(
   var hits = List<Int>()
   var walk = @skeleton.new_walk(clearance.links_between)
   for at, probe in probes {
-    invariant @are_clashes(clashes, clearance)
+    // One walk serves every probe, so that its marks aren't allocated for each.
     invariant @skeleton.can_walk(walk) and walk.hops == clearance.links_between
-    invariant every clash in clashes { @is_between(clash, probes, targets) }
     invariant every done in probes[..at] {
       every target in targets {
         if is_wanted(done, target) { @is_covered(clashes, done, target, clearance) }

@@ -94,9 +94,6 @@ fn search_from(root: Int, neighbors: [List<Int>]) -> Search {
     node = order.get(done) else break
     for at, next in neighbors[node] {
       invariant is_search(parents, order, ranks, root, neighbors)
-      invariant every n in order[..done] {
-        every m in neighbors[n] { m == root or parents[m] is not none }
-      }
 
       invariant every m in neighbors[node][..at] { m == root or parents[m] is not none }
 

@@ -27,7 +27,6 @@ pub fn Skeleton.start_walk(self, edit walk: Walk, link: Link) {
   claim @can_walk(walk) and @is_under_way(walk) and walk.link == link and walk.hops == old walk.hops
 
   for at, (node, _) in walk.queue {
-    invariant walk.is_reached.size == @parents.size
     invariant every n, is_reached in walk.is_reached {
       if is_reached {
         any entry in walk.queue[at..] { entry.0 == n }
@@ -70,7 +69,6 @@ pub fn Skeleton.is_distant(self, edit walk: Walk, other: Link) -> Bool {
     (node, hops) = walk.queue.get(done) else break
     if hops >= walk.hops { break }
 
-    prove 0 <= node < @neighbors.size and hops < @parents.size
     for at, next in @neighbors[node] {
       invariant done < walk.queue.size and walk.queue[done] == (node, hops)
       invariant @can_walk(walk) and @is_under_way(walk)
