@@ -92,7 +92,7 @@ each pair of links whose boxes are within the gap, and is slower in these cases:
 - Many links crowd one place. A hub with 40,000 spokes took 30 s.
 - Long links lie side by side, aslant the axes. A zigzag of 100,000 links, whose runs are 1,000 long
   and 1 apart, took 3 s that way, and 0.1 s along an axis.
-- The gap spans many links. A million, with a gap of 130 links, took 7 s.
+- The gap spans many links. A million, with a gap of 110 links, took 7 s.
 - Many links come close to a far-off part, and `links_between` is large, since the search walks up
   to that far along the chain from each. A hairpin of 100,000 links took over 10 s with 10,000.
 
