@@ -41,6 +41,26 @@ pub data Sample { points: List<Point>, links: List<Link>, root: Int }
 
 pub fn Sample.chain(self) -> Chain { Chain.from_points(@points, @links, @root) }
 
+// Nodes 0 and 1 are the carbons.
+pub fn ethane(root: Int) -> Chain {
+  points = [
+    vec3(0.0, 0.0, 0.0),
+    vec3(1.0, 1.0, 1.0),
+    vec3(1.0, -1.0, -1.0),
+    vec3(-1.0, 1.0, -1.0),
+    vec3(-1.0, -1.0, 1.0),
+    vec3(0.0, 2.0, 2.0),
+    vec3(2.0, 0.0, 2.0),
+    vec3(2.0, 2.0, 0.0),
+  ]
+  Chain.from_points(points, [(0, 1), (0, 2), (0, 3), (0, 4), (1, 5), (1, 6), (1, 7)], root)
+}
+
+pub fn square() -> Chain {
+  points = [vec3(0.0, 0.0, 0.0), vec3(1.0, 0.0, 0.0), vec3(1.0, 1.0, 0.0), vec3(0.0, 1.0, 0.0)]
+  Chain.from_points(points, in_a_row(4) + [(3, 0)])
+}
+
 // Makes a branching chain with up to `max_rings` rings and a root anywhere. Many of its links run
 // straight on or very nearly so, double back, or have no length.
 pub fn sample(seed: u32, max_rings: Int = 2) -> Sample {
