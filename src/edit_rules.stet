@@ -135,6 +135,28 @@ pub spec fn Chain.is_edit_of(self, before: Chain, change: Edit) -> Bool {
     }
 }
 
+// Whether each branch of the root is exactly where it was, apart from the one that an edit is made
+// in. A branch is a node whose step is from the root, and all that hangs from it.
+pub spec fn Chain.keeps_other_branches(self, before: Chain, change: Edit) -> Bool {
+  @points.size == before.points.size and every top, above in before.skeleton.parents {
+    if above == before.root() and not before.is_made_in(change, top) {
+      every node, point in before.points {
+        if before.skeleton.hangs_from(node, top) { identical(@points[node], point) }
+      }
+    }
+  }
+}
+
+// Whether an edit names a node of the branch that starts at `top`.
+spec fn Chain.is_made_in(self, change: Edit, top: Int) -> Bool {
+  match change {
+    :twist((a, b), _) => @skeleton.hangs_from(a, top) or @skeleton.hangs_from(b, top)
+    :set_twist(node, _) | :set_bend(node, _) | :set_length(node, _) => {
+      @skeleton.hangs_from(node, top)
+    }
+  }
+}
+
 // A node's length and its bend each stay exactly as they were, unless the edit sets it.
 spec fn keeps_size(change: Edit, node: Int, after: Joint, before: Joint) -> Bool {
   (identical(after.length, before.length) or (change is :set_length(target, _) and target == node))

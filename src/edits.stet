@@ -33,6 +33,7 @@ pub fn Chain.apply(edit self, change: Edit, clearance: Clearance) -> List<Clash>
     @is_edit_of(old self, change) and @carries_out(old self, change)
   }
 
+  claim @keeps_other_branches(old self, change)
   claim if succeeds { @are_clashes(result, clearance) and is_closest_first(result) }
   claim if succeeds {
     if (old self).outward_hinge(change) is some((_, far)) {
@@ -62,6 +63,8 @@ pub fn Chain.apply_ignoring_clashes(edit self, change: Edit) fails Problem {
   } else {
     @is_edit_of(old self, change) and @carries_out(old self, change)
   }
+
+  claim @keeps_other_branches(old self, change)
 
   // No link is pulled apart, since only the hinge joins what hangs from it to the rest.
   claim if succeeds and (old self).outward_hinge(change) is some((near, far)) {
