@@ -12,8 +12,6 @@
   between the two. Otherwise a second edit that left a clash in place would look like a cure.
 - **May a ring's link be bent or stretched?** The spec only refuses twists. The other two edits
   would pull the ring apart as well, so they're refused in the same way.
-- **What should setting the twist of a step from the root do?** It turns the whole chain about its
-  heading, so the root's other branches move too, and no real angle changes. It could be refused.
 - **Should a twist inside a straight run show at the next bend?** It's kept on the straight step, so
   the next bend's twist is then no longer the dihedral that the points show, and setting that to 0
   doesn't make a U. Handing it on would fix that, but would change steps that weren't edited.
@@ -31,6 +29,7 @@
 5. A refused edit changes nothing.
 6. Within tolerance, I'm told of every distant pair of links that an edit brings too close, and
    never of a pair that is clear.
+7. No twist edit moves a branch of the root other than the one that it's made in.
 
 ## Other rules
 - A link that's given twice, either way round, counts once. A link from a node to itself is refused,
@@ -47,5 +46,5 @@
   has moved them by more than 1e-8 of the gap, as it can millions of gaps from the origin.
 - A point that a shape or an edit would put out of range by no more than the tolerance is put on the
   range's edge. A point or an origin that's given has to be in range.
-- An edit at a ring's link is refused with the ring even if its number is bad too, but a bad
-  clearance comes first.
+- An edit that's refused with a ring or with `:no_link_before` gets that even if its number is bad
+  too, but a bad clearance comes first.

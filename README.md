@@ -73,9 +73,13 @@ piece.
 | Edit | Its hinge | What it does |
 |-|-|-|
 | `:twist(link, angle)` | That link | Swings what's beyond it by the angle. |
-| `:set_twist(node, angle)` | The link before the node's step | Swings what's beyond it until the step has that twist. A step from the root has no link before it, so the whole chain turns about its heading. |
+| `:set_twist(node, angle)` | The link before the node's step | Swings what's beyond it until the step has that twist. |
 | `:set_bend(node, angle)` | The node's step | Sets its bend. |
 | `:set_length(node, length)` | The node's step | Sets its length. |
+
+A step from the root has no link before it. If it's the root's only link, `:set_twist` turns the
+whole chain about its heading. If the root has others, counting any that close rings, it fails with
+`:no_link_before(node)`, so twist one of the root's links instead.
 
 If the hinge is in a ring, the edit fails with `:in_ring(nodes)`, which lists the ring in order.
 Every failure is a `Problem`. Coordinates have to stay within 1e300 of 0.
@@ -116,13 +120,16 @@ of one link, or of one pair of links, as it is, and that's only tested.
 
 **Edits**
 - An edit is accepted just when it names a link or a step of the chain, its number is usable, its
-  hinge isn't in a ring and what it moves lands in range. `apply` also needs a valid clearance.
+  hinge isn't in a ring, it doesn't set the twist of a step from a root that has several links, and
+  what it moves lands in range. `apply` also needs a valid clearance.
+- An edit fails with `:no_link_before` just when it sets such a twist, unless the clearance is bad.
 - An edit at a ring's link fails with `:in_ring`, unless the clearance is bad. The list leads from
   one end of the hinge to the other by other links, names each node once, and no ring through that
   link is smaller. `ring_through` finds such a list just when there is one.
 - A refused edit changes nothing.
 - An accepted edit leaves the root, and every point that can be reached from it without using the
   hinge, exactly unchanged. No other link joins the two sides.
+- No edit moves a branch of the root other than the one that it's made in.
 - It gives the step the length, bend or twist that was asked for, or adds the angle to the twist of
   each step that leaves the twisted link. `:set_twist` adds the same turn to the other steps from
   the same node, and twists are wrapped. No other length, bend, twist or link changes, and each node
@@ -163,4 +170,5 @@ of one link, or of one pair of links, as it is, and that's only tested.
 - Where points form a ring, each step is on a shortest way from the root.
 - Each node can be placed from its references, at any scale, to within 1e-5 of its link's length and
   the rounding of its coordinates.
-- Which `Problem` a refusal gives, apart from `:in_ring`.
+- Which `Problem` a refusal gives, apart from `:in_ring` and `:no_link_before`, and which node it
+  names.

@@ -39,6 +39,13 @@ pub spec fn Chain.is_at_ring(self, change: Edit) -> Bool {
   @has_target(change) and @hinge_of(change) is some(link) and @is_in_ring(link)
 }
 
+// Whether an edit sets the twist of a step from the root, and the root has another link.
+pub spec fn Chain.sets_twist_at_fork(self, change: Edit) -> Bool {
+  change is :set_twist(node, _)
+    and @link_to(node) == (@root(), node)
+    and any other: Int { other != node and joins(@skeleton.links, @root(), other) }
+}
+
 pub spec fn Chain.stays_in_range(self, change: Edit) -> Bool {
   every node in 0..@points.size {
     if @is_moved(change, node) { does_fit(@place_after(change, node)) }
@@ -50,6 +57,7 @@ pub spec fn Chain.accepts(self, change: Edit) -> Bool {
   @has_target(change)
     and change.has_usable_number()
     and not @is_at_ring(change)
+    and not @sets_twist_at_fork(change)
     and @stays_in_range(change)
 }
 

@@ -7,7 +7,8 @@ pub type Edit =
   // from the root, whichever way round the link is written.
   | twist(Link, F64)
   // Sets the twist of the step to a node, by twisting the link before that step. Any other steps
-  // from the same node swing along. For a step from the root, that turns the whole chain.
+  // from the same node swing along. A step from the root has no link before it. That turns the
+  // whole chain if it's the root's only link, and is refused if it isn't.
   | set_twist(Int, F64)
   // Sets the bend of the step to a node, and keeps its twist.
   | set_bend(Int, F64)
@@ -22,6 +23,8 @@ data Move { node: Int, joint: Joint, place: Place }
 pub fn Chain.apply(edit self, change: Edit, clearance: Clearance) -> List<Clash> fails Problem {
   claim never panics except ["deep recursion"]  // As in `clashes`.
   claim succeeds == (clearance.is_valid() and (old self).accepts(change))
+  claim (fails Problem.no_link_before(_))
+    == (clearance.is_valid() and (old self).sets_twist_at_fork(change))
   claim if clearance.is_valid() and (old self).is_at_ring(change) { fails Problem.in_ring(_) }
   claim if fails Problem.in_ring(ring) {
     (old self).hinge_of(change) is some(link) and (old self).is_smallest_ring(ring, link)
@@ -53,6 +56,7 @@ pub fn Chain.apply(edit self, change: Edit, clearance: Clearance) -> List<Clash>
 pub fn Chain.apply_ignoring_clashes(edit self, change: Edit) fails Problem {
   claim never panics
   claim succeeds == (old self).accepts(change)
+  claim (fails Problem.no_link_before(_)) == (old self).sets_twist_at_fork(change)
   claim if (old self).is_at_ring(change) { fails Problem.in_ring(_) }
   claim if fails Problem.in_ring(ring) {
     (old self).hinge_of(change) is some(link) and (old self).is_smallest_ring(ring, link)
@@ -78,6 +82,7 @@ pub fn Chain.apply_ignoring_clashes(edit self, change: Edit) fails Problem {
   moves = @moves(change)
   proof root_side_is_not_moved(self, change)
   proof hinge_is_only_way(self, change)
+  proof other_branches_are_not_moved(self, change)
   for at, move in moves {
     invariant identical(@skeleton, old @skeleton)
     invariant @joints.size == @frames.size == @points.size == @skeleton.parents.size
@@ -102,7 +107,9 @@ pub fn Chain.apply_ignoring_clashes(edit self, change: Edit) fails Problem {
 // Returns the link that an edit is made at, with its end that's nearer the root first. An edit that
 // turns the whole chain has none.
 fn Chain.hinge(self, change: Edit) -> Link? {
-  claim succeeds == @has_target(change) and not fails Problem.in_ring(_)
+  claim succeeds == (@has_target(change) and not @sets_twist_at_fork(change))
+  claim (fails Problem.no_link_before(_)) == @sets_twist_at_fork(change)
+  claim never fails Problem.in_ring(_)
   claim if succeeds { result == @outward_hinge(change) }
   claim if succeeds and result is some((near, far)) { joins(@skeleton.links, near, far) }
 
@@ -110,6 +117,10 @@ fn Chain.hinge(self, change: Edit) -> Link? {
     :twist(link, _) => @skeleton.outward(link)
     :set_twist(node, _) => {
       pivot = @skeleton.parent(node)
+      if pivot == @root() and @skeleton.neighbors[pivot].size > 1 {
+        fail Problem.no_link_before(node)
+      }
+
       (try @skeleton.parents[pivot], pivot)
     }
     :set_bend(node, _) | :set_length(node, _) => (@skeleton.parent(node), node)
@@ -122,6 +133,7 @@ fn Chain.moves(self, change: Edit) -> List<Move> {
   proved require @has_target(change)
   claim succeeds == (change.has_usable_number() and @stays_in_range(change))
   claim never fails Problem.in_ring(_)
+  claim never fails Problem.no_link_before(_)
   claim if succeeds {
     @are_planned(change, result) and every node in 0..@points.size {
       if @is_moved(change, node) { has_move(result, node) }
@@ -165,6 +177,7 @@ fn Chain.first_moves(self, change: Edit) -> List<Move> {
   proved require @has_target(change)
   claim if fails { not (change.has_usable_number() and @stays_in_range(change)) }
   claim never fails Problem.in_ring(_)
+  claim never fails Problem.no_link_before(_)
   claim if succeeds {
     change.has_usable_number()
       and @are_planned(change, result)

@@ -12,6 +12,8 @@ pub type Problem =
   | out_of_range(Int)
   | bad_clearance
   | is_root(Int)
+  // The step to this node is from a root that has several links, so its twist can't be set.
+  | no_link_before(Int)
   // The ring's nodes, from one end of the refused link the long way round to the other.
   | in_ring(List<Int>)
 
@@ -30,6 +32,9 @@ Problem is Shown {
       :out_of_range(node) => "the coordinates of node {node} must be numbers from -1e300 to 1e300"
       :bad_clearance => "a clearance needs a gap of at least 0, and at least 1 link between"
       :is_root(node) => "node {node} is the root, so no link leads to it"
+      :no_link_before(node) => {
+        "there is no link before the step to node {node}, so twist one of the root's links instead"
+      }
       :in_ring(ring) => "the link is part of the closed ring {ring}"
     }
   }

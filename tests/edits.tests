@@ -69,10 +69,10 @@ test "a twist that's set reads back exactly, and no other step changes" {
   expect chain.shape().steps == steps
 }
 
-test "setting the twist of a step from the root turns the whole chain about its heading" {
+test "setting the twist of the root's only link turns the whole chain about its heading" {
   var chain = chain_of([
     Step { from: 0, to: 1, length: 1.0, bend: pi / 2.0 },
-    Step { from: 0, to: 2, length: 2.0, bend: pi / 2.0, twist: pi },
+    Step { from: 1, to: 2, length: 3.0, bend: pi },
   ])
   chain.apply_ignoring_clashes(:set_twist(1, pi / 2.0))
   expect are_near(chain.points, [vec3(0.0, 0.0, 0.0), vec3(0.0, 0.0, 1.0), vec3(0.0, 0.0, -2.0)])

@@ -56,6 +56,11 @@ pub fn ethane(root: Int) -> Chain {
   Chain.from_points(points, [(0, 1), (0, 2), (0, 3), (0, 4), (1, 5), (1, 6), (1, 7)], root)
 }
 
+pub fn letter_u(root: Int) -> Chain {
+  points = [vec3(0.0, 1.0, 0.0), vec3(0.0, 0.0, 0.0), vec3(2.0, 0.0, 0.0), vec3(2.0, 1.0, 0.0)]
+  Chain.from_points(points, in_a_row(4), root)
+}
+
 pub fn square() -> Chain {
   points = [vec3(0.0, 0.0, 0.0), vec3(1.0, 0.0, 0.0), vec3(1.0, 1.0, 0.0), vec3(0.0, 1.0, 0.0)]
   Chain.from_points(points, in_a_row(4) + [(3, 0)])

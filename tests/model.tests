@@ -35,13 +35,18 @@ pub fn Model.of(shape: Shape) -> Model {
   model
 }
 
-// Returns none for an edit that turns the whole chain.
+// Returns none for an edit that sets the twist of a step from the root.
 pub fn Model.hinge(self, change: Edit) -> Link? {
   match change {
     :twist(link, _) => link
     :set_twist(node, _) => @steps.get(@step(node).from).map(step => (step.from, step.to))
     :set_bend(node, _) | :set_length(node, _) => (@step(node).from, node)
   }
+}
+
+pub fn Model.has_fork_at_root(self) -> Bool {
+  at_root = @links.filter(((a, b)) => a == @root or b == @root)
+  Set.of(at_root.map(((a, b)) => if a == @root { b } else { a })).size > 1
 }
 
 pub fn Model.sample(self) -> Sample {

@@ -1,8 +1,10 @@
 // Twists at and next to the root, where a step has no link before it.
 
-import chains { Chain, Edit }
+import chains { Chain, Clearance, Edit, Problem, Shape }
+import math { pi }
 import random
-import ./helpers { any_shape, ethane, hops_from, sample, square }
+import vectors { vec3 }
+import ./helpers { any_shape, are_near, ethane, hops_from, letter_u, sample, square, wire }
 
 // Makes an edit, unless it's refused. Either way, a node may only move if steps join it to `inside`
 // without passing through the root, and no link may be stretched.
@@ -39,14 +41,46 @@ test "no twist edit moves a branch of the root other than its own" (seed: u32) {
   }
 }
 
-test "setting a twist at a root with several links doesn't swing its other branches" {
+test "setting a twist at a root with several links is refused, even with a bad number" {
   var chain = ethane(0)
-  chain.apply_ignoring_clashes(:set_twist(3, 0.0)) catch _ {}
-  expect chain.points == ethane(0).points
+  node = each(3, 1)
+  change: Edit = :set_twist(node, each(0.0, F64.nan()))
+  expect chain.apply_ignoring_clashes(change) fails :no_link_before(node)
+  expect chain.apply(change, Clearance { gap: 0.5, links_between: 1 }) fails :no_link_before(node)
+  expect chain.apply(change, Clearance { gap: -1.0, links_between: 1 }) fails :bad_clearance
+  expect chain.points == ethane(0).points and chain.shape() == ethane(0).shape()
 }
+
+expect "{Problem.no_link_before(3)}"
+  == "there is no link before the step to node 3, so twist one of the root's links instead"
 
 test "setting a twist doesn't spin a ring through the root" {
   var chain = square()
-  chain.apply_ignoring_clashes(:set_twist(1, 1.0)) catch _ {}
+  expect chain.apply_ignoring_clashes(:set_twist(1, 1.0)) fails :no_link_before(1)
+  expect chain.apply_ignoring_clashes(:set_twist(2, 1.0)) fails :in_ring([0, 3, 2, 1])
   expect chain.points == square().points
+}
+
+test "a closure counts as one of the root's links, unless it repeats the step" {
+  steps = wire(List.filled(3, (pi / 2.0, 0.0)))
+  var closed = Chain.from_shape(Shape { steps, closures: [(3, 0)] })
+  expect closed.apply_ignoring_clashes(:set_twist(1, 1.0)) fails :no_link_before(1)
+
+  var open = Chain.from_shape(Shape { steps, closures: [(1, 0)] })
+  open.apply_ignoring_clashes(:set_twist(1, 1.0))
+  expect open.step(1)?.twist == 1.0
+}
+
+test "a U that's rooted at its end turns as a whole" {
+  var chain = letter_u(0)
+  chain.apply_ignoring_clashes(:set_twist(1, pi / 2.0))
+  expect are_near(chain.points[3..], [vec3(0.0, 1.0, 2.0)])
+}
+
+test "a U that's rooted at a corner can only be twisted beyond the root" {
+  var chain = letter_u(1)
+  expect chain.apply_ignoring_clashes(:set_twist(2, pi / 2.0)) fails :no_link_before(2)
+  chain.apply_ignoring_clashes(:set_twist(3, pi / 2.0))
+  expect are_near(chain.points[3..], [vec3(2.0, 0.0, 1.0)])
+  expect chain.points[..3] == letter_u(1).points[..3]
 }

@@ -35,9 +35,16 @@ fn expect_like(chain: Chain, model: Model, tolerance: F64) {
   expect are_near(Chain.from_shape(shape).points, chain.points, tolerance)
 }
 
-// Makes an edit in both, unless its hinge has a way round. It's refused with the ring if it has.
+// Makes an edit in both, unless it has to be refused: its hinge has a way round, or it sets a twist
+// at a root that has several links.
 fn expect_edit(edit chain: Chain, edit model: Model, change: Edit) {
   before = copy chain
+  if change is :set_twist(node, _) and model.hinge(change) is none and model.has_fork_at_root() {
+    expect chain.apply(change, clearance) fails :no_link_before(node)
+    expect chain.points == before.points and chain.shape() == before.shape()
+    return
+  }
+
   hinge = model.hinge(change) else {
     expect chain.apply(change, clearance).is_empty()
     expect chain.points[model.root] == before.points[model.root]

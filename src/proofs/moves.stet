@@ -134,3 +134,47 @@ proof fn hinge_is_only_way(chain: Chain, change: Edit) {
 
   if chain.outward_hinge(change) is some(hinge) { only_hinge_leads_beyond(chain.skeleton, hinge) }
 }
+
+proof fn other_branches_are_not_moved(chain: Chain, change: Edit) {
+  require chain.has_target(change), not chain.sets_twist_at_fork(change)
+  require if chain.outward_hinge(change) is some(hinge) {
+    joins(chain.skeleton.links, hinge.0, hinge.1) and not chain.skeleton.is_beyond(hinge, hinge.0)
+  }
+
+  claim every top, above in chain.skeleton.parents {
+    if above == chain.root() and not chain.is_made_in(change, top) {
+      every node in 0..chain.points.size {
+        if chain.skeleton.hangs_from(node, top) { not chain.is_moved(change, node) }
+      }
+    }
+  }
+
+  // A link that's twisted doesn't lead to the root, since only one that closes a ring could.
+  if chain.outward_hinge(change) is some(hinge) {
+    root_side_is_not_beyond(chain.skeleton, hinge, [chain.root()], chain.root())
+    prove hinge.1 != chain.root()
+  }
+
+  prove every top in 0..chain.points.size, node in 0..chain.points.size {
+    if chain.skeleton.parents[top] == chain.root()
+        and chain.skeleton.hangs_from(node, top)
+        and chain.is_moved(change, node) {
+      chain.is_made_in(change, top)
+    }
+  } by {
+    moved_branch_is_named(chain, change, top, node)
+  }
+}
+
+proof fn moved_branch_is_named(chain: Chain, change: Edit, top: Int, node: Int) {
+  require chain.has_target(change), not chain.sets_twist_at_fork(change)
+  require if change is :twist(_, _) { chain.pivot_of(change) != chain.root() }
+  require chain.link_to(top) == (chain.root(), top), 0 <= node < chain.points.size
+  require chain.skeleton.hangs_from(node, top), chain.is_moved(change, node)
+  decreases chain.skeleton.ranks[node]
+  claim chain.is_made_in(change, top)
+
+  if chain.skeleton.parents[node] is some(parent) and not chain.is_changed(change, node) {
+    moved_branch_is_named(chain, change, top, parent)
+  }
+}
