@@ -2,7 +2,9 @@ import chains { Chain, Point, References, Step }
 import math { pi }
 import random
 import vectors { vec3 }
-import ./helpers { Sample, any_shape, any_vector, chain_of, sample, wire }
+import ./helpers {
+  Sample, any_shape, any_vector, are_near, chain_of, ethane, letter_u, sample, wire,
+}
 
 fn length_of(vector: Point) -> F64 { vector.x.hypot(vector.y).hypot(vector.z) }
 
@@ -40,6 +42,19 @@ fn expect_usable_references(chain: Chain) {
 fn last_references(turns: [(F64, F64)]) -> [Int; 3] {
   chosen = chain_of(wire(turns)).references()[turns.size] else panic("this isn't the root")
   [chosen.length_from.node else -1, chosen.bend_from.node else -1, chosen.twist_from.node else -1]
+}
+
+// Returns each node's references for length, bend and twist, with * for a stand-in and - for the
+// root.
+fn rows(chain: Chain) -> Text {
+  chain.references()
+    .map(chosen => {
+      three = chosen else return "-"
+      [three.length_from, three.bend_from, three.twist_from]
+        .map(reference => if reference.node is some(node) { "{node}" } else { "*" })
+        .join("")
+    })
+    .join(" ")
 }
 
 test "every measured node can be placed from its references" (seed: u32) {
@@ -99,4 +114,24 @@ test "the stand-ins of a very short link aren't lost in rounding" {
 test "the stand-ins of a chain that's far from the origin aren't lost in rounding" {
   points = [vec3(0.0, 1e17, 1e17), vec3(each(1.0, 0.0), 1e17, 1e17)]
   expect_usable_references(Chain.from_points(points, [(0, 1)]))
+}
+
+test "ethane's references make a Z-matrix, after a round trip or a twist too" {
+  var chain = ethane(0)
+  expect rows(chain) == "- 0** 01* 012 012 102 102 102"
+  expect rows(Chain.from_shape(chain.shape())) == rows(ethane(0))
+  chain.apply_ignoring_clashes(:twist((0, 1), 1.0))
+  expect rows(chain) == rows(ethane(0))
+}
+
+test "so do those of ethane that's rooted at a hydrogen" {
+  expect rows(ethane(2)) == "2** 02* - 021 021 102 102 102"
+}
+
+test "the first step's node is a reference only while it's where the angles are measured from" {
+  var chain = letter_u(1)
+  expect rows(chain) == "1** - 10* 210"
+  chain.apply_ignoring_clashes(:set_bend(0, pi / 2.0))
+  expect are_near(chain.points[..1], [vec3(-1.0, 0.0, 0.0)])
+  expect rows(chain) == "1** - 1** 21*"
 }
