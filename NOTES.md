@@ -42,6 +42,7 @@
   the link before unless the step was given a bend.
 - A bend outside 0 to pi is refused. Any finite twist is accepted, and kept as one from -pi to pi.
 - A link that's straightened keeps its twist, so bending it again restores the chain.
+- A twist that would be from the first or second step's node is still from it past a straight run.
 - Links that share a node never clash. Nor do links that are exactly the gap apart, unless rounding
   has moved them by more than 1e-8 of the gap, as it can millions of gaps from the origin.
 - A point that a shape or an edit would put out of range by no more than the tolerance is put on the

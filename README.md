@@ -66,6 +66,20 @@ them, so the others get their real angles from it. That link's own step then has
 | `apply(edit, clearance)` | Makes an edit, and returns the clashes across it. |
 | `apply_ignoring_clashes(edit)` | Just makes the edit, which is quicker. |
 
+## References
+A node's length, bend and twist are measured from its three nearest ancestors, except that the twist
+goes back past a straight run to the last point off its line. Ancestors run out next to the root.
+There, call the nodes of the first two steps that `shape()` lists A and B:
+
+- The root's other steps have their bend from A. The steps that leave those other branches' first
+  nodes have their twist from A.
+- The steps from the root or from A, other than those to A and B, have their twist from B.
+
+A node is only named if the angle really is measured from it. Otherwise the reference is a stand-in,
+which is a made-up point whose `node` is none. As in any Z-matrix, A's bend and twist and B's twist
+have no node to come from. There may be more stand-ins after an edit, for a shape with its own
+heading, and for links that are nearly in line or have no length.
+
 ## Edits
 Each edit is made at one link, its hinge. The root's side stays still, and the rest moves as one
 piece.
@@ -170,5 +184,7 @@ of one link, or of one pair of links, as it is, and that's only tested.
 - Where points form a ring, each step is on a shortest way from the root.
 - Each node can be placed from its references, at any scale, to within 1e-5 of its link's length and
   the rounding of its coordinates.
+- Which nodes the bends and twists name: only those that they're measured from, and A and B wherever
+  the rules above call for them.
 - Which `Problem` a refusal gives, apart from `:in_ring` and `:no_link_before`, and which node it
   names.

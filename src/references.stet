@@ -12,9 +12,13 @@ pub data References { length_from: Reference, bend_from: Reference, twist_from: 
 
 // Returns the references of each node, or none for the root. They're the node's three nearest
 // ancestors, except that `twist_from` goes back past a straight run to the last point off its line.
-// Stand-ins are used next to the root, after a link that has no length or a straight one that has
-// been twisted, and where the three ancestors are too nearly in line to measure a twist from, or so
-// far from the origin that rounding has moved them.
+// Next to the root, where ancestors run out, the nodes of the shape's first two steps take over.
+//
+// A node is only named if the step's angle really is measured from it. Stand-ins are used where the
+// first two steps have too few nodes before them, and may be after an edit, for a shape with its
+// own heading, after a link that has no length or a straight one that has been twisted, and where
+// the three points are too nearly in line to measure a twist from, or so far from the origin that
+// rounding has moved them.
 pub fn Chain.references(self) -> List<References?> {
   claim never panics
   claim result.size == @points.size and every node, chosen in result {
@@ -31,10 +35,14 @@ pub fn Chain.references(self) -> List<References?> {
   least_reach = if longest.length > 0.0 { longest.length } else { 1.0 }
   var references = List<References?>.filled(@points.size, none)
 
-  // For each node, the nearest ancestor that's off the line of its link.
+  // Measured points start in a frame that lies along the first step and faces the second.
+  (first, second) = (@skeleton.order.get(1), @skeleton.order.get(2))
+
+  // For each node, the one that should be off the line of its link, on the side of a twist of 0.
   var off_line = List<Int?>.filled(@points.size, none)
+  off_line[@root()] = second
   for at, node in @skeleton.order {
-    invariant every ancestor in off_line { @is_node_or_none(ancestor) }
+    invariant every candidate in off_line { @is_node_or_none(candidate) }
     invariant every n, chosen in references {
       if @link_to(n) is some((parent, _)) and @skeleton.ranks[n] < at {
         chosen is some(three) and @are_references_after(three, parent)
@@ -44,32 +52,51 @@ pub fn Chain.references(self) -> List<References?> {
     }
 
     parent = @skeleton.parents[node] else continue
-    chosen = @references_from(parent, off_line[parent], least_reach)
-    off_line[node] = if @joints[node].is_bent() { chosen.bend_from.node } else { off_line[parent] }
+
+    // Neither of the first two steps may name its own node, or a later one.
+    behind = if at > 1 { @skeleton.parents[parent] else first } else { none }
+    beside = if at > 2 { off_line[parent] } else { none }
+    chosen = @references_from(parent, behind, beside, least_reach)
+    off_line[node] = if parent == @root() {
+      if node == first { second } else { first }
+    } else if @joints[node].is_bent() {
+      chosen.bend_from.node
+    } else {
+      off_line[parent]
+    }
+
     references[node] = chosen
   }
 
   references
 }
 
-fn Chain.references_from(self, parent: Int, off_line: Int?, least_reach: F64) -> References {
-  proved require 0 <= parent < @points.size and @is_node_or_none(off_line)
+// Names `behind` for the bend and `beside` for the twist, each only if it serves.
+fn Chain.references_from(
+  self,
+  parent: Int,
+  behind: Int?,
+  beside: Int?,
+  least_reach: F64,
+) -> References {
+  proved require 0 <= parent < @points.size
+    and @is_node_or_none(behind)
+    and @is_node_or_none(beside)
   claim @are_references_after(result, parent)
 
   (frame, corner) = (@frames[parent], @points[parent])
 
   // Even the longest link may leave a stand-in few digits, far from the origin or below 1e-308.
   reach = max(least_reach, max(1e-8 * corner.max_abs_component(), 1e-300))
-  bend_from = if @skeleton.parents[parent] is some(behind)
-      and frame.has_behind(@points[behind] - corner) {
-    @reference_to(behind)
+  bend_from = if behind is some(node) and frame.has_behind(@points[node] - corner) {
+    @reference_to(node)
   } else {
     Reference { node: none, point: corner - frame.heading * reach }
   }
 
-  twist_from = if off_line is some(beside)
-      and [corner, bend_from.point].all(on_line => frame.has_beside(@points[beside] - on_line)) {
-    @reference_to(beside)
+  twist_from = if beside is some(node)
+      and [corner, bend_from.point].all(on_line => frame.has_beside(@points[node] - on_line)) {
+    @reference_to(node)
   } else {
     Reference { node: none, point: bend_from.point + frame.side * reach }
   }

@@ -1,4 +1,4 @@
-import chains { Chain, Point, References, Step }
+import chains { Chain, Point, References, Shape, Step }
 import math { pi }
 import random
 import vectors { vec3 }
@@ -134,4 +134,42 @@ test "the first step's node is a reference only while it's where the angles are 
   chain.apply_ignoring_clashes(:set_bend(0, pi / 2.0))
   expect are_near(chain.points[..1], [vec3(-1.0, 0.0, 0.0)])
   expect rows(chain) == "1** - 1** 21*"
+}
+
+test "the first two steps' nodes are found past a straight run from the root" {
+  points = [
+    vec3(0.0, 0.0, 0.0),
+    vec3(1.0, 0.0, 0.0),
+    vec3(0.0, 1.0, 0.0),
+    vec3(2.0, 0.0, 0.0),
+    vec3(0.0, 2.0, 0.0),
+    vec3(2.0, 0.0, 1.0),
+    vec3(0.0, 2.0, 1.0),
+  ]
+  chain = Chain.from_points(points, [(0, 1), (0, 2), (1, 3), (2, 4), (3, 5), (4, 6)])
+  expect rows(chain) == "- 0** 01* 102 201 312 421"
+}
+
+test "a twist may still be from the first step's node when the bend before it isn't" {
+  var chain = letter_u(1)
+  chain.apply_ignoring_clashes(:set_bend(0, 3.0))
+  expect rows(chain) == "1** - 1** 210"
+}
+
+test "a root in a straight run has stand-ins for the twists beyond it" {
+  points = [
+    vec3(0.0, 0.0, 0.0),
+    vec3(-1.0, 0.0, 0.0),
+    vec3(0.0, 1.0, 0.0),
+    vec3(1.0, 0.0, 0.0),
+    vec3(1.0, 0.0, 1.0),
+  ]
+  expect rows(Chain.from_points(points, [(0, 1), (0, 2), (0, 3), (3, 4)])) == "- 0** 01* 012 30*"
+}
+
+test "the first two steps are those that `shape` lists, however they were given" {
+  Shape { steps, origin, heading, side, .. } = ethane(0).shape()
+  reordered = steps[..1] + steps[4..] + steps[1..4]
+  expect rows(Chain.from_shape(Shape { steps: reordered, origin, heading, side }))
+    == rows(ethane(0))
 }
