@@ -30,6 +30,8 @@
 6. Within tolerance, I'm told of every distant pair of links that an edit brings too close, and
    never of a pair that is clear.
 7. No twist edit moves a branch of the root other than the one that it's made in.
+8. A node's references name only the root and nodes whose steps come before its own, and I can place
+   it from them with its step's numbers.
 
 ## Other rules
 - A link that's given twice, either way round, counts once. A link from a node to itself is refused,

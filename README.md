@@ -130,7 +130,7 @@ of one link, or of one pair of links, as it is, and that's only tested.
 - `shape` returns exactly the chain's steps, as a tree with each step after the one that it leaves.
   With its closures, they're all of the chain's links.
 - Each node but the root has references, and its length is from its parent. A reference that names
-  a node has that node's point.
+  a node has that node's point, and it's the root or a node whose step `shape` lists earlier.
 
 **Edits**
 - An edit is accepted just when it names a link or a step of the chain, its number is usable, its
@@ -183,7 +183,7 @@ of one link, or of one pair of links, as it is, and that's only tested.
 - A large `links_between` doesn't slow the search where no far-off parts are close.
 - Where points form a ring, each step is on a shortest way from the root.
 - Each node can be placed from its references, at any scale, to within 1e-5 of its link's length and
-  the rounding of its coordinates.
+  the rounding of its coordinates, after edits too.
 - Which nodes the bends and twists name: only those that they're measured from, and A and B wherever
   the rules above call for them.
 - Which `Problem` a refusal gives, apart from `:in_ring` and `:no_link_before`, and which node it

@@ -226,6 +226,9 @@ pub fn Chain.shape(self) -> Shape {
     step.from == @root() or result.steps[..at].any(earlier => earlier.to == step.from)
   }
 
+  // The claim that references name only earlier nodes goes by these ranks.
+  claim every at, step in result.steps { @skeleton.ranks[step.to] == at + 1 }
+
   root = @root()
   shape = Shape {
     steps: @skeleton.order[1..].filter_map(node => @step(node)),

@@ -23,7 +23,7 @@ pub fn Chain.references(self) -> List<References?> {
   claim never panics
   claim result.size == @points.size and every node, chosen in result {
     if @link_to(node) is some((parent, _)) {
-      chosen is some(three) and @are_references_after(three, parent)
+      chosen is some(three) and @are_references_after(three, parent) and @come_before(three, node)
     } else {
       chosen is none
     }
@@ -42,10 +42,10 @@ pub fn Chain.references(self) -> List<References?> {
   var off_line = List<Int?>.filled(@points.size, none)
   off_line[@root()] = second
   for at, node in @skeleton.order {
-    invariant every candidate in off_line { @is_node_or_none(candidate) }
+    invariant every candidate in off_line { @is_among_first(max(at, 3), candidate) }
     invariant every n, chosen in references {
       if @link_to(n) is some((parent, _)) and @skeleton.ranks[n] < at {
-        chosen is some(three) and @are_references_after(three, parent)
+        chosen is some(three) and @are_references_after(three, parent) and @come_before(three, n)
       } else {
         chosen is none
       }
@@ -83,6 +83,8 @@ fn Chain.references_from(
     and @is_node_or_none(behind)
     and @is_node_or_none(beside)
   claim @are_references_after(result, parent)
+  claim result.bend_from.node is none or result.bend_from.node == behind
+  claim result.twist_from.node is none or result.twist_from.node == beside
 
   (frame, corner) = (@frames[parent], @points[parent])
 
@@ -118,6 +120,24 @@ pub spec fn Chain.are_references_after(self, three: References, parent: Int) -> 
     and @is_real(three.length_from)
     and @is_real(three.bend_from)
     and @is_real(three.twist_from)
+}
+
+// Whether references name only the root, and nodes whose steps `shape` lists before a node's own.
+pub spec fn Chain.come_before(self, three: References, node: Int) -> Bool {
+  require 0 <= node < @points.size
+
+  count = @skeleton.ranks[node]
+  @is_among_first(count, three.length_from.node)
+    and @is_among_first(count, three.bend_from.node)
+    and @is_among_first(count, three.twist_from.node)
+}
+
+spec fn Chain.is_among_first(self, count: Int, node: Int?) -> Bool {
+  if node is some(number) {
+    0 <= number < @points.size and @skeleton.ranks[number] < count
+  } else {
+    true
+  }
 }
 
 spec fn Chain.is_real(self, reference: Reference) -> Bool {

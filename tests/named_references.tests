@@ -5,6 +5,7 @@ import math { pi }
 import random
 import ./helpers { any_bend, any_shape, any_twist, any_vector, sample }
 import ./model { Model, Pose }
+import ./references { expect_usable_references }
 
 // The angle that an offset makes with a link, and its angle about the link.
 fn angles_of(offset: Point, link: Pose) -> (F64, F64) {
@@ -88,5 +89,6 @@ test "the first two steps' nodes are named just where they serve, after edits to
     })
 
     expect_named_references(chain)
+    expect_usable_references(chain)
   }
 }

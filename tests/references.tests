@@ -24,17 +24,22 @@ fn placed_from(references: References, step: Step) -> Point {
   c + (axis * step.bend.cos() + outward * step.bend.sin()) * step.length
 }
 
-fn expect_usable_references(chain: Chain) {
+pub fn expect_usable_references(chain: Chain) {
   references = chain.references()
   expect references.size == chain.points.size and references[chain.root()] is none
+  var earlier = Set.of([chain.root()])
   for step in chain.shape().steps {
     chosen = references[step.to] else panic("only the root has no references")
     point = chain.points[step.to]
     rounding = 8.0 * F64.epsilon() * length_of(point) + 1e-323
     expect length_of(placed_from(chosen, step) - point) <= 1e-5 * step.length + rounding
     for reference in [chosen.length_from, chosen.bend_from, chosen.twist_from] {
-      if reference.node is some(node) { expect reference.point == chain.points[node] }
+      if reference.node is some(node) {
+        expect earlier.has(node) and reference.point == chain.points[node]
+      }
     }
+
+    _ = earlier.add(step.to)
   }
 }
 
