@@ -1,25 +1,9 @@
 # Notes
 
 ## Open questions about the spec
-- **Which link is a twist about?** "Its twist about that link" is read as the previous link, which
-  makes it a chemist's dihedral angle. Setting a link's twist therefore twists the link before it,
-  and every branch from the same node swings along.
-- **What is "within tolerance"?** It's taken as 1e-8 of a point's distance from the root, measured
-  along the chain.
-- **What are "distant parts" and "too close"?** The parts are whole links, since two wires can cross
-  far from their ends. The caller gives the gap, and how many links apart counts as distant.
-- **Does "now come too close" include a pair that already was?** It does if the edit was made
-  between the two. Otherwise a second edit that left a clash in place would look like a cure.
-- **May a ring's link be bent or stretched?** The spec only refuses twists. The other two edits
-  would pull the ring apart as well, so they're refused in the same way.
-- **Should a twist inside a straight run show at the next bend?** It's kept on the straight step, so
-  the next bend's twist is then no longer the dihedral that the points show, and setting that to 0
-  doesn't make a U. Handing it on would fix that, but would change steps that weren't edited.
-- **Is it enough that what's beyond an edit is rigid within tolerance?** Those points are placed
-  afresh, so even a twist of 0 may shift a measured one by 1e-9 of its distance along the chain. A
-  pair among them that was clear by less than that can come to clash, and `apply` won't report it.
-- **Do the slow searches that README.md lists matter?** They're left as they are. Hubs and long
-  slanting links would need something other than a box around each link.
+- **At a root in a straight run, should the far side's twists name B?** A and B are the nodes of the
+  first two steps. If another of the root's links is in line with A, the twists of the steps that
+  leave it may really be measured from B. Their rule names only A, so they get a stand-in.
 
 ## Rules that must always hold
 1. My points come back from a round trip within tolerance, even through straight runs.
@@ -34,6 +18,19 @@
    it from them with its step's numbers.
 
 ## Other rules
+- A step's twist is about the link before it, as a chemist's dihedral angle is. Setting it twists
+  that link, and every branch from the same node swings along.
+- "Within tolerance" is 1e-8 of a point's distance from the root, measured along the chain.
+- The parts that can clash are whole links. The caller gives the gap, and how many links apart
+  counts as distant.
+- An edit reports a pair that was already too close if it's made between the two, so that an edit
+  that leaves a clash in place doesn't look like a cure.
+- Bending or stretching a ring's link is refused, just as twisting it is.
+- A twist inside a straight run stays on the straight step, and changes no later step's twist.
+- What's beyond an edit is placed afresh, so it's rigid only within tolerance. Even a twist of 0 may
+  shift a measured point by 1e-9 of its distance along the chain. A pair there that was clear by
+  less than that can come to clash, and `apply` won't report it.
+- A search for clashes may be slow in the cases that README.md lists.
 - A link that's given twice, either way round, counts once. A link from a node to itself is refused,
   and so is a node that isn't connected to the root.
 - Where points form a ring, each node's step comes from a neighbor on a shortest way to the root.

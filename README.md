@@ -49,6 +49,10 @@ A straight link has no twist to measure, so the direction of the last bend is ca
 and the next bend is measured from that. If you give a straight link a twist, it adds to the next
 bend's. A link counts as straight within 1e-9 radians.
 
+A twist that's made inside a straight run stays on the straight step. The next bend's twist is then
+not the dihedral that the points show, and setting it to 0 won't make a U. The points show the sum
+of that twist and those of the straight steps before it.
+
 A `Shape` has the steps, the links that close rings, and where the chain starts: an `origin`, and a
 `heading` and `side` that stand in for a link before the root. `from_points` takes those from the
 first link and the first bend. If the root has several links, the heading arrives along the first of

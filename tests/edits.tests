@@ -86,6 +86,16 @@ test "a link with no length is twisted about the direction of the one before" {
   expect are_near(chain.points[3..], [vec3(1.0, 0.0, 1.0)])
 }
 
+test "a twist inside a straight run stays on the straight step, so 0 at the next bend is no U" {
+  corner = (pi / 2.0, 0.0)
+  var chain = chain_of(wire([(0.0, 0.0), corner, (0.0, 0.0), corner]))
+  expect are_near(chain.points[4..], [vec3(0.0, 2.0, 0.0)])
+  chain.apply_ignoring_clashes(:twist((1, 2), pi / 2.0))
+  expect chain.shape().steps.map(step => step.twist) == [0.0, 0.0, pi / 2.0, 0.0]
+  chain.apply_ignoring_clashes(:set_twist(4, 0.0))
+  expect are_near(chain.points[4..], [vec3(1.0, 2.0, 1.0)])
+}
+
 test "twisting a link of a ring is refused, and the ring is listed" {
   corner = (pi / 2.0, 0.0)
   var chain =
