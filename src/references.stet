@@ -35,14 +35,10 @@ pub fn Chain.references(self) -> List<References?> {
   least_reach = if longest.length > 0.0 { longest.length } else { 1.0 }
   var references = List<References?>.filled(@points.size, none)
 
-  // Measured points start in a frame that lies along the first step and faces the second.
-  (first, second) = (@skeleton.order.get(1), @skeleton.order.get(2))
-
-  // For each node, the one that should be off the line of its link, on the side of a twist of 0.
+  // For each node whose step isn't from the root, the last one that's off the line of its link.
   var off_line = List<Int?>.filled(@points.size, none)
-  off_line[@root()] = second
   for at, node in @skeleton.order {
-    invariant every candidate in off_line { @is_among_first(max(at, 3), candidate) }
+    invariant every candidate in off_line { @is_among_first(at, candidate) }
     invariant every n, chosen in references {
       if @link_to(n) is some((parent, _)) and @skeleton.ranks[n] < at {
         chosen is some(three) and @are_references_after(three, parent) and @come_before(three, n)
@@ -53,22 +49,43 @@ pub fn Chain.references(self) -> List<References?> {
 
     parent = @skeleton.parents[node] else continue
 
-    // Neither of the first two steps may name its own node, or a later one.
-    behind = if at > 1 { @skeleton.parents[parent] else first } else { none }
-    beside = if at > 2 { off_line[parent] } else { none }
-    chosen = @references_from(parent, behind, beside, least_reach)
-    off_line[node] = if parent == @root() {
-      if node == first { second } else { first }
-    } else if @joints[node].is_bent() {
-      chosen.bend_from.node
+    // After the first two, the steps from one node all have the same references.
+    previous = @skeleton.order[at - 1]
+    chosen = if at > 3
+        and @skeleton.parents[previous] == parent
+        and references[previous] is some(same) {
+      same
     } else {
-      off_line[parent]
+      (behind, beside) = @candidates(at, parent, off_line[parent])
+      @references_from(parent, behind, beside, least_reach)
+    }
+
+    if parent != @root() {
+      off_line[node] = if @joints[node].is_bent() {
+        chosen.bend_from.node
+      } else {
+        off_line[parent] else chosen.twist_from.node
+      }
     }
 
     references[node] = chosen
   }
 
   references
+}
+
+// Returns the nodes that a step's bend and twist should be from, given its node's place in order.
+// Measured points start in a frame that lies along the first step and faces the second, so those
+// steps' nodes take over where ancestors run out.
+fn Chain.candidates(self, at: Int, parent: Int, off_line: Int?) -> (Int?, Int?) {
+  proved require 1 <= at < @points.size and 0 <= parent < @points.size
+
+  if at == 1 { return (none, none) }
+  (first, second) = (@skeleton.order[1], @skeleton.order[2])
+  behind = @skeleton.parents[parent] else first
+  if at == 2 { return (behind, none) }
+  if parent == @root() or parent == first { return (behind, second) }
+  (behind, if behind == @root() { first } else { off_line })
 }
 
 // Names `behind` for the bend and `beside` for the twist, each only if it serves.

@@ -24,6 +24,12 @@ fn main() {
 
   ring = Chain.from_points(coil, row + [(0, size - 1)]).ring_through((middle, middle + 1))
   check(ring?.size == size, "a ring through every node is listed")
+
+  hub = Chain.from_points(coil, List.filled_by(size - 1, i => (0, i + 1)))
+  var lap = Clock.monotonic()
+  named = hub.references().count(chosen => chosen?.twist_from.node == 2)
+  print_lap(edit lap, "hub: references")
+  check(named == size - 3, "the later spokes have their twist from the second")
 }
 
 fn exercise(name: Str, points: [Point], links: [Link], hinge: Link) {
