@@ -147,7 +147,7 @@ of one link, or of one pair of links, as it is, and that's only tested.
 - A refused edit changes nothing.
 - An accepted edit leaves the root, and every point that can be reached from it without using the
   hinge, exactly unchanged. No other link joins the two sides.
-- No edit moves a branch of the root other than the one that it's made in.
+- It moves no branch of the root other than the one that it's made in.
 - It gives the step the length, bend or twist that was asked for, or adds the angle to the twist of
   each step that leaves the twisted link. `:set_twist` adds the same turn to the other steps from
   the same node, and twists are wrapped. No other length, bend, twist or link changes, and each node
