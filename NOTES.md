@@ -1,9 +1,9 @@
 # Notes
 
 ## Open questions about the spec
-- **At a root in a straight run, should the far side's twists name B?** A and B are the nodes of the
-  first two steps. If another of the root's links is in line with A, the twists of the steps that
-  leave it may really be measured from B. Their rule names only A, so they get a stand-in.
+- **Should a table try other corners before it refuses?** Where nodes are close together, several
+  choices of corners would do, and a corner may be just past the real bend. The ticket allows any
+  choice, so a bend or a straight that's right at its limit may be refused where another would pass.
 
 ## Rules that must always hold
 1. My points come back from a round trip within tolerance, even through straight runs.
@@ -16,6 +16,10 @@
 7. No twist edit moves a branch of the root other than the one that it's made in.
 8. A node's references name only the root and nodes whose steps come before its own, and I can place
    it from them with its step's numbers.
+9. Every node of my wire is within my tolerance of its run, and no corner is spare.
+10. A chain from my wire's table has its corners, within a round trip's tolerance plus whatever was
+    added to make straights 0.
+11. Setting a rotation keeps every rule of an edit, and the chain still survives a round trip.
 
 ## Other rules
 - A step's twist is about the link before it, as a chemist's dihedral angle is. Setting it twists
@@ -48,3 +52,18 @@
   range's edge. A point or an origin that's given has to be in range.
 - An edit that's refused with a ring or with `:no_link_before` gets that even if its number is bad
   too, but a bad clearance comes first.
+- If another of the root's links is in line with the first step, the twists of the steps that leave
+  it get a stand-in, even where they're really measured from the second step's node.
+- One node is beyond another if steps lead out to it from there. A link that closes a ring doesn't
+  count, and is never part of a wire.
+- A wire that's straight from end to end has no bends, whatever other corners would do.
+- Nothing falls back along a run whose two corners are at the same point. Such a run keeps the
+  direction of the one before, or of the one after if it's the first.
+- A corner whose runs are in line, within 1e-9 radians, has an angle and a rotation of 0. The next
+  rotation is measured from the bend before it.
+- A measured bend that's over 179 degrees by no more than 1e-12 radians is given as 179 degrees, so
+  that rounding doesn't refuse the chain of a table that was accepted.
+- A chain from a table ignores the rows' nodes. Its refusals number the corners as the chain would,
+  and name a straight by the corner that it leads to.
+- A typed rotation may be any finite angle. One at a bend of 0 adds to the next bend's.
+- When a rotation is set, two nodes at the same point are in line with any third.
