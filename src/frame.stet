@@ -83,7 +83,7 @@ pub fn wrapped(angle: F64) -> F64 {
 
 // Floats have few digits below 1e-308, so a tiny vector is scaled up, and its length is only
 // rounded to those once. The scale is a power of two, which changes no digits.
-fn length_of(vector: Vector) -> F64 {
+pub fn length_of(vector: Vector) -> F64 {
   if vector.max_abs_component() >= 1e-300 { return vector.x.hypot(vector.y).hypot(vector.z) }
   scale = F64(1).ldexp(600)
   (vector * scale).length() / scale

@@ -1,8 +1,8 @@
-// The distance between two straight segments.
+// The distance between two straight segments, and from many points to one.
 
 import vectors { vec3 }
 import extra/space/shapes { closest_point_on_segment }
-import ./frame { Vector }
+import ./frame { Vector, length_of }
 
 // The two ends may be the same point.
 pub data Segment { start: Vector, end: Vector }
@@ -36,4 +36,28 @@ fn distance_from_origin(end: Vector, from: Vector, to: Vector) -> F64 {
 
 fn point_distance(point: Vector, start: Vector, end: Vector) -> F64 {
   (closest_point_on_segment(point, start, end) - point).length()
+}
+
+// A segment that's ready to have many points measured against it. `aim` is its offset, scaled by a
+// power of two to a length of about 1. That doesn't round, so a point that's exactly on the segment
+// has a distance of exactly 0.
+pub type Chord { start: Vector, end: Vector, length: F64, aim: Vector, aim_length: F64 }
+
+pub fn Chord.new(start: Vector, end: Vector) -> Chord {
+  (_, exponent) = (end - start).max_abs_component().frexp()
+  unit = F64(1).ldexp(exponent)
+  aim = (end - start).map(x => x / unit)
+  Chord { start, end, length: aim.length() * unit, aim, aim_length: aim.length() }
+}
+
+// How far a point is ahead of the start. It's 0 if the chord has no length, and so no direction.
+pub fn Chord.along(self, point: Vector) -> F64 {
+  if @length == 0.0 { 0.0 } else { (point - @start).dot(@aim) / @aim_length }
+}
+
+pub fn Chord.distance_to(self, point: Vector) -> F64 {
+  along = @along(point)
+  if along <= 0.0 { return length_of(point - @start) }
+  if along >= @length { return length_of(point - @end) }
+  length_of((point - @start).cross(@aim)) / @aim_length
 }

@@ -1,0 +1,136 @@
+// Cuts a row of points into straight runs. A corner is a position in that row.
+
+import ./frame { Vector }
+import ./segment { Chord }
+
+// Returns corners that include both ends, with straight runs between them and none to spare.
+pub fn corners_of(points: [Vector], tolerance: F64) -> List<Int> {
+  proved require points.size >= 2
+  claim are_runs(points, result, tolerance) and has_none_spare(points, result, tolerance)
+
+  if is_straight(points, 0, points.size - 1, tolerance) { return [0, points.size - 1] }
+
+  // A run can be straight though a part of it isn't, so dropping one corner can make another spare.
+  var corners = List.filled_by(points.size, at => at)
+  loop {
+    invariant are_runs(points, corners, tolerance)
+    decreases corners.size
+
+    fewer = thinned(points, corners, tolerance)
+    if fewer.size == corners.size { return corners }
+    corners = fewer
+  }
+}
+
+// Joins runs, from the first to the last. It drops a corner unless none is spare.
+fn thinned(points: [Vector], corners: [Int], tolerance: F64) -> List<Int> {
+  proved require are_runs(points, corners, tolerance)
+  claim are_runs(points, result, tolerance) and result.size <= corners.size
+  claim if result.size == corners.size { has_none_spare(points, corners, tolerance) }
+
+  var kept: List<Int> = [0], at = 0
+  while at < corners.size - 1 {
+    invariant 0 <= at < corners.size and 1 <= kept.size <= at + 1
+    invariant kept[0] == 0 and kept[kept.size - 1] == corners[at]
+    invariant every i in 1..kept.size { is_run(points, kept[i - 1], kept[i], tolerance) }
+    invariant if kept.size == at + 1 {
+      every i in 2..min(at + 2, corners.size) {
+        not is_run(points, corners[i - 2], corners[i], tolerance)
+      }
+    }
+
+    at = end_of_run(points, corners, at, tolerance)
+    kept.push(corners[at])
+  }
+
+  kept
+}
+
+// Finds a later corner that a run from `corners[start]` can reach, though it can't reach the next.
+// Each try takes time in proportion to its length, so this doubles the run and then halves the gap.
+fn end_of_run(points: [Vector], corners: [Int], start: Int, tolerance: F64) -> Int {
+  proved require are_runs(points, corners, tolerance) and 0 <= start < corners.size - 1
+  claim start < result < corners.size and is_run(points, corners[start], corners[result], tolerance)
+  claim result == corners.size - 1
+    or not is_run(points, corners[start], corners[result + 1], tolerance)
+
+  var reached = start + 1, missed = corners.size
+  while reached + 1 < missed {
+    invariant start < reached < missed <= corners.size
+    invariant is_run(points, corners[start], corners[reached], tolerance)
+    invariant missed == corners.size
+      or not is_run(points, corners[start], corners[missed], tolerance)
+    decreases missed - reached
+
+    next = reached + min(reached - start, (missed - reached) / 2)
+    if is_straight(points, corners[start], corners[next], tolerance) {
+      reached = next
+    } else {
+      missed = next
+    }
+  }
+
+  reached
+}
+
+// The two corners needn't be tried. A point that's near the chord is no more than the tolerance
+// behind the first, or ahead of the second.
+fn is_straight(points: [Vector], from: Int, to: Int, tolerance: F64) -> Bool {
+  proved require 0 <= from < to < points.size
+  claim result == is_run(points, from, to, tolerance)
+
+  chord = Chord.new(points[from], points[to])
+  var farthest = -F64.infinity()
+  for at in from + 1..to {
+    invariant are_on_course(points, from + 1, at, chord, tolerance)
+    invariant not farthest.is_nan()
+    invariant every earlier in from + 1..at { not chord.along(points[earlier]) > farthest }
+    invariant farthest == -F64.infinity()
+      or any earlier in from + 1..at { identical(chord.along(points[earlier]), farthest) }
+
+    along = chord.along(points[at])
+    if not chord.distance_to(points[at]) <= tolerance or farthest > along + tolerance {
+      return false
+    }
+
+    if along > farthest { farthest = along }
+  }
+
+  true
+}
+
+// The claims are written in terms of these definitions, which are never compiled.
+
+// Whether the points between two corners make a straight run.
+pub spec fn is_run(points: [Vector], from: Int, to: Int, tolerance: F64) -> Bool {
+  0 <= from < to < points.size
+    and are_on_course(points, from + 1, to, Chord.new(points[from], points[to]), tolerance)
+}
+
+// Whether each point from `first` up to `end` is within the tolerance of a chord, and none falls
+// back along it by more than that from an earlier one.
+spec fn are_on_course(
+  points: [Vector],
+  first: Int,
+  end: Int,
+  chord: Chord,
+  tolerance: F64,
+) -> Bool {
+  0 <= first <= end <= points.size and every at in first..end {
+    chord.distance_to(points[at]) <= tolerance and every earlier in first..at {
+      not chord.along(points[earlier]) > chord.along(points[at]) + tolerance
+    }
+  }
+}
+
+// Whether corners lead from the first point to the last, by straight runs.
+pub spec fn are_runs(points: [Vector], corners: [Int], tolerance: F64) -> Bool {
+  corners.size >= 2
+    and corners[0] == 0
+    and corners[corners.size - 1] == points.size - 1
+    and every i in 1..corners.size { is_run(points, corners[i - 1], corners[i], tolerance) }
+}
+
+pub spec fn has_none_spare(points: [Vector], corners: [Int], tolerance: F64) -> Bool {
+  every i in 2..corners.size { not is_run(points, corners[i - 2], corners[i], tolerance) }
+}

@@ -1,0 +1,54 @@
+// Drawn wires, and a slow, plain test of their corners. Nothing here uses the package's arithmetic.
+
+import chains { Point }
+import random
+import vectors { vec3 }
+import ./helpers { any_vector }
+
+// Makes a wire of a few legs, with nodes that are off their legs by up to about the tolerance, so
+// that many runs are only just straight. Some nodes repeat a point, or are closer together than the
+// tolerance, and some legs are curved.
+pub fn any_wire(edit rng: random.Rng, tolerance: F64) -> List<Point> {
+  var on_leg = any_vector(edit rng)
+  var points: List<Point> = [on_leg]
+  for _ in 0..rng.between(1, 6) {
+    var stride = any_vector(edit rng) * [1.0, 1.0, 0.1, tolerance / 2.0][rng.below(4)]
+    noise = tolerance * [0.0, 0.05, 0.3, 0.6][rng.below(4)]
+    curve = any_vector(edit rng) * if rng.chance(0.2) { tolerance / 10.0 } else { 0.0 }
+    for _ in 0..rng.between(1, 16) {
+      stride += curve
+      on_leg += stride
+      points.push(on_leg + any_vector(edit rng) * noise)
+      if rng.chance(0.05) { points.push(points[points.size - 1]) }
+    }
+  }
+
+  points
+}
+
+// Returns the least tolerance at which these points would be one straight run.
+pub fn crookedness(run: [Point]) -> F64 {
+  (start, offset) = (run[0], run[run.size - 1] - run[0])
+  direction = offset.normalize() else vec3(0.0, 0.0, 0.0)
+  var worst = 0.0
+  for at, point in run {
+    nearest = start + direction * (point - start).dot(direction).clamp(0.0, offset.length())
+    worst = max(worst, (point - nearest).length())
+    for earlier in run[..at] { worst = max(worst, (earlier - point).dot(direction)) }
+  }
+
+  worst
+}
+
+// The margin is for rounding, which differs from the package's.
+pub fn expect_corners(points: [Point], corners: [Int], tolerance: F64) {
+  expect corners.first() == 0 and corners.last() == points.size - 1
+  for i in 1..corners.size {
+    expect corners[i - 1] < corners[i]
+    expect crookedness(points[corners[i - 1]..corners[i] + 1]) <= tolerance + 1e-12
+  }
+
+  for i in 2..corners.size {
+    expect crookedness(points[corners[i - 2]..corners[i] + 1]) > tolerance - 1e-12
+  }
+}
