@@ -15,11 +15,13 @@ part src/proofs/moves
 part src/proofs/steps
 part src/references
 part src/shape_rules
+part src/tables
 
 import math { pi }
 import vectors { vec3 }
 import extra/space { Bounds }
 import extra/space/bvh
+import ./src/corners { corners_of }
 import ./src/frame { Frame, Joint, wrapped }
 import ./src/place { Place, is_in_range, within_range }
 import ./src/problem

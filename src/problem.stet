@@ -1,4 +1,4 @@
-// Why a chain couldn't be made, or an edit was refused. An Int is the number of a node.
+// Why a chain or a table couldn't be made, or an edit was refused. An Int is the number of a node.
 pub type Problem =
   | no_such_node(Int)
   | no_such_link((Int, Int))
@@ -16,6 +16,14 @@ pub type Problem =
   | no_link_before(Int)
   // The ring's nodes, from one end of the refused link the long way round to the other.
   | in_ring(List<Int>)
+  // No steps lead from the first of these nodes out to the second.
+  | out_of_order(Int, Int)
+  | bad_tolerance
+  | bad_radius
+  // The wire's bend at this corner is over 179 degrees.
+  | too_sharp(Int)
+  // The run between these corners has no room for its bends.
+  | too_short(Int, Int)
 
 Problem is Shown {
   fn text(self) -> Text {
@@ -36,6 +44,11 @@ Problem is Shown {
         "there is no link before the step to node {node}, so twist one of the root's links instead"
       }
       :in_ring(ring) => "the link is part of the closed ring {ring}"
+      :out_of_order(near, far) => "node {far} isn't beyond node {near}"
+      :bad_tolerance => "the tolerance must be finite, and above 0"
+      :bad_radius => "the bend radius must be finite, and not negative"
+      :too_sharp(node) => "the bend at node {node} is over 179 degrees"
+      :too_short(a, b) => "the run from node {a} to node {b} is too short for the bend radius"
     }
   }
 }

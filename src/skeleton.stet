@@ -136,6 +136,60 @@ pub fn Skeleton.parent(self, node: Int) -> Int {
   @parents[node] else fail Problem.is_root(node)
 }
 
+// Fails unless each of these is a node, and each is beyond the one before.
+pub fn Skeleton.check_in_order(self, nodes: [Int]) {
+  claim succeeds == @are_in_order(nodes)
+  claim (fails Problem.no_such_node(_)) == any node in nodes { not 0 <= node < @parents.size }
+  claim if fails {
+    (fails Problem.no_such_node(_)) or (fails Problem.out_of_order(_, _))
+  }
+
+  for node in nodes {
+    if not 0 <= node < @parents.size { fail Problem.no_such_node(node) }
+  }
+
+  for i in 1..nodes.size {
+    (near, far) = (nodes[i - 1], nodes[i])
+    if near == far or not @climbs_to(far, near) { fail Problem.out_of_order(near, far) }
+  }
+}
+
+fn Skeleton.climbs_to(self, start: Int, top: Int) -> Bool {
+  proved require 0 <= start < @parents.size
+  claim result == @hangs_from(start, top)
+
+  var node = start
+  while node != top {
+    invariant 0 <= node < @parents.size and @hangs_from(node, top) == @hangs_from(start, top)
+    decreases @ranks[node]
+
+    node = @parents[node] else return false
+  }
+
+  true
+}
+
+// Returns the nodes that steps lead through, from `start` out to `end`.
+pub fn Skeleton.way_out(self, start: Int, end: Int) -> List<Int> {
+  proved require 0 <= end < @parents.size and @hangs_from(end, start)
+  claim @is_way_out(result, start, end)
+
+  var nodes: List<Int> = [end], node = end
+  while node != start and @parents[node] is some(parent) {
+    invariant 0 <= node < @parents.size and @hangs_from(node, start)
+    invariant 1 <= nodes.size <= @parents.size - @ranks[node]
+    invariant nodes[0] == end and nodes[nodes.size - 1] == node
+    invariant every n in nodes { 0 <= n < @parents.size }
+    invariant every i in 1..nodes.size { @parents[nodes[i - 1]] == nodes[i] }
+    decreases @ranks[node]
+
+    node = parent
+    nodes.push(node)
+  }
+
+  nodes.reversed()
+}
+
 // Returns a link with the end that's nearer the root first. Either end of a closure may come first.
 pub fn Skeleton.outward(self, link: Link) -> Link {
   claim fails == not joins(@links, link.0, link.1)
@@ -349,6 +403,22 @@ pub spec fn Skeleton.hangs_from(self, node: Int, top: Int) -> Bool {
 
   node == top
     or (0 <= node < @parents.size and @parents[node] is some(parent) and @hangs_from(parent, top))
+}
+
+// Whether each of these is a node, and hangs from the one before without being that one.
+pub spec fn Skeleton.are_in_order(self, nodes: [Int]) -> Bool {
+  (every node in nodes { 0 <= node < @parents.size }) and every i in 1..nodes.size {
+    nodes[i] != nodes[i - 1] and @hangs_from(nodes[i], nodes[i - 1])
+  }
+}
+
+// Whether some nodes lead from `start` to `end`, and each is the parent of the next.
+pub spec fn Skeleton.is_way_out(self, nodes: [Int], start: Int, end: Int) -> Bool {
+  nodes.size > 0
+    and nodes[0] == start
+    and nodes[nodes.size - 1] == end
+    and (every node in nodes { 0 <= node < @parents.size })
+    and every i in 1..nodes.size { @parents[nodes[i]] == nodes[i - 1] }
 }
 
 // Whether no other link joins the nodes that hang from `far` to the rest.

@@ -1,21 +1,10 @@
 // The angles that `from_points` measures, against those that the points themselves show.
 
-import chains { Chain, Point }
+import chains { Chain }
 import math { pi }
 import random
 import vectors { vec3 }
-import ./helpers { any_vector, in_a_row, sample }
-
-// The textbook angle at `b`.
-fn bond_angle(a: Point, b: Point, c: Point) -> F64 {
-  (a - b).cross(c - b).length().atan2((a - b).dot(c - b))
-}
-
-// The textbook angle about the line from `b` to `c`.
-fn dihedral_angle(a: Point, b: Point, c: Point, d: Point) -> F64 {
-  (first, second) = ((b - a).cross(c - b), (c - b).cross(d - c))
-  ((c - b).length() * (b - a).dot(second)).atan2(first.dot(second))
-}
+import ./helpers { any_vector, bond_angle, dihedral_angle, in_a_row, sample }
 
 // The node that comes before `from` on the way to `to`. Before the root, that's its first other
 // neighbor.

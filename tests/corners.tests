@@ -1,12 +1,7 @@
-import chains { Point }
 import random
 import vectors { vec3 }
 import ../src/corners { corners_of }
-import ./wires { any_wire, expect_corners }
-
-fn flat(points: [(F64, F64)]) -> List<Point> { points.map(((x, y)) => vec3(x, y, 0.0)) }
-
-fn on_axis(xs: [F64]) -> List<Point> { xs.map(x => vec3(x, 0.0, 0.0)) }
+import ./wires { any_wire, expect_corners, flat, on_axis }
 
 test "every run is straight, and no corner is spare" (seed: u32) {
   var rng = random.new(seed)

@@ -21,6 +21,22 @@ pub fn rotated(point: Point, center: Point, axis: Point, angle: F64) -> Point {
     + axis * axis.dot(arm) * (1.0 - angle.cos())
 }
 
+// The textbook angle at `b`.
+pub fn bond_angle(a: Point, b: Point, c: Point) -> F64 {
+  (a - b).cross(c - b).length().atan2((a - b).dot(c - b))
+}
+
+// The textbook angle about the line from `b` to `c`.
+pub fn dihedral_angle(a: Point, b: Point, c: Point, d: Point) -> F64 {
+  (first, second) = ((b - a).cross(c - b), (c - b).cross(d - c))
+  ((c - b).length() * (b - a).dot(second)).atan2(first.dot(second))
+}
+
+// Whether two angles are the same turn, to within a tolerance.
+pub fn is_same_turn(a: F64, b: F64, tolerance: F64) -> Bool {
+  ((a - b) / 2.0).sin().abs() <= tolerance / 2.0
+}
+
 // The steps of an unbranched chain with links of length 1, from each link's bend and twist.
 pub fn wire(turns: [(F64, F64)]) -> List<Step> {
   List.filled_by(turns.size, i => Step {

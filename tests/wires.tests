@@ -1,9 +1,31 @@
 // Drawn wires, and a slow, plain test of their corners. Nothing here uses the package's arithmetic.
 
-import chains { Point }
+import chains { Chain, Point }
 import random
 import vectors { vec3 }
-import ./helpers { any_vector }
+import ./helpers { any_vector, in_a_row }
+
+// Two right angles, with a run between them that's only nearly straight.
+pub const wire_w: List<Point> = [
+  vec3(0.0, 40.0, 0.0),
+  vec3(0.0, 0.0, 0.0),
+  vec3(20.0, 0.0, 0.004),
+  vec3(40.0, -0.003, 0.0),
+  vec3(60.0, 0.0, 0.0),
+  vec3(60.0, 0.0, 30.0),
+]
+
+pub fn chain_through(points: [Point]) -> Chain { Chain.from_points(points, in_a_row(points.size)) }
+
+// The same, with a branch from each of nodes 4, 2 and 5.
+pub fn branched_w() -> Chain {
+  tips = [vec3(70.0, 0.0, 10.0), vec3(20.0, 0.0, -10.0), vec3(-10.0, 0.0, 30.0)]
+  Chain.from_points(wire_w + tips, in_a_row(6) + [(6, 4), (7, 2), (8, 5)])
+}
+
+pub fn flat(points: [(F64, F64)]) -> List<Point> { points.map(((x, y)) => vec3(x, y, 0.0)) }
+
+pub fn on_axis(xs: [F64]) -> List<Point> { xs.map(x => vec3(x, 0.0, 0.0)) }
 
 // Makes a wire of a few legs, with nodes that are off their legs by up to about the tolerance, so
 // that many runs are only just straight. Some nodes repeat a point, or are closer together than the

@@ -1,0 +1,109 @@
+// The table that a bending machine takes: a wire as its straights, rotations and angles.
+
+part of chains
+
+// A bend takes `radius * tan(angle / 2)` from each of its runs, which has no limit at 180 degrees.
+const max_angle = 179.0.to_radians()
+
+// A bend of exactly 179 degrees may measure this much more, and mustn't be refused for it.
+const angle_rounding = 1e-12
+
+// A row of a table: feed the straight, turn the wire by the rotation, and bend it by the angle.
+pub data Bend {
+  // The bend's corner, in the chain that was measured. A typed table doesn't need it.
+  node: Int? = none,
+  // The straight before the bend, which ends where the bend's arc begins.
+  straight: F64,
+  // The dihedral angle about that straight, signed as a twist is: 0 for a U, and pi for a Z.
+  rotation: F64,
+  // How far the wire turns, from 0 to 179 degrees, in radians.
+  angle: F64,
+}
+
+pub data BendTable {
+  radius: F64,
+  bends: List<Bend>,
+  last_straight: F64,
+  // The wire starts at `origin` and runs along `heading`. Its first bend is toward `side` if that
+  // bend's rotation is 0.
+  origin: Point = vec3(0.0, 0.0, 0.0),
+  heading: Point = vec3(1.0, 0.0, 0.0),
+  side: Point = vec3(0.0, 1.0, 0.0),
+}
+
+// Returns the length of wire to cut, which is all the straights and arcs.
+pub fn BendTable.cut_length(self) -> F64 {
+  claim never panics
+
+  var length = @last_straight
+  for bend in @bends { length += bend.straight + @radius * bend.angle }
+  length
+}
+
+// Measures the wire that steps lead along from `start` out to `end`. It's cut at corners into runs
+// that are straight within the tolerance, and each inner corner is a bend of the given radius.
+pub fn Chain.bend_table(self, start: Int, end: Int, tolerance: F64, radius: F64) -> BendTable
+    fails Problem {
+  @skeleton.check_in_order([start, end])
+  if not (tolerance.is_finite() and tolerance > 0.0) { fail Problem.bad_tolerance }
+  check_radius(radius)
+
+  wire = @skeleton.way_out(start, end)
+  corners = corners_of(wire.map(node => @points[node]), tolerance).map(at => wire[at])
+  @table_at(corners, tolerance, radius)
+}
+
+fn Chain.table_at(self, corners: [Int], tolerance: F64, radius: F64) -> BendTable {
+  proved require corners.size >= 2 and every corner in corners { 0 <= corner < @points.size }
+
+  offsets = List.filled_by(corners.size - 1, i => @points[corners[i + 1]] - @points[corners[i]])
+  start = Frame.fitting(offsets, is_fork: false)
+  runs = measured_runs(start, offsets, corners)
+
+  var bends = List<Bend>(), straight = 0.0
+  for i, run in runs {
+    if i > 0 {
+      bends.push(Bend { node: corners[i], straight, rotation: run.twist, angle: run.bend })
+    }
+
+    next_angle = runs.get(i + 1)?.bend else 0.0
+    left = run.length - setback(radius, run.bend) - setback(radius, next_angle)
+    if not left >= -tolerance { fail Problem.too_short(corners[i], corners[i + 1]) }
+    straight = if left > 0.0 { left } else { 0.0 }
+  }
+
+  BendTable {
+    radius,
+    bends,
+    last_straight: straight,
+    origin: @points[corners[0]],
+    heading: start.heading,
+    side: start.side,
+  }
+}
+
+// Describes each run as seen from the one before. As in `from_points`, each frame comes from the
+// angles that are given, just as it will on the way back.
+fn measured_runs(start: Frame, offsets: [Point], corners: [Int]) -> List<Joint> {
+  proved require corners.size == offsets.size + 1
+
+  var runs = List<Joint>(), frame = start
+  for i, offset in offsets {
+    Joint { length, bend, twist } = frame.measure(offset)
+    if bend > max_angle + angle_rounding { fail Problem.too_sharp(corners[i]) }
+
+    // The start faces the first bend, so any twist up to there is only rounding.
+    run = Joint { length, bend: min(bend, max_angle), twist: if i <= 1 { 0.0 } else { twist } }
+    frame = frame.after(run)
+    runs.push(run)
+  }
+
+  runs
+}
+
+// How far from its corner a bend's arc begins and ends.
+fn setback(radius: F64, angle: F64) -> F64 { radius * (angle / 2.0).tan() }
+
+fn check_radius(radius: F64) {
+  if not (radius.is_finite() and radius >= 0.0) { fail Problem.bad_radius }
+}
