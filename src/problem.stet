@@ -24,6 +24,8 @@ pub type Problem =
   | too_sharp(Int)
   // The run between these corners has no room for its bends.
   | too_short(Int, Int)
+  // A table's angle at this corner isn't from 0 to 179 degrees.
+  | bad_angle(Int)
 
 Problem is Shown {
   fn text(self) -> Text {
@@ -49,6 +51,7 @@ Problem is Shown {
       :bad_radius => "the bend radius must be finite, and not negative"
       :too_sharp(node) => "the bend at node {node} is over 179 degrees"
       :too_short(a, b) => "the run from node {a} to node {b} is too short for the bend radius"
+      :bad_angle(node) => "the angle at node {node} must be in radians, from 0 to 179 degrees"
     }
   }
 }

@@ -101,6 +101,45 @@ fn measured_runs(start: Frame, offsets: [Point], corners: [Int]) -> List<Joint> 
   runs
 }
 
+// Makes a chain with a node for each of a table's corners, numbered from its root, 0.
+pub fn Chain.from_table(bend_table: BendTable) -> Chain fails Problem {
+  Chain.from_shape(bend_table.shape())
+}
+
+// Checks a table's numbers, and gives it a step for each run.
+fn BendTable.shape(self) -> Shape {
+  check_radius(@radius)
+  for i in 0..=@bends.size { _ = checked_length(i + 1, @straight(i)) }
+  for i, bend in @bends {
+    if not 0.0 <= bend.angle <= max_angle { fail Problem.bad_angle(i + 1) }
+    if not bend.rotation.is_finite() { fail Problem.bad_twist(i + 1) }
+  }
+
+  steps = List.filled_by(@bends.size + 1, i => @step(i))
+  for step in steps {
+    if not step.length.is_finite() { fail Problem.out_of_range(step.to) }
+  }
+
+  Shape { steps, origin: @origin, heading: @heading, side: @side }
+}
+
+// The run from a corner to the next.
+fn BendTable.step(self, from: Int) -> Step {
+  proved require 0 <= from <= @bends.size
+
+  (bend, next_angle) = (@bends.get(from - 1)?.angle else 0.0, @bends.get(from)?.angle else 0.0)
+  Step {
+    from,
+    to: from + 1,
+    length: @straight(from) + setback(@radius, bend) + setback(@radius, next_angle),
+    bend,
+    twist: @bends.get(from - 1)?.rotation else 0.0,
+  }
+}
+
+// The straight that follows a corner.
+fn BendTable.straight(self, from: Int) -> F64 { @bends.get(from)?.straight else @last_straight }
+
 // How far from its corner a bend's arc begins and ends.
 fn setback(radius: F64, angle: F64) -> F64 { radius * (angle / 2.0).tan() }
 
