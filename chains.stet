@@ -22,7 +22,7 @@ import vectors { vec3 }
 import extra/space { Bounds }
 import extra/space/bvh
 import ./src/corners { corners_of }
-import ./src/frame { Frame, Joint, wrapped }
+import ./src/frame { Frame, Joint, Swung, Turn, are_in_line, wrapped }
 import ./src/place { Place, is_in_range, within_range }
 import ./src/problem
 import ./src/segment { Segment }

@@ -8,6 +8,7 @@ pub spec fn Chain.hinge_of(self, change: Edit) -> Link? {
     :twist(link, _) => link
     :set_twist(node, _) => @link_to((try @link_to(node)).0)
     :set_bend(node, _) | :set_length(node, _) => @link_to(node)
+    :set_rotation(nodes, _) => @link_to(nodes.2)
   }
 }
 
@@ -19,17 +20,18 @@ pub spec fn Chain.link_to(self, node: Int) -> Link? {
   }
 }
 
-// Whether an edit names a link of the chain, or a node that a step leads to.
+// Whether an edit names a link of the chain, a node that a step leads to, or four nodes in order.
 pub spec fn Chain.has_target(self, change: Edit) -> Bool {
   match change {
     :twist((a, b), _) => joins(@skeleton.links, a, b)
     :set_twist(node, _) | :set_bend(node, _) | :set_length(node, _) => @link_to(node) is not none
+    :set_rotation((a, b, c, d), _) => @skeleton.are_in_order([a, b, c, d])
   }
 }
 
 pub spec fn Edit.has_usable_number(self) -> Bool {
   match self {
-    :twist(_, angle) | :set_twist(_, angle) => angle.is_finite()
+    :twist(_, angle) | :set_twist(_, angle) | :set_rotation(_, angle) => angle.is_finite()
     :set_bend(_, angle) => 0.0 <= angle <= pi
     :set_length(_, length) => length.is_finite() and length >= 0.0
   }
@@ -46,6 +48,29 @@ pub spec fn Chain.sets_twist_at_fork(self, change: Edit) -> Bool {
     and any other: Int { other != node and joins(@skeleton.links, @root(), other) }
 }
 
+// Whether an edit sets the rotation of four nodes, and three in a row are in line.
+pub spec fn Chain.is_in_line(self, change: Edit) -> Bool {
+  change is :set_rotation(_, _) and @has_target(change) and @turn_of(change) is none
+}
+
+spec fn Chain.turn_of(self, change: Edit) -> Turn? {
+  :set_rotation((a, b, c, d), angle) = change else return none
+  Turn.to_dihedral(
+    try @points.get(a),
+    try @points.get(b),
+    try @points.get(c),
+    try @points.get(d),
+    wrapped(angle),
+  )
+}
+
+// What setting a rotation makes of the step to a node, if that step is from the third of its nodes.
+spec fn Chain.swung_by(self, change: Edit, node: Int) -> Swung? {
+  (parent, _) = try @link_to(node)
+  if @pivot_of(change) != parent { return none }
+  @frames[parent].swung(@joints[node], try @turn_of(change))
+}
+
 pub spec fn Chain.stays_in_range(self, change: Edit) -> Bool {
   every node in 0..@points.size {
     if @is_moved(change, node) { does_fit(@place_after(change, node)) }
@@ -58,6 +83,7 @@ pub spec fn Chain.accepts(self, change: Edit) -> Bool {
     and change.has_usable_number()
     and not @is_at_ring(change)
     and not @sets_twist_at_fork(change)
+    and not @is_in_line(change)
     and @stays_in_range(change)
 }
 
@@ -66,13 +92,14 @@ pub spec fn Chain.pivot_of(self, change: Edit) -> Int? {
   match change {
     :twist((a, b), _) => if @link_to(a) == (b, a) { a } else { b }
     :set_twist(node, _) | :set_bend(node, _) | :set_length(node, _) => (try @link_to(node)).0
+    :set_rotation(nodes, _) => nodes.2
   }
 }
 
-// Whether an edit changes the step to a node.
+// Whether an edit swings or sets the step to a node.
 pub spec fn Chain.is_changed(self, change: Edit, node: Int) -> Bool {
   @link_to(node) is some((parent, _)) and match change {
-    :twist(_, _) | :set_twist(_, _) => @pivot_of(change) == parent
+    :twist(_, _) | :set_twist(_, _) | :set_rotation(_, _) => @pivot_of(change) == parent
     :set_bend(target, _) | :set_length(target, _) => node == target
   }
 }
@@ -91,7 +118,12 @@ spec fn Chain.joint_after(self, change: Edit, node: Int) -> Joint {
   require 0 <= node < @points.size
 
   joint = @joints[node]
-  if not @is_changed(change, node) { return joint }
+  if not @is_changed(change, node) {
+    (parent, _) = @link_to(node) else return joint
+    swung = @swung_by(change, parent) else return joint
+    return Joint { ..joint, twist: wrapped(joint.twist + swung.roll) }
+  }
+
   match change {
     :twist(_, angle) => Joint { ..joint, twist: wrapped(joint.twist + wrapped(angle)) }
     :set_twist(target, angle) if node == target => Joint { ..joint, twist: wrapped(angle) }
@@ -100,6 +132,7 @@ spec fn Chain.joint_after(self, change: Edit, node: Int) -> Joint {
     }
     :set_bend(_, bend) => Joint { ..joint, bend }
     :set_length(_, length) => Joint { ..joint, length }
+    :set_rotation(_, _) => @swung_by(change, node)?.joint else joint
   }
 }
 
@@ -132,7 +165,9 @@ pub spec fn Chain.carries_out(self, before: Chain, change: Edit) -> Bool {
 // changed, its hinge wasn't in a ring, and the root and its side of the hinge haven't moved.
 pub spec fn Chain.is_edit_of(self, before: Chain, change: Edit) -> Bool {
   identical(@skeleton, before.skeleton)
-    and (every node, joint in before.joints { keeps_size(change, node, @joints[node], joint) })
+    and (every node, joint in before.joints {
+      before.keeps_size(change, node, @joints[node], joint)
+    })
     and identical(@points[@root()], before.points[@root()])
     and if before.hinge_of(change) is some(link) {
       not before.is_in_ring(link) and every node, point in before.points {
@@ -162,13 +197,17 @@ spec fn Chain.is_made_in(self, change: Edit, top: Int) -> Bool {
     :set_twist(node, _) | :set_bend(node, _) | :set_length(node, _) => {
       @skeleton.hangs_from(node, top)
     }
+    :set_rotation(nodes, _) => @skeleton.hangs_from(nodes.2, top)
   }
 }
 
-// A node's length and its bend each stay exactly as they were, unless the edit sets it.
-spec fn keeps_size(change: Edit, node: Int, after: Joint, before: Joint) -> Bool {
+// A node's length and its bend each stay exactly as they were, unless the edit sets it. A rotation
+// may also change the bends at its third node, since its line needn't be the hinge's.
+spec fn Chain.keeps_size(self, change: Edit, node: Int, after: Joint, before: Joint) -> Bool {
   (identical(after.length, before.length) or (change is :set_length(target, _) and target == node))
-    and (identical(after.bend, before.bend) or (change is :set_bend(target, _) and target == node))
+    and (identical(after.bend, before.bend)
+      or (change is :set_bend(target, _) and target == node)
+      or (change is :set_rotation(nodes, _) and @link_to(node) == (nodes.2, node)))
 }
 
 spec fn next_place(parent: Place, joint: Joint) -> Place {

@@ -14,6 +14,9 @@ pub type Edit =
   | set_bend(Int, F64)
   // Sets the length of the step to a node.
   | set_length(Int, F64)
+  // Sets the dihedral angle of four nodes, each beyond the one before, such as four corners in a
+  // row. What's beyond the third swings about the line from the second to the third.
+  | set_rotation((Int, Int, Int, Int), F64)
 
 // A node's new place, which is held back until the whole edit is known to fit.
 data Move { node: Int, joint: Joint, place: Place }
@@ -52,7 +55,8 @@ pub fn Chain.apply(edit self, change: Edit, clearance: Clearance) -> List<Clash>
   if hinge is some((near, far)) { @clashes_across(near, far, clearance) } else { [] }
 }
 
-// Like `apply`, but it only takes time in proportion to what moves.
+// Like `apply`, but it only takes time in proportion to what moves, and for a rotation, to the
+// steps that lead to its nodes.
 pub fn Chain.apply_ignoring_clashes(edit self, change: Edit) fails Problem {
   claim never panics
   claim succeeds == (old self).accepts(change)
@@ -124,6 +128,10 @@ fn Chain.hinge(self, change: Edit) -> Link? {
       (try @skeleton.parents[pivot], pivot)
     }
     :set_bend(node, _) | :set_length(node, _) => (@skeleton.parent(node), node)
+    :set_rotation((a, b, c, d), _) => {
+      @skeleton.check_in_order([a, b, c, d])
+      (@skeleton.parent(c), c)
+    }
   }
 }
 
@@ -131,7 +139,8 @@ fn Chain.hinge(self, change: Edit) -> Link? {
 // would let rounding change its lengths and angles a little more with every edit.
 fn Chain.moves(self, change: Edit) -> List<Move> {
   proved require @has_target(change)
-  claim succeeds == (change.has_usable_number() and @stays_in_range(change))
+  claim succeeds
+    == (change.has_usable_number() and not @is_in_line(change) and @stays_in_range(change))
   claim never fails Problem.in_ring(_)
   claim never fails Problem.no_link_before(_)
   claim if succeeds {
@@ -148,16 +157,18 @@ fn Chain.moves(self, change: Edit) -> List<Move> {
 
     if done == moves.size { break }
     Move { node, place, .. } = moves[done]
+    roll = @roll(change, node)
     for at, child in @skeleton.neighbors[node] {
       invariant done < moves.size and moves[done].node == node and @are_planned(change, moves)
       invariant @has_moves_up_to(change, moves, done, @skeleton.neighbors[node][..at])
 
       prove joins(@skeleton.links, node, child)
       if @skeleton.parents[child] == node {
+        joint = if roll is some(angle) { @joints[child].twisted(angle) } else { @joints[child] }
         prove @is_moved(change, child) and not @is_changed(change, child)
-        prove identical(@place_after(change, child), next_place(place, @joints[child]))
+        prove identical(@place_after(change, child), next_place(place, joint))
         prove not has_move(moves, child)
-        moves.push(placed(child, @joints[child], place))
+        moves.push(placed(child, joint, place))
       }
     }
   }
@@ -172,14 +183,18 @@ fn Chain.moves(self, change: Edit) -> List<Move> {
   moves
 }
 
-// Places the nodes whose own joints an edit changes.
+// Places the nodes of the steps that an edit swings or sets.
 fn Chain.first_moves(self, change: Edit) -> List<Move> {
   proved require @has_target(change)
-  claim if fails { not (change.has_usable_number() and @stays_in_range(change)) }
+  claim if fails {
+    not change.has_usable_number() or @is_in_line(change) or not @stays_in_range(change)
+  }
+
   claim never fails Problem.in_ring(_)
   claim never fails Problem.no_link_before(_)
   claim if succeeds {
     change.has_usable_number()
+      and not @is_in_line(change)
       and @are_planned(change, result)
       and @has_moves_up_to(change, result, 0, [])
   }
@@ -189,12 +204,13 @@ fn Chain.first_moves(self, change: Edit) -> List<Move> {
     :twist(link, angle) => {
       (_, pivot) = @skeleton.outward(link)
       turn = checked_twist(pivot, angle)
-      @swing(pivot, child => wrapped(@joints[child].twist + turn))
+      @swing(pivot, child => @joints[child].twisted(turn))
     }
     :set_twist(node, angle) => {
       (from, to) = (@joints[node].twist, checked_twist(node, angle))
       @swing(@skeleton.parent(node), child => {
-        if child == node { to } else { wrapped(to + (@joints[child].twist - from)) }
+        twist = if child == node { to } else { wrapped(to + (@joints[child].twist - from)) }
+        Joint { ..@joints[child], twist }
       })
     }
     :set_bend(node, angle) => {
@@ -207,11 +223,36 @@ fn Chain.first_moves(self, change: Edit) -> List<Move> {
       joint = Joint { ..@joints[node], length: checked_length(node, length) }
       [placed(node, joint, @place(parent))]
     }
+    :set_rotation((a, b, c, d), angle) => {
+      turn = @turn((a, b, c, d), checked_twist(c, angle)) else {
+        if are_in_line(@points[a], @points[b], @points[c]) { fail Problem.in_line(a, b, c) }
+        fail Problem.in_line(b, c, d)
+      }
+
+      @swing(c, child => @frames[c].swung(@joints[child], turn).joint)
+    }
   }
 }
 
-// Gives a new twist to each step from a node.
-inline fn Chain.swing(self, pivot: Int, twist_of: fn(Int) -> F64) -> List<Move> {
+// Returns the turn that gives four nodes a dihedral angle, or none if three in a row are in line.
+fn Chain.turn(self, nodes: (Int, Int, Int, Int), angle: F64) -> Turn? {
+  proved require @skeleton.are_in_order([nodes.0, nodes.1, nodes.2, nodes.3])
+
+  (a, b, c, d) = nodes
+  Turn.to_dihedral(@points[a], @points[b], @points[c], @points[d], angle)
+}
+
+// Returns what an edit adds to the twist of each step from a node that it moves, if anything.
+fn Chain.roll(self, change: Edit, node: Int) -> F64? {
+  proved require @has_target(change) and 0 <= node < @points.size
+
+  :set_rotation(nodes, angle) = change else return none
+  if @skeleton.parents[node] != nodes.2 { return none }
+  @frames[nodes.2].swung(@joints[node], try @turn(nodes, wrapped(angle))).roll
+}
+
+// Gives a new joint to each step from a node.
+inline fn Chain.swing(self, pivot: Int, joint_of: fn(Int) -> Joint) -> List<Move> {
   var moves = List<Move>()
   for at, child in @skeleton.neighbors[pivot] {
     invariant moves.all_distinct(move => move.node)
@@ -219,7 +260,7 @@ inline fn Chain.swing(self, pivot: Int, twist_of: fn(Int) -> F64) -> List<Move> 
       @skeleton.neighbors[pivot][..at].has(move.node)
         and 0 <= move.node < @points.size
         and @skeleton.parents[move.node] == pivot
-        and identical(move.joint, Joint { ..@joints[move.node], twist: twist_of(move.node) })
+        and identical(move.joint, joint_of(move.node))
         and identical(move.place, next_place(@place(pivot), move.joint))
         and does_fit(move.place)
     }
@@ -229,7 +270,7 @@ inline fn Chain.swing(self, pivot: Int, twist_of: fn(Int) -> F64) -> List<Move> 
     }
 
     if @skeleton.parents[child] != pivot { continue }
-    moves.push(placed(child, Joint { ..@joints[child], twist: twist_of(child) }, @place(pivot)))
+    moves.push(placed(child, joint_of(child), @place(pivot)))
   }
 
   moves

@@ -19,6 +19,8 @@ pub data Joint { length: F64, bend: F64, twist: F64 }
 // Whether the link leaves the line of the one before, so that its twist has a meaning.
 pub fn Joint.is_bent(self) -> Bool { 0.0 < @bend < pi }
 
+pub fn Joint.twisted(self, angle: F64) -> Joint { Joint { ..self, twist: wrapped(@twist + angle) } }
+
 // The directions at the end of a link, as unit vectors at right angles. `heading` runs along the
 // link, and `side` is where a following link with a twist of 0 bends to.
 pub type Frame { pub readonly heading: Vector, pub readonly side: Vector }
@@ -74,6 +76,49 @@ pub fn Frame.has_behind(self, offset: Vector) -> Bool { @measure(offset).bend ==
 pub fn Frame.has_beside(self, offset: Vector) -> Bool {
   seen = @measure(offset)
   off_line_by <= seen.bend <= pi - off_line_by and seen.twist.abs() <= straight_within
+}
+
+// A right-handed rotation about a unit vector.
+pub type Turn { axis: Vector, angle: F64 }
+
+// Returns the turn of `d` about the line from `b` to `c` that gives four points a dihedral angle,
+// or none if three in a row are in line.
+pub fn Turn.to_dihedral(a: Vector, b: Vector, c: Vector, d: Vector, dihedral: F64) -> Turn? {
+  (before, after) = (try Frame.of(c - b, a - b), try Frame.of(c - b, d - c))
+  Turn { axis: before.heading, angle: wrapped(dihedral - before.twist_to(after.side)) }
+}
+
+// Two points that are the same are in line with any third.
+pub fn are_in_line(a: Vector, b: Vector, c: Vector) -> Bool { Frame.of(c - b, a - b) is none }
+
+// Rodrigues' formula.
+fn Turn.apply(self, vector: Vector) -> Vector {
+  along = @axis * @axis.dot(vector)
+  along + (vector - along) * @angle.cos() + @axis.cross(vector) * @angle.sin()
+}
+
+// A link after a turn. Its bend may lie in a new plane, which is what the next links' twists are
+// measured from. Adding `roll` to those twists makes them follow as one piece.
+pub data Swung { joint: Joint, roll: F64 }
+
+// Turns the next link about any line through its start, while this frame stays still.
+pub fn Frame.swung(self, joint: Joint, turn: Turn) -> Swung {
+  claim identical(result.joint.length, joint.length)
+
+  // About this frame's own line it's just a twist, so the other angles are spared any rounding.
+  if @heading.cross(turn.axis).length() <= straight_within {
+    angle = if @heading.dot(turn.axis) > 0.0 { turn.angle } else { -turn.angle }
+    return Swung { joint: joint.twisted(angle), roll: 0.0 }
+  }
+
+  before = @after(joint)
+  turned = Joint { ..@measure(turn.apply(before.heading)), length: joint.length }
+  Swung { joint: turned, roll: @after(turned).twist_to(turn.apply(before.side)) }
+}
+
+// The right-handed angle about the heading, from the side to another direction.
+fn Frame.twist_to(self, direction: Vector) -> F64 {
+  direction.dot(@heading.cross(@side)).atan2(direction.dot(@side))
 }
 
 // Returns the same turn as an angle from -pi to pi, and leaves one that's in that range as it is.

@@ -26,6 +26,8 @@ pub type Problem =
   | too_short(Int, Int)
   // A table's angle at this corner isn't from 0 to 179 degrees.
   | bad_angle(Int)
+  // These nodes are in line, so they leave a rotation with nothing to be measured from.
+  | in_line(Int, Int, Int)
 
 Problem is Shown {
   fn text(self) -> Text {
@@ -52,6 +54,7 @@ Problem is Shown {
       :too_sharp(node) => "the bend at node {node} is over 179 degrees"
       :too_short(a, b) => "the run from node {a} to node {b} is too short for the bend radius"
       :bad_angle(node) => "the angle at node {node} must be in radians, from 0 to 179 degrees"
+      :in_line(a, b, c) => "nodes {a}, {b} and {c} are in line, so there is no rotation to set"
     }
   }
 }

@@ -153,6 +153,15 @@ pub fn any_twist(edit rng: random.Rng) -> F64 {
   if rng.chance(0.3) { [0.0, pi, -pi][rng.below(3)] } else { 5.0 * rng.normal() }
 }
 
+// Picks four of the nodes that lead from the root to one of them.
+pub fn any_four(edit rng: random.Rng, chain: Chain) -> (Int, Int, Int, Int)? {
+  var way: List<Int> = [rng.below(chain.points.size)]
+  while chain.step(way[0]) is some(step) { way.insert(0, step.from) }
+  while way.size > 4 { _ = way.remove(rng.below(way.size)) }
+  [a, b, c, d] = way else return none
+  (a, b, c, d)
+}
+
 // Makes a chain that's packed into a cube 8 wide, so that its links cross everywhere. It has rings,
 // a hub, and links that span the cube. Half the seeds put it on a grid, where many distances are
 // equal.

@@ -3,7 +3,7 @@
 
 import chains { Edit, Link, Point, Shape, Step }
 import vectors { vec3 }
-import ./helpers { Sample, rotated }
+import ./helpers { Sample, dihedral_angle, rotated }
 
 // A node, with the direction of the link that leads to it and the side that a twist of 0 bends to.
 pub data Pose { point: Point, heading: Point, side: Point }
@@ -41,6 +41,7 @@ pub fn Model.hinge(self, change: Edit) -> Link? {
     :twist(link, _) => link
     :set_twist(node, _) => @steps.get(@step(node).from).map(step => (step.from, step.to))
     :set_bend(node, _) | :set_length(node, _) => (@step(node).from, node)
+    :set_rotation(nodes, _) => (@step(nodes.2).from, nodes.2)
   }
 }
 
@@ -53,7 +54,8 @@ pub fn Model.sample(self) -> Sample {
   Sample { points: @poses.map(pose => pose.point), links: @links, root: @root }
 }
 
-// Makes an edit whose hinge isn't in a ring.
+// Makes an edit whose hinge isn't in a ring. Setting a rotation moves the poses, but leaves the
+// steps' angles out of date.
 pub fn Model.apply(edit self, change: Edit) {
   match change {
     :twist((a, b), angle) => @swing(if @hangs_from(a, b) { a } else { b }, angle)
@@ -67,6 +69,13 @@ pub fn Model.apply(edit self, change: Edit) {
       (step, heading) = (@step(node), @poses[node].heading)
       for moved in @branch(node) { @poses[moved].point += heading * (length - step.length) }
       @steps[node] = Step { ..step, length }
+    }
+    :set_rotation((a, b, c, d), angle) => {
+      at = [a, b, c, d].map(node => @poses[node].point)
+      turn = angle - dihedral_angle(at[0], at[1], at[2], at[3])
+      for step in @steps.values().filter(step => step.from == c) {
+        @rotate(step.to, at[2], at[2] - at[1], turn)
+      }
     }
   }
 }

@@ -4,7 +4,7 @@ import chains { Chain, Clearance, Edit, Shape }
 import math { pi }
 import random
 import ./all_pairs { expect_report, plain_clashes }
-import ./helpers { any_bend, any_length, any_shape, any_twist, are_near, sample, tangle }
+import ./helpers { any_bend, any_four, any_length, any_shape, any_twist, are_near, sample, tangle }
 import ./model { Model }
 
 const clearance = Clearance { gap: 0.83, links_between: 2 }
@@ -87,6 +87,19 @@ test "a measured chain follows the model through a run of mixed edits" (seed: u3
   var rng = random.stream(seed, 1)
   chain = sample(seed).chain()
   expect_run(edit rng, chain, chain.shape(), 30, 1e-7)
+}
+
+test "a chain follows the model through other edits after each rotation" (seed: u32) {
+  var rng = random.new(seed)
+  var chain = Chain.from_shape(any_shape(edit rng))
+  for _ in 0..4 {
+    nodes = any_four(edit rng, chain) else continue
+    chain.apply_ignoring_clashes(:set_rotation(nodes, any_twist(edit rng))) catch problem {
+      expect problem is :in_ring(_) | :in_line(_, _, _)
+    }
+
+    expect_run(edit rng, chain, chain.shape(), 5, 1e-10)
+  }
 }
 
 test "a thousand edits don't wear a shape away from the model" {
