@@ -11,35 +11,51 @@ pub fn corners_of(points: [Vector], tolerance: F64) -> List<Int> {
   if is_straight(points, 0, points.size - 1, tolerance) { return [0, points.size - 1] }
 
   // A run can be straight though a part of it isn't, so dropping one corner can make another spare.
-  var corners = List.filled_by(points.size, at => at)
+  // The passes go each way in turn, or a run that can grow backward would gain one corner a pass.
+  var corners = List.filled_by(points.size, at => at), way = Way.forward
   loop {
-    invariant are_runs(points, corners, tolerance)
+    invariant way.has_runs(points, corners, tolerance)
     decreases corners.size
 
-    fewer = thinned(points, corners, tolerance)
-    if fewer.size == corners.size { return corners }
-    corners = fewer
+    fewer = thinned(points, corners, way, tolerance)
+    if fewer.size == corners.size { break }
+    corners = fewer.reversed()
+    way = if way is :forward { :backward } else { :forward }
   }
+
+  if way is :forward { corners } else { corners.reversed() }
 }
 
-// Joins runs, from the first to the last. It drops a corner unless none is spare.
-fn thinned(points: [Vector], corners: [Int], tolerance: F64) -> List<Int> {
-  proved require are_runs(points, corners, tolerance)
-  claim are_runs(points, result, tolerance) and result.size <= corners.size
-  claim if result.size == corners.size { has_none_spare(points, corners, tolerance) }
+// The order that some corners are listed in.
+type Way = forward | backward
 
-  var kept: List<Int> = [0], at = 0
+// Puts two corners in the order of the points.
+fn Way.sorted(self, first: Int, second: Int) -> (Int, Int) {
+  if self is :forward { (first, second) } else { (second, first) }
+}
+
+// Joins runs, in the order that they're listed. It drops a corner unless none is spare.
+fn thinned(points: [Vector], corners: [Int], way: Way, tolerance: F64) -> List<Int> {
+  proved require way.has_runs(points, corners, tolerance)
+  claim way.has_runs(points, result, tolerance) and result.size <= corners.size
+  claim if result.size == corners.size {
+    every i in 2..corners.size {
+      not way.has_run(points, corners[i - 2], corners[i], tolerance)
+    }
+  }
+
+  var kept: List<Int> = [corners[0]], at = 0
   while at < corners.size - 1 {
     invariant 0 <= at < corners.size and 1 <= kept.size <= at + 1
-    invariant kept[0] == 0 and kept[kept.size - 1] == corners[at]
-    invariant every i in 1..kept.size { is_run(points, kept[i - 1], kept[i], tolerance) }
+    invariant kept[0] == corners[0] and kept[kept.size - 1] == corners[at]
+    invariant every i in 1..kept.size { way.has_run(points, kept[i - 1], kept[i], tolerance) }
     invariant if kept.size == at + 1 {
       every i in 2..min(at + 2, corners.size) {
-        not is_run(points, corners[i - 2], corners[i], tolerance)
+        not way.has_run(points, corners[i - 2], corners[i], tolerance)
       }
     }
 
-    at = end_of_run(points, corners, at, tolerance)
+    at = end_of_run(points, corners, way, at, tolerance)
     kept.push(corners[at])
   }
 
@@ -48,26 +64,25 @@ fn thinned(points: [Vector], corners: [Int], tolerance: F64) -> List<Int> {
 
 // Finds a later corner that a run from `corners[start]` can reach, though it can't reach the next.
 // Each try takes time in proportion to its length, so this doubles the run and then halves the gap.
-fn end_of_run(points: [Vector], corners: [Int], start: Int, tolerance: F64) -> Int {
-  proved require are_runs(points, corners, tolerance) and 0 <= start < corners.size - 1
-  claim start < result < corners.size and is_run(points, corners[start], corners[result], tolerance)
+fn end_of_run(points: [Vector], corners: [Int], way: Way, start: Int, tolerance: F64) -> Int {
+  proved require way.has_runs(points, corners, tolerance) and 0 <= start < corners.size - 1
+  claim start < result < corners.size
+    and way.has_run(points, corners[start], corners[result], tolerance)
   claim result == corners.size - 1
-    or not is_run(points, corners[start], corners[result + 1], tolerance)
+    or not way.has_run(points, corners[start], corners[result + 1], tolerance)
 
   var reached = start + 1, missed = corners.size
   while reached + 1 < missed {
     invariant start < reached < missed <= corners.size
-    invariant is_run(points, corners[start], corners[reached], tolerance)
+    invariant way.has_run(points, corners[start], corners[reached], tolerance)
     invariant missed == corners.size
-      or not is_run(points, corners[start], corners[missed], tolerance)
+      or not way.has_run(points, corners[start], corners[missed], tolerance)
     decreases missed - reached
 
     next = reached + min(reached - start, (missed - reached) / 2)
-    if is_straight(points, corners[start], corners[next], tolerance) {
-      reached = next
-    } else {
-      missed = next
-    }
+    (from, to) = way.sorted(corners[start], corners[next])
+    proof corners_are_in_order(points, corners, way, start, next, tolerance)
+    if is_straight(points, from, to, tolerance) { reached = next } else { missed = next }
   }
 
   reached
@@ -133,4 +148,38 @@ pub spec fn are_runs(points: [Vector], corners: [Int], tolerance: F64) -> Bool {
 
 pub spec fn has_none_spare(points: [Vector], corners: [Int], tolerance: F64) -> Bool {
   every i in 2..corners.size { not is_run(points, corners[i - 2], corners[i], tolerance) }
+}
+
+spec fn Way.has_run(self, points: [Vector], first: Int, second: Int, tolerance: F64) -> Bool {
+  (from, to) = @sorted(first, second)
+  is_run(points, from, to, tolerance)
+}
+
+// Like `are_runs`, for corners that are listed this way.
+spec fn Way.has_runs(self, points: [Vector], corners: [Int], tolerance: F64) -> Bool {
+  corners.size >= 2
+    and @sorted(corners[0], corners[corners.size - 1]) == (0, points.size - 1)
+    and every i in 1..corners.size { @has_run(points, corners[i - 1], corners[i], tolerance) }
+}
+
+proof fn corners_are_in_order(
+  points: [Vector],
+  corners: [Int],
+  way: Way,
+  i: Int,
+  j: Int,
+  tolerance: F64,
+) {
+  require way.has_runs(points, corners, tolerance), 0 <= i < j < corners.size
+  decreases j
+  claim {
+    (from, to) = way.sorted(corners[i], corners[j])
+    0 <= from < to < points.size
+  }
+
+  prove way.has_run(points, corners[j - 1], corners[j], tolerance)
+
+  if i < j - 1 {
+    corners_are_in_order(points, corners, way, i, j - 1, tolerance)
+  }
 }

@@ -43,6 +43,15 @@ fn main() {
   wave = List.filled_by(size, i => vec3(F64(i), [0.0, 0.0, 0.009, 0.0, -0.009][i % 5], 0.0))
   _ = bends_of("wave", wave + [vec3(F64(size), 9.0, 0.0)])
 
+  // No two of these links make a straight run, but one from the middle of the zigzag can take in
+  // hundreds or all of them, one after another.
+  for width in [1.001, 1.000_000_1] {
+    narrow = List.filled_by(size, i => vec3(F64(i), (F64(i % 2) - 0.5) * width * tolerance, 0.0))
+    hooked = narrow + [vec3(F64(size), 0.0, 0.0), vec3(F64(size), 9.0, 0.0)]
+    _ = bends_of("zigzag of {width} tolerances", hooked)
+    _ = bends_of("the same in reverse", hooked.reversed())
+  }
+
   set_rotations(coil)
 }
 
