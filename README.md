@@ -51,7 +51,8 @@ bend's. A link counts as straight within 1e-9 radians.
 
 A twist that's made inside a straight run stays on the straight step. The next bend's twist is then
 not the dihedral that the points show, and setting it to 0 won't make a U. The points show the sum
-of that twist and those of the straight steps before it.
+of that twist and those of the straight steps before it. Rounded coordinates have the same trouble,
+since their runs never measure as straight. For both, use a table of bends and `:set_rotation`.
 
 A `Shape` has the steps, the links that close rings, and where the chain starts: an `origin`, and a
 `heading` and `side` that stand in for a link before the root. `from_points` takes those from the
@@ -62,8 +63,10 @@ them, so the others get their real angles from it. That link's own step then has
 |-|-|
 | `Chain.from_points(points, links, root = 0)` | Measures connected points. |
 | `Chain.from_shape(shape)` | Places points from lengths, bends and twists. |
+| `Chain.from_table(table)` | Places the corners of a table of bends. |
 | `points`, `links()`, `root()` | The chain as coordinates. |
 | `shape()`, `step(node)` | The chain as steps. |
+| `bend_table(start, end, tolerance, radius)` | A wire as a bending machine takes it. |
 | `references()` | The three points that each node is measured from, as in a Z-matrix. |
 | `ring_through(link)` | A smallest ring that a link is in, or none. |
 | `clashes(clearance)` | Every pair of distant links that's too close, closest first. |
@@ -84,6 +87,70 @@ which is a made-up point whose `node` is none. As in any Z-matrix, A's bend and 
 have no node to come from. There may be more stand-ins after an edit, for a shape with its own
 heading, and for links that are nearly in line or have no length.
 
+## Tables of bends
+`bend_table` measures the wire that steps lead along, from a start node out to an end node. Other
+branches are ignored.
+
+```stet
+import geometry/chains { Bend, BendTable, Chain }
+import math { pi }
+
+fn main() {
+  typed = BendTable {
+    radius: 10.0,
+    bends: [
+      Bend { straight: 20.0, rotation: 0.0, angle: pi / 3.0 },
+      Bend { straight: 30.0, rotation: pi, angle: pi / 2.0 },
+    ],
+    last_straight: 15.0,
+  }
+
+  // Turn the Z into a U, and measure it for a tighter radius.
+  var wire = Chain.from_table(typed)
+  wire.apply_ignoring_clashes(:set_rotation((0, 1, 2, 3), 0.0))
+  measured = wire.bend_table(0, 3, tolerance: 0.01, radius: 5.0)
+  for bend in measured.bends {
+    Console.print("feed {bend.straight}, rotate {bend.rotation}, bend {bend.angle}")
+  }
+
+  Console.print("cut {measured.cut_length().to_fixed(1)}")  // 93.9
+}
+```
+
+Corners are nodes, including both ends, that cut the wire into straight runs. A run is straight if
+each of its nodes is within the tolerance of the segment between its corners, and none falls back
+along that segment by more than the tolerance from an earlier one. No corner is spare: without it,
+the joined run wouldn't be straight. Where several choices would do, the same wire always gets the
+same one. So where nodes are close together, a corner may be a little past the real bend.
+
+**A sampled arc gives several small bends,** and not one large one. To get one, give the wire a
+single node where the two straights' lines meet.
+
+Each inner corner has a row, a `Bend`, whose numbers all come from the corners' points:
+
+- `node` is the corner.
+- `straight` is the length of the run before it, less `radius * tan(angle / 2)` for the bend at each
+  end of that run. One that's negative by no more than the tolerance is given as 0.
+- `rotation` is the dihedral angle about that run, signed as a twist is. The first bend's is 0.
+- `angle` is how far the wire turns there.
+
+The `BendTable` also has the `last_straight`, the `radius`, an `origin`, `heading` and `side` like a
+shape's, and `cut_length()`, which is all the straights and arcs. The refusals come in this order:
+
+| Problem | When |
+|-|-|
+| `:no_such_node(node)` | The start or the end is missing. |
+| `:out_of_order(start, end)` | The end isn't beyond the start. |
+| `:bad_tolerance` | It isn't finite and above 0. |
+| `:bad_radius` | It isn't finite and at least 0. |
+| `:too_sharp(corner)` | The first bend that's over 179 degrees. |
+| `:too_short(corner, corner)` | The first straight that's negative by more than the tolerance. |
+
+`Chain.from_table` makes a chain with a node for each corner, numbered from its root, 0. A typed
+table starts and faces as a shape does by default, and its first rotation is measured from the side.
+It's refused with `:bad_radius`, `:bad_length` for a straight, `:bad_angle` outside 0 to 179
+degrees, `:bad_twist` for a rotation that isn't finite, `:bad_directions` or `:out_of_range`.
+
 ## Edits
 Each edit is made at one link, its hinge. The root's side stays still, and the rest moves as one
 piece.
@@ -94,10 +161,17 @@ piece.
 | `:set_twist(node, angle)` | The link before the node's step | Swings what's beyond it until the step has that twist. |
 | `:set_bend(node, angle)` | The node's step | Sets its bend. |
 | `:set_length(node, length)` | The node's step | Sets its length. |
+| `:set_rotation((a, b, c, d), angle)` | The step to `c` | Swings what's beyond `c` about the line from `b` to `c`, until the four points have that dihedral angle. |
 
 A step from the root has no link before it. If it's the root's only link, `:set_twist` turns the
 whole chain about its heading. If the root has others, counting any that close rings, it fails with
 `:no_link_before(node)`, so twist one of the root's links instead.
+
+The four nodes of `:set_rotation` must each be beyond the one before, as four corners in a row are.
+Its line needn't be the hinge's, so it may change the bends and twists of the steps from `c`, and
+the twists of the steps that leave those. It refuses a missing node or `:out_of_order` first, then a
+ring, then an angle that isn't finite, as `:bad_twist(c)`, and then three in a row that are
+`:in_line`, within 1e-9 radians.
 
 If the hinge is in a ring, the edit fails with `:in_ring(nodes)`, which lists the ring in order.
 Every failure is a `Problem`. Coordinates have to stay within 1e300 of 0.
@@ -108,8 +182,9 @@ gap, so that rounding doesn't make a clash of two that just touch. `apply` retur
 links aren't both on the same side of the hinge, even one that was there before. A clash doesn't
 stop the edit.
 
-On a chain of a million nodes, each call took about a second or less. A search for clashes tries
-each pair of links whose boxes are within the gap, and is slower in these cases:
+On a chain of a million nodes, each call took about a second or less. That includes the tables of
+rods, coils and zigzags, even ones that are only just straight. A search for clashes tries each pair
+of links whose boxes are within the gap, and is slower in these cases:
 
 - Many links crowd one place. A hub with 40,000 spokes took 30 s.
 - Long links lie side by side, aslant the axes. A zigzag of 100,000 links, whose runs are 1,000 long
@@ -136,10 +211,24 @@ of one link, or of one pair of links, as it is, and that's only tested.
 - Each node but the root has references, and its length is from its parent. A reference that names
   a node has that node's point, and it's the root or a node whose step `shape` lists earlier.
 
+**Tables**
+- A table's rows name the inner corners of the wire from the start to the end, in order. Going by
+  the computed distances from a run's segment and along it, each node between two corners is within
+  the tolerance of their run, none falls back by more, and no corner is spare.
+- It has the radius that was given, starts at the start's point, and has no negative straight.
+- `bend_table` refuses a missing node, an end that isn't beyond the start, a bad tolerance and a bad
+  radius, each just when it should and in that order. It can otherwise only fail with `:too_sharp`
+  or `:too_short`. When it does so is only tested.
+- `from_table` refuses a table whose radius, straights, rotations or angles aren't usable. Its chain
+  starts at the table's origin and has a node for each corner. A step leads from each to the next,
+  with the table's angle and rotation. Its lengths, and that it accepts a good table, are only
+  tested.
+
 **Edits**
-- An edit is accepted just when it names a link or a step of the chain, its number is usable, its
-  hinge isn't in a ring, it doesn't set the twist of a step from a root that has several links, and
-  what it moves lands in range. `apply` also needs a valid clearance.
+- An edit is accepted just when it names a link, a step or four nodes in order, its number is
+  usable, its hinge isn't in a ring, it doesn't set the twist of a step from a root that has several
+  links, no three in a row of a rotation's nodes are found to be in line, and what it moves lands in
+  range. `apply` also needs a valid clearance.
 - An edit fails with `:no_link_before` just when it sets such a twist, unless the clearance is bad.
 - An edit at a ring's link fails with `:in_ring`, unless the clearance is bad. The list leads from
   one end of the hinge to the other by other links, names each node once, and no ring through that
@@ -150,8 +239,10 @@ of one link, or of one pair of links, as it is, and that's only tested.
 - It moves no branch of the root other than the one that it's made in.
 - It gives the step the length, bend or twist that was asked for, or adds the angle to the twist of
   each step that leaves the twisted link. `:set_twist` adds the same turn to the other steps from
-  the same node, and twists are wrapped. No other length, bend, twist or link changes, and each node
-  that hangs from a changed step is put where its steps now lead.
+  the same node, and twists are wrapped. `:set_rotation` leaves its third node exactly where it was,
+  and gives new angles to the steps from there, and new twists to the steps that leave those. No
+  other length, bend, twist or link changes, and each node that hangs from a changed step is put
+  where its steps now lead.
 
 **Clashes**
 - `clashes` succeeds just when the clearance is valid.
@@ -163,8 +254,8 @@ of one link, or of one pair of links, as it is, and that's only tested.
 
 **Panics and loops**
 - Every call ends, and no index is out of range. `stet add` counts three calls of `panic`, of which
-  two are proved never to be reached. The third is checked at run time: `from_points` assumes that
-  a unit vector has a perpendicular.
+  two are proved never to be reached. The third is checked at run time: `from_points` and
+  `bend_table` assume that a unit vector has a perpendicular.
 - This doesn't cover running out of memory, or out of stack while a clash search builds its tree of
   boxes. It relies on the claims of Stet's own libraries.
 
@@ -177,7 +268,18 @@ of one link, or of one pair of links, as it is, and that's only tested.
 - Following a step goes the right way by the right amount, and a twist is wrapped to the same turn.
   So what's beyond an edit moves as one piece, within the tolerance of a round trip. Drawn shapes
   and measured chains are compared with a rigid model through runs of up to 1,000 mixed edits.
-- "In range" means within 1e300, and a heading and a side are usable if they aren't in line.
+- Setting a rotation gives the four points that dihedral, and what's beyond swings as one piece, as
+  in the rigid model. The chain then survives a round trip, and further edits. Which nodes count as
+  in line is tested too.
+- A node's computed distances from a run's segment and along it are the true ones, but for rounding.
+  The corners of drawn wires are checked against plain geometry.
+- A table's straights, rotations, angles and length to cut are the textbook ones for its corners.
+  With coordinates at three decimals, the rotation after a straight run was within 0.01 degrees in
+  each of 500 attitudes.
+- A chain from a wire's table has the wire's corners, within the tolerance of a round trip plus
+  whatever was added to make straights 0.
+- "In range" means within 1e300, and a heading and a side are usable if they aren't in line. A
+  table's angles are usable up to 179 degrees.
 - The computed distance between two links is the true one, but for rounding in proportion to their
   lengths and how far apart they are.
 - The clashes are those that trying every pair finds, each once, on tangles of up to 2,000 nodes.
@@ -190,5 +292,5 @@ of one link, or of one pair of links, as it is, and that's only tested.
   the rounding of its coordinates, after edits too.
 - Which nodes the bends and twists name: only those that they're measured from, and A and B wherever
   the rules above call for them.
-- Which `Problem` a refusal gives, apart from `:in_ring` and `:no_link_before`, and which node it
+- Which `Problem` a refusal gives, apart from those that are listed as proved, and which nodes it
   names.
