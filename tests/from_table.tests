@@ -142,6 +142,16 @@ test "so does that of any wire in a branching chain" (seed: u32) {
   }
 }
 
+test "so does one of the smallest numbers that there are, or on the edge of the range" (seed: u32) {
+  given = sample(seed)
+  (scale, tolerance) = each((5e-324, 5e-324), (1e-316, 1e-320), (1e300, 1e290))
+  points = given.points.map(point => (point * scale).map(x => x.clamp(-1e300, 1e300)))
+  chain = Chain.from_points(points, given.links, given.root)
+  for step in chain.shape().steps {
+    expect_corners_back(chain, given.root, step.to, tolerance, 0.0)
+  }
+}
+
 test "a run with no length keeps the direction of the one before, or else of the one after" {
   // Nodes 3 and 4 fall back too far to be in either of the long runs.
   xys = [(0.0, 0.0), (9.0, -0.9), (10.0, 0.0), (10.6, 0.6), (9.4, -0.6), (10.0, 0.0), (10.0, 10.0)]
