@@ -46,7 +46,6 @@ fn thinned(points: [Vector], corners: [Int], way: Way, tolerance: F64) -> List<I
 
   var kept: List<Int> = [corners[0]], at = 0
   while at < corners.size - 1 {
-    invariant 0 <= at < corners.size and 1 <= kept.size <= at + 1
     invariant kept[0] == corners[0] and kept[kept.size - 1] == corners[at]
     invariant every i in 1..kept.size { way.has_run(points, kept[i - 1], kept[i], tolerance) }
     invariant if kept.size == at + 1 {
@@ -73,10 +72,11 @@ fn end_of_run(points: [Vector], corners: [Int], way: Way, start: Int, tolerance:
 
   var reached = start + 1, missed = corners.size
   while reached + 1 < missed {
+    // The run is straight as far as `reached`, and isn't as far as `missed`.
     invariant start < reached < missed <= corners.size
     invariant way.has_run(points, corners[start], corners[reached], tolerance)
-    invariant missed == corners.size
-      or not way.has_run(points, corners[start], corners[missed], tolerance)
+      and (missed == corners.size
+        or not way.has_run(points, corners[start], corners[missed], tolerance))
     decreases missed - reached
 
     next = reached + min(reached - start, (missed - reached) / 2)
@@ -176,8 +176,6 @@ proof fn corners_are_in_order(
     (from, to) = way.sorted(corners[i], corners[j])
     0 <= from < to < points.size
   }
-
-  prove way.has_run(points, corners[j - 1], corners[j], tolerance)
 
   if i < j - 1 {
     corners_are_in_order(points, corners, way, i, j - 1, tolerance)

@@ -176,10 +176,7 @@ pub fn Skeleton.way_out(self, start: Int, end: Int) -> List<Int> {
 
   var nodes: List<Int> = [end], node = end
   while node != start and @parents[node] is some(parent) {
-    invariant 0 <= node < @parents.size and @hangs_from(node, start)
-    invariant 1 <= nodes.size <= @parents.size - @ranks[node]
     invariant nodes[0] == end and nodes[nodes.size - 1] == node
-    invariant every n in nodes { 0 <= n < @parents.size }
     invariant every i in 1..nodes.size { @parents[nodes[i - 1]] == nodes[i] }
     decreases @ranks[node]
 

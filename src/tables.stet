@@ -98,7 +98,6 @@ fn Chain.table_at(self, corners: [Int], tolerance: F64, radius: F64) -> BendTabl
   var bends = List<Bend>(), straight = 0.0
   for i, run in runs {
     invariant straight >= 0.0 and bends.size == max(i - 1, 0)
-    invariant every at, bend in bends { bend.node == corners[at + 1] and bend.straight >= 0.0 }
 
     if i > 0 {
       bends.push(Bend { node: corners[i], straight, rotation: run.twist, angle: run.bend })
