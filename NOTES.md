@@ -1,9 +1,10 @@
 # Notes
 
 ## Open questions about the spec
-- **Should a table try other corners before it refuses?** Where nodes are close together, several
-  choices of corners would do, and a corner may be just past the real bend. The ticket allows any
-  choice, so a bend or a straight that's right at its limit may be refused where another would pass.
+- **May a step that's in a ring ever have its twist set alone?** The ticket lets the link before be
+  in a ring, but is silent on the step's own link. Swinging that would pull the ring apart, so rule
+  4 refuses it. Like the other edits, it goes by the links alone. So it's refused even where the
+  ring would survive, as when it closes at a point on the line of the swing.
 
 ## Rules that must always hold
 1. My points come back from a round trip within tolerance, even through straight runs.
@@ -20,10 +21,16 @@
 10. A chain from my wire's table has its corners, within a round trip's tolerance plus whatever was
     added to make straights 0.
 11. Setting a rotation keeps every rule of an edit, and the chain still survives a round trip.
+12. A step whose twist is set alone has the twist that I asked for, and no other step's length, bend
+    or twist changes.
+13. Setting a twist alone leaves every node outside that step's branch exactly where it was.
 
 ## Other rules
 - A step's twist is about the link before it, as a chemist's dihedral angle is. Setting it twists
-  that link, and every branch from the same node swings along.
+  that link, and every branch from the same node swings along. Setting it alone swings just that
+  step's branch about the same line, or about the shape's heading for any step from the root.
+- A twist that's set alone is made at the step's own link, as a bend is. That's the link that mustn't
+  be in a ring, and that clashes are reported across.
 - "Within tolerance" is 1e-8 of a point's distance from the root, measured along the chain.
 - The parts that can clash are whole links. The caller gives the gap, and how many links apart
   counts as distant.
