@@ -146,6 +146,10 @@ shape's, and `cut_length()`, which is all the straights and arcs. The refusals c
 | `:too_sharp(corner)` | The first bend that's over 179 degrees. |
 | `:too_short(corner, corner)` | The first straight that's negative by more than the tolerance. |
 
+**A table doesn't try other corners before it refuses.** So where nodes are close together, a wire
+with a bend or a straight that's near its limit may be `:too_sharp` or `:too_short`, even though
+another choice of corners would pass.
+
 `Chain.from_table` makes a chain with a node for each corner, numbered from its root, 0. A typed
 table starts and faces as a shape does by default, and its first rotation is measured from the side.
 It's refused with `:bad_radius`, `:bad_length` for a straight, `:bad_angle` outside 0 to 179
