@@ -7,7 +7,7 @@ pub spec fn Chain.hinge_of(self, change: Edit) -> Link? {
   match change {
     :twist(link, _) => link
     :set_twist(node, _) => @link_to((try @link_to(node)).0)
-    :set_bend(node, _) | :set_length(node, _) => @link_to(node)
+    :set_bend(node, _) | :set_length(node, _) | :set_twist_alone(node, _) => @link_to(node)
     :set_rotation(nodes, _) => @link_to(nodes.2)
   }
 }
@@ -24,14 +24,18 @@ pub spec fn Chain.link_to(self, node: Int) -> Link? {
 pub spec fn Chain.has_target(self, change: Edit) -> Bool {
   match change {
     :twist((a, b), _) => joins(@skeleton.links, a, b)
-    :set_twist(node, _) | :set_bend(node, _) | :set_length(node, _) => @link_to(node) is not none
+    :set_twist(node, _) | :set_bend(node, _) | :set_length(node, _) | :set_twist_alone(node, _) =>
+      @link_to(node) is not none
     :set_rotation((a, b, c, d), _) => @skeleton.are_in_order([a, b, c, d])
   }
 }
 
 pub spec fn Edit.has_usable_number(self) -> Bool {
   match self {
-    :twist(_, angle) | :set_twist(_, angle) | :set_rotation(_, angle) => angle.is_finite()
+    :twist(_, angle)
+      | :set_twist(_, angle)
+      | :set_rotation(_, angle)
+      | :set_twist_alone(_, angle) => angle.is_finite()
     :set_bend(_, angle) => 0.0 <= angle <= pi
     :set_length(_, length) => length.is_finite() and length >= 0.0
   }
@@ -91,7 +95,8 @@ pub spec fn Chain.accepts(self, change: Edit) -> Bool {
 pub spec fn Chain.pivot_of(self, change: Edit) -> Int? {
   match change {
     :twist((a, b), _) => if @link_to(a) == (b, a) { a } else { b }
-    :set_twist(node, _) | :set_bend(node, _) | :set_length(node, _) => (try @link_to(node)).0
+    :set_twist(node, _) | :set_bend(node, _) | :set_length(node, _) | :set_twist_alone(node, _) =>
+      (try @link_to(node)).0
     :set_rotation(nodes, _) => nodes.2
   }
 }
@@ -100,7 +105,7 @@ pub spec fn Chain.pivot_of(self, change: Edit) -> Int? {
 pub spec fn Chain.is_changed(self, change: Edit, node: Int) -> Bool {
   @link_to(node) is some((parent, _)) and match change {
     :twist(_, _) | :set_twist(_, _) | :set_rotation(_, _) => @pivot_of(change) == parent
-    :set_bend(target, _) | :set_length(target, _) => node == target
+    :set_bend(target, _) | :set_length(target, _) | :set_twist_alone(target, _) => node == target
   }
 }
 
@@ -133,6 +138,7 @@ spec fn Chain.joint_after(self, change: Edit, node: Int) -> Joint {
     :set_bend(_, bend) => Joint { ..joint, bend }
     :set_length(_, length) => Joint { ..joint, length }
     :set_rotation(_, _) => @swung_by(change, node)?.joint else joint
+    :set_twist_alone(_, angle) => Joint { ..joint, twist: wrapped(angle) }
   }
 }
 
@@ -194,7 +200,7 @@ pub spec fn Chain.keeps_other_branches(self, before: Chain, change: Edit) -> Boo
 spec fn Chain.is_made_in(self, change: Edit, top: Int) -> Bool {
   match change {
     :twist((a, b), _) => @skeleton.hangs_from(a, top) or @skeleton.hangs_from(b, top)
-    :set_twist(node, _) | :set_bend(node, _) | :set_length(node, _) => {
+    :set_twist(node, _) | :set_bend(node, _) | :set_length(node, _) | :set_twist_alone(node, _) => {
       @skeleton.hangs_from(node, top)
     }
     :set_rotation(nodes, _) => @skeleton.hangs_from(nodes.2, top)

@@ -17,6 +17,10 @@ pub type Edit =
   // Sets the dihedral angle of four nodes, each beyond the one before, such as four corners in a
   // row. What's beyond the third swings about the line from the second to the third.
   | set_rotation((Int, Int, Int, Int), F64)
+  // Sets the twist of the step to a node, by swinging just that step and what's beyond it about the
+  // line of the link before, or about the heading if it's from the root. Any other steps from the
+  // same node stay still. The link before may be in a ring, but the step's own link may not.
+  | set_twist_alone(Int, F64)
 
 // A node's new place, which is held back until the whole edit is known to fit.
 data Move { node: Int, joint: Joint, place: Place }
@@ -127,7 +131,9 @@ fn Chain.hinge(self, change: Edit) -> Link? {
 
       (try @skeleton.parents[pivot], pivot)
     }
-    :set_bend(node, _) | :set_length(node, _) => (@skeleton.parent(node), node)
+    :set_bend(node, _) | :set_length(node, _) | :set_twist_alone(node, _) => {
+      (@skeleton.parent(node), node)
+    }
     :set_rotation((a, b, c, d), _) => {
       @skeleton.check_in_order([a, b, c, d])
       (@skeleton.parent(c), c)
@@ -230,6 +236,11 @@ fn Chain.first_moves(self, change: Edit) -> List<Move> {
       }
 
       @swing(c, child => @frames[c].swung(@joints[child], turn).joint)
+    }
+    :set_twist_alone(node, angle) => {
+      parent = @skeleton.parent(node)
+      joint = Joint { ..@joints[node], twist: checked_twist(node, angle) }
+      [placed(node, joint, @place(parent))]
     }
   }
 }

@@ -35,12 +35,13 @@ pub fn Model.of(shape: Shape) -> Model {
   model
 }
 
-// Returns none for an edit that sets the twist of a step from the root.
+// Returns none for `:set_twist` of a step from the root.
 pub fn Model.hinge(self, change: Edit) -> Link? {
   match change {
     :twist(link, _) => link
     :set_twist(node, _) => @steps.get(@step(node).from).map(step => (step.from, step.to))
-    :set_bend(node, _) | :set_length(node, _) => (@step(node).from, node)
+    :set_bend(node, _) | :set_length(node, _) | :set_twist_alone(node, _) =>
+      (@step(node).from, node)
     :set_rotation(nodes, _) => (@step(nodes.2).from, nodes.2)
   }
 }
@@ -77,6 +78,7 @@ pub fn Model.apply(edit self, change: Edit) {
         @rotate(step.to, at[2], at[2] - at[1], turn)
       }
     }
+    :set_twist_alone(node, angle) => @turn(node, angle - @step(node).twist)
   }
 }
 

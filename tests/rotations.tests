@@ -19,7 +19,7 @@ fn rotations(chain: Chain) -> List<F64> {
   chain.bend_table(0, 5, 0.01, 5.0).bends.map(bend => bend.rotation)
 }
 
-fn expect_refusal(before: Chain, change: Edit, problem: Problem) {
+pub fn expect_refusal(before: Chain, change: Edit, problem: Problem) {
   var chain = copy before
   expect chain.apply(change, clearance) fails problem
   expect chain.apply_ignoring_clashes(change) fails problem
