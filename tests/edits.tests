@@ -61,6 +61,26 @@ test "setting a twist twists the link before it" (seed: u32, tenths: i8) {
   }
 }
 
+test "setting a twist alone rotates just that branch about the link before" (
+  seed: u32,
+  tenths: i8,
+) {
+  given = sample(seed)
+  angle = F64(tenths) / 10.0
+  chain = given.chain()
+  for step in chain.shape().steps {
+    axis = if chain.step(step.from) is some(previous) {
+      given.direction(previous.from, previous.to) else continue
+    } else {
+      chain.shape().heading
+    }
+
+    expect_edit(given, :set_twist_alone(step.to, angle), (step.from, step.to), p => {
+      rotated(p, given.points[step.from], axis, angle - step.twist)
+    })
+  }
+}
+
 test "a twist that's set reads back exactly, and no other step changes" {
   var steps = wire([(0.0, 0.0), (1.0, 0.3), (1.2, -2.9), (0.4, 1.0)])
   var chain = chain_of(steps)

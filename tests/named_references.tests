@@ -82,9 +82,10 @@ test "the first two steps' nodes are named just where they serve, after edits to
   expect_named_references(chain)
   for step in chain.shape().steps.first_items(4) {
     if chain.ring_through((step.from, step.to)) is not none { continue }
-    chain.apply_ignoring_clashes(match rng.below(3) {
+    chain.apply_ignoring_clashes(match rng.below(4) {
       0 => :twist((step.from, step.to), any_twist(edit rng))
       1 => :set_bend(step.to, any_bend(edit rng))
+      2 => :set_twist_alone(step.to, any_twist(edit rng))
       else => :set_length(step.to, F64(rng.below(3)))
     })
 

@@ -141,6 +141,13 @@ test "the first step's node is a reference only while it's where the angles are 
   expect rows(chain) == "1** - 1** 21*"
 }
 
+test "the second step's node stops being a reference when its twist is set alone" {
+  var chain = ethane(0)
+  chain.apply_ignoring_clashes(:set_twist_alone(2, 1.0))
+  expect rows(chain) == "- 0** 01* 01* 01* 10* 10* 10*"
+  expect_usable_references(chain)
+}
+
 test "the first two steps' nodes are found past a straight run from the root" {
   points = [
     vec3(0.0, 0.0, 0.0),

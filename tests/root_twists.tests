@@ -34,6 +34,7 @@ test "no twist edit moves a branch of the root other than its own" (seed: u32) {
 
   for step in chain.shape().steps {
     expect_one_branch_moves(chain, :set_twist(step.to, 1.0), step.to)
+    expect_one_branch_moves(chain, :set_twist_alone(step.to, 1.0), step.to)
   }
 
   for (a, b) in chain.links() {

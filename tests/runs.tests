@@ -12,10 +12,11 @@ const clearance = Clearance { gap: 0.83, links_between: 2 }
 fn any_edit(edit rng: random.Rng, model: Model) -> Edit {
   node = rng.choice(model.steps.keys()) else panic("a sample has a link")
   (a, b) = model.links[rng.below(model.links.size)]
-  match rng.below(4) {
+  match rng.below(5) {
     0 => :twist(if rng.chance(0.5) { (a, b) } else { (b, a) }, any_twist(edit rng))
     1 => :set_twist(node, any_twist(edit rng))
     2 => :set_bend(node, any_bend(edit rng))
+    3 => :set_twist_alone(node, any_twist(edit rng))
     else => :set_length(node, any_length(edit rng))
   }
 }

@@ -2,8 +2,9 @@
 
 import chains { Chain, Clearance, Link, Point, Shape, Step }
 import math { pi }
+import random
 import vectors { vec3 }
-import ./helpers { are_near, chain_of, square, wire }
+import ./helpers { any_shape, any_twist, are_near, chain_of, is_same_turn, square, wire }
 import ./rotations { expect_refusal }
 
 // The ticket's F, which forks at node 2, with any more nodes and links.
@@ -119,4 +120,22 @@ test "a twist that would swing a later point out of range changes nothing" {
     Step { from: 1, to: 2, length: 6e299 },
   ])
   expect_refusal(chain, :set_twist_alone(1, 0.0), :out_of_range(2))
+}
+
+test "only that twist changes, and the clashes are those of an edit of the bend" (seed: u32) {
+  var rng = random.new(seed)
+  var chain = Chain.from_shape(any_shape(edit rng))
+  clearance = Clearance { gap: 0.83, links_between: 1 }
+  for at, step in copy chain.shape().steps {
+    if chain.ring_through((step.from, step.to)) is not none { continue }
+
+    var wanted = chain.shape()
+    angle = any_twist(edit rng)
+    clashes = chain.apply(:set_twist_alone(step.to, angle), clearance)
+    twist = chain.shape().steps[at].twist
+    expect if angle.abs() <= pi { twist == angle } else { is_same_turn(twist, angle, 1e-14) }
+    wanted.steps[at].twist = twist
+    expect chain.shape() == wanted
+    expect chain.apply(:set_bend(step.to, step.bend), clearance) == clashes
+  }
 }
