@@ -25,11 +25,15 @@ fn main() {
   ring = Chain.from_points(coil, row + [(0, size - 1)]).ring_through((middle, middle + 1))
   check(ring?.size == size, "a ring through every node is listed")
 
-  hub = Chain.from_points(coil, List.filled_by(size - 1, i => (0, i + 1)))
+  var hub = Chain.from_points(coil, List.filled_by(size - 1, i => (0, i + 1)))
   var lap = Clock.monotonic()
   named = hub.references().count(chosen => chosen?.twist_from.node == 2)
   print_lap(edit lap, "hub: references")
   check(named == size - 3, "the later spokes have their twist from the second")
+
+  for spoke in 1..size { hub.apply_ignoring_clashes(:set_twist_alone(spoke, 1.0)) }
+  print_lap(edit lap, "hub: each spoke's twist set alone, ignoring clashes")
+  check(hub.shape().steps.all(step => step.twist == 1.0), "each spoke keeps the twist that was set")
 }
 
 fn exercise(name: Str, points: [Point], links: [Link], hinge: Link) {
@@ -53,6 +57,11 @@ fn exercise(name: Str, points: [Point], links: [Link], hinge: Link) {
   check(chain.apply(:twist(hinge, 0.1), clearance).is_empty(), "a slight twist leaves it clear")
   print_lap(edit lap, "{name}: a twist in the middle, with its clashes")
   check(chain.points[..hinge.1 + 1] == points[..hinge.1 + 1], "the root's side stays still")
+
+  twist = chain.step(hinge.1)?.twist else panic("the hinge is a step")
+  check(chain.apply(:set_twist_alone(hinge.1, twist + 0.1), clearance).is_empty(), "it's clear")
+  print_lap(edit lap, "{name}: a twist set alone in the middle, with its clashes")
+  check(chain.points[..hinge.1] == points[..hinge.1], "what's outside the branch stays still")
 
   for i in 0..10_000 { chain.apply_ignoring_clashes(:set_twist(size - 5, F64(i))) }
   print_lap(edit lap, "{name}: 10,000 twists near the tip, ignoring clashes")
