@@ -196,6 +196,17 @@ pub spec fn Chain.keeps_other_branches(self, before: Chain, change: Edit) -> Boo
   }
 }
 
+// Whether the step to `top` has a twist, all else about the steps is exactly as it was, and so is
+// each point outside that step's branch.
+pub spec fn Chain.has_twisted_alone(self, before: Chain, top: Int, angle: F64) -> Bool {
+  @points.size == before.points.size and every node, joint in before.joints {
+    identical(
+      @joints[node],
+      if node == top { Joint { ..joint, twist: wrapped(angle) } } else { joint },
+    ) and (before.skeleton.hangs_from(node, top) or identical(@points[node], before.points[node]))
+  }
+}
+
 // Whether an edit names a node of the branch that starts at `top`.
 spec fn Chain.is_made_in(self, change: Edit, top: Int) -> Bool {
   match change {

@@ -44,6 +44,10 @@ pub fn Chain.apply(edit self, change: Edit, clearance: Clearance) -> List<Clash>
   }
 
   claim @keeps_other_branches(old self, change)
+  claim if succeeds and change is :set_twist_alone(node, angle) {
+    @has_twisted_alone(old self, node, angle)
+  }
+
   claim if succeeds { @are_clashes(result, clearance) and is_closest_first(result) }
   claim if succeeds {
     if (old self).outward_hinge(change) is some((_, far)) {
@@ -77,6 +81,9 @@ pub fn Chain.apply_ignoring_clashes(edit self, change: Edit) fails Problem {
   }
 
   claim @keeps_other_branches(old self, change)
+  claim if succeeds and change is :set_twist_alone(node, angle) {
+    @has_twisted_alone(old self, node, angle)
+  }
 
   // No link is pulled apart, since only the hinge joins what hangs from it to the rest.
   claim if succeeds and (old self).outward_hinge(change) is some((near, far)) {
@@ -91,6 +98,7 @@ pub fn Chain.apply_ignoring_clashes(edit self, change: Edit) fails Problem {
   proof root_side_is_not_moved(self, change)
   proof hinge_is_only_way(self, change)
   proof other_branches_are_not_moved(self, change)
+  proof lone_twist_moves_only_its_branch(self, change)
   for at, move in moves {
     invariant identical(@skeleton, old @skeleton)
     invariant @joints.size == @frames.size == @points.size == @skeleton.parents.size

@@ -178,3 +178,29 @@ proof fn moved_branch_is_named(chain: Chain, change: Edit, top: Int, node: Int) 
     moved_branch_is_named(chain, change, top, parent)
   }
 }
+
+proof fn lone_twist_moves_only_its_branch(chain: Chain, change: Edit) {
+  claim if change is :set_twist_alone(top, _) {
+    every node in 0..chain.points.size {
+      if chain.is_moved(change, node) { chain.skeleton.hangs_from(node, top) }
+    }
+  }
+
+  if change is :set_twist_alone(top, angle) {
+    prove every node in 0..chain.points.size {
+      if chain.is_moved(change, node) { chain.skeleton.hangs_from(node, top) }
+    } by {
+      moved_node_hangs_from_lone_twist(chain, top, angle, node)
+    }
+  }
+}
+
+proof fn moved_node_hangs_from_lone_twist(chain: Chain, top: Int, angle: F64, node: Int) {
+  require 0 <= node < chain.points.size, chain.is_moved(:set_twist_alone(top, angle), node)
+  decreases chain.skeleton.ranks[node]
+  claim chain.skeleton.hangs_from(node, top)
+
+  if chain.skeleton.parents[node] is some(parent) and node != top {
+    moved_node_hangs_from_lone_twist(chain, top, angle, parent)
+  }
+}
