@@ -72,8 +72,9 @@ fn end_of_run(points: [Vector], corners: [Int], way: Way, start: Int, tolerance:
 
   var reached = start + 1, missed = corners.size
   while reached + 1 < missed {
-    // The run is straight as far as `reached`, and isn't as far as `missed`.
     invariant start < reached < missed <= corners.size
+
+    // The run is straight as far as `reached`, and isn't as far as `missed`.
     invariant way.has_run(points, corners[start], corners[reached], tolerance)
       and (missed == corners.size
         or not way.has_run(points, corners[start], corners[missed], tolerance))
