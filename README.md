@@ -163,6 +163,7 @@ piece.
 |-|-|-|
 | `:twist(link, angle)` | That link | Swings what's beyond it by the angle. |
 | `:set_twist(node, angle)` | The link before the node's step | Swings what's beyond it until the step has that twist. |
+| `:set_twist_alone(node, angle)` | The node's step | Swings just that step and what's beyond it, about the line of the link before, until it has that twist. |
 | `:set_bend(node, angle)` | The node's step | Sets its bend. |
 | `:set_length(node, length)` | The node's step | Sets its length. |
 | `:set_rotation((a, b, c, d), angle)` | The step to `c` | Swings what's beyond `c` about the line from `b` to `c`, until the four points have that dihedral angle. |
@@ -170,6 +171,11 @@ piece.
 A step from the root has no link before it. If it's the root's only link, `:set_twist` turns the
 whole chain about its heading. If the root has others, counting any that close rings, it fails with
 `:no_link_before(node)`, so twist one of the root's links instead.
+
+`:set_twist_alone` moves one prong of a fork, or one side group of a molecule. The other steps from
+the same node stay still, and no other step's length, bend or twist changes. The link before may be
+in a ring, but the step's own link may not. A step from the root swings about the shape's heading,
+however many links the root has. A straight step's branch spins about the step's own line.
 
 The four nodes of `:set_rotation` must each be beyond the one before, as four corners in a row are.
 Its line needn't be the hinge's, so it may change the bends and twists of the steps from `c`, and
@@ -230,10 +236,11 @@ of one link, or of one pair of links, as it is, and that's only tested.
 
 **Edits**
 - An edit is accepted just when it names a link, a step or four nodes in order, its number is
-  usable, its hinge isn't in a ring, it doesn't set the twist of a step from a root that has several
+  usable, its hinge isn't in a ring, it isn't a `:set_twist` of a step from a root that has several
   links, no three in a row of a rotation's nodes are found to be in line, and what it moves lands in
   range. `apply` also needs a valid clearance.
-- An edit fails with `:no_link_before` just when it sets such a twist, unless the clearance is bad.
+- An edit fails with `:no_link_before` just when it's such a `:set_twist`, unless the clearance is
+  bad.
 - An edit at a ring's link fails with `:in_ring`, unless the clearance is bad. The list leads from
   one end of the hinge to the other by other links, names each node once, and no ring through that
   link is smaller. `ring_through` finds such a list just when there is one.
@@ -247,6 +254,8 @@ of one link, or of one pair of links, as it is, and that's only tested.
   and gives new angles to the steps from there, and new twists to the steps that leave those. No
   other length, bend, twist or link changes, and each node that hangs from a changed step is put
   where its steps now lead.
+- `:set_twist_alone` gives its step the wrapped angle as its twist. Every other length, bend and
+  twist, and every point outside that step's branch, stays exactly as it was.
 
 **Clashes**
 - `clashes` succeeds just when the clearance is valid.
@@ -272,6 +281,7 @@ of one link, or of one pair of links, as it is, and that's only tested.
 - Following a step goes the right way by the right amount, and a twist is wrapped to the same turn.
   So what's beyond an edit moves as one piece, within the tolerance of a round trip. Drawn shapes
   and measured chains are compared with a rigid model through runs of up to 1,000 mixed edits.
+  That includes the line that a branch swings about when its twist is set alone.
 - Setting a rotation gives the four points that dihedral, and what's beyond swings as one piece, as
   in the rigid model. The chain then survives a round trip, and further edits. Which nodes count as
   in line is tested too.

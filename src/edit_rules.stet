@@ -45,7 +45,7 @@ pub spec fn Chain.is_at_ring(self, change: Edit) -> Bool {
   @has_target(change) and @hinge_of(change) is some(link) and @is_in_ring(link)
 }
 
-// Whether an edit sets the twist of a step from the root, and the root has another link.
+// Whether an edit is a `:set_twist` of a step from the root, and the root has another link.
 pub spec fn Chain.sets_twist_at_fork(self, change: Edit) -> Bool {
   change is :set_twist(node, _)
     and @link_to(node) == (@root(), node)

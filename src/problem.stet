@@ -12,7 +12,7 @@ pub type Problem =
   | out_of_range(Int)
   | bad_clearance
   | is_root(Int)
-  // The step to this node is from a root that has several links, so its twist can't be set.
+  // The step to this node is from a root that has several links, so `:set_twist` is refused.
   | no_link_before(Int)
   // The ring's nodes, from one end of the refused link the long way round to the other.
   | in_ring(List<Int>)
