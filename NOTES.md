@@ -29,8 +29,8 @@
 - A step's twist is about the link before it, as a chemist's dihedral angle is. Setting it twists
   that link, and every branch from the same node swings along. Setting it alone swings just that
   step's branch about the same line, or about the shape's heading for any step from the root.
-- A twist that's set alone is made at the step's own link, as a bend is. That's the link that mustn't
-  be in a ring, and that clashes are reported across.
+- A twist that's set alone is made at the step's own link, as a bend is. That's the link that
+  mustn't be in a ring, and that clashes are reported across.
 - "Within tolerance" is 1e-8 of a point's distance from the root, measured along the chain.
 - The parts that can clash are whole links. The caller gives the gap, and how many links apart
   counts as distant.
