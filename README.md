@@ -205,8 +205,13 @@ of links whose boxes are within the gap, and is slower in these cases:
 
 ## What's proved
 These hold for every chain and every call that returns. The proofs are about which nodes and links
-are chosen, and about how steps are followed from the root. They take the floating-point arithmetic
-of one link, or of one pair of links, as it is, and that's only tested.
+are chosen, and about how steps are followed from the root. The geometry that they rest on is only
+tested:
+
+- The arithmetic of one link, or of one pair of links.
+- Wrapping a twist, which gives the same turn as an angle from -pi to pi.
+- The lengths, angles and directions that `from_points` measures. An edit places what it moves from
+  those, so for measured points, only tests show that it lands in the right place.
 
 **Points and shapes**
 - `from_points` succeeds just when the links join the nodes into one piece, none leads from a node
@@ -214,8 +219,8 @@ of one link, or of one pair of links, as it is, and that's only tested.
   points, links and root. A chain has each link once.
 - `from_shape` succeeds just when the steps make a tree from the root, the closures join two nodes
   each, the numbers and directions are usable and every node lands in range. It keeps each step's
-  nodes, length and bend exactly, and its twist as one from -pi to pi. It keeps the root and the
-  origin, has no links but the steps and closures, and puts each node where its steps lead.
+  nodes, length and bend exactly, and wraps its twist. It keeps the root and the origin, has no
+  links but the steps and closures, and puts each node where its steps lead.
 - `shape` returns exactly the chain's steps, as a tree with each step after the one that it leaves.
   With its closures, they're all of the chain's links.
 - Each node but the root has references, and its length is from its parent. A reference that names
@@ -235,10 +240,13 @@ of one link, or of one pair of links, as it is, and that's only tested.
   tested.
 
 **Edits**
-- An edit is accepted just when it names a link, a step or four nodes in order, its number is
-  usable, its hinge isn't in a ring, it isn't a `:set_twist` of a step from a root that has several
-  links, no three in a row of a rotation's nodes are found to be in line, and what it moves lands in
-  range. `apply` also needs a valid clearance.
+- An edit is accepted just when all of these hold:
+  - It names a link, a step or four nodes in order, and its number is usable.
+  - Its hinge isn't in a ring.
+  - It isn't a `:set_twist` of a step from a root that has several links.
+  - For a rotation, no three nodes in a row are found to be in line.
+  - What it moves lands in range.
+  - For `apply`, the clearance is valid.
 - An edit fails with `:no_link_before` just when it's such a `:set_twist`, unless the clearance is
   bad.
 - An edit at a ring's link fails with `:in_ring`, unless the clearance is bad. The list leads from
@@ -248,14 +256,18 @@ of one link, or of one pair of links, as it is, and that's only tested.
 - An accepted edit leaves the root, and every point that can be reached from it without using the
   hinge, exactly unchanged. No other link joins the two sides.
 - It moves no branch of the root other than the one that it's made in.
-- It gives the step the length, bend or twist that was asked for, or adds the angle to the twist of
-  each step that leaves the twisted link. `:set_twist` adds the same turn to the other steps from
-  the same node, and twists are wrapped. `:set_rotation` leaves its third node exactly where it was,
-  and gives new angles to the steps from there, and new twists to the steps that leave those. No
-  other length, bend, twist or link changes, and each node that hangs from a changed step is put
-  where its steps now lead.
-- `:set_twist_alone` gives its step the wrapped angle as its twist. Every other length, bend and
-  twist, and every point outside that step's branch, stays exactly as it was.
+- It changes no link, and no length, bend or twist but these. Each new twist is wrapped.
+  - `:set_length` and `:set_bend` give the step the number that was asked for.
+  - `:twist` adds its angle to the twist of each step that leaves the link's far end.
+  - `:set_twist` gives the step its twist, and adds the same turn to the other steps from the same
+    node.
+  - `:set_twist_alone` gives the step its twist. Every point outside that step's branch stays
+    exactly where it was.
+  - `:set_rotation` may change the bends and twists of the steps from its third node, and the twists
+    of the steps that leave those. The third node stays exactly where it was. That the four points
+    get the angle that was asked for is only tested.
+- Each node that hangs from a changed step is placed afresh, by following its steps from the part
+  that stays still.
 
 **Clashes**
 - `clashes` succeeds just when the clearance is valid.
@@ -266,9 +278,11 @@ of one link, or of one pair of links, as it is, and that's only tested.
 - `apply` reports just those pairs that aren't both on the same side of the hinge.
 
 **Panics and loops**
-- Every call ends, and no index is out of range. `stet add` counts three calls of `panic`, of which
-  two are proved never to be reached. The third is checked at run time: `from_points` and
-  `bend_table` assume that a unit vector has a perpendicular.
+- Every call ends, and no index is out of range. That covers the four loops that `stet add` says may
+  not end.
+- `stet add` also counts three calls of `panic`, of which two are proved never to be reached. The
+  third is checked at run time: `from_points` and `bend_table` assume that a unit vector has a
+  perpendicular.
 - This doesn't cover running out of memory, or out of stack while a clash search builds its tree of
   boxes. It relies on the claims of Stet's own libraries.
 
