@@ -35,15 +35,16 @@ None of these breaks a rule, but each could hurt a user.
    a node every 1, which runs for 100, bends by 1 degree, runs for 100 more and then turns a right
    angle. With a tolerance of 0.1, the table has that bend at node 106 and not 100, as 0.94 degrees.
    The ticket allows it, but README.md says "a little past".
-3. **Asking `ring_through` about every link takes quadratic time,** even where there's no ring. A row
-   of 20,000 nodes took 3 s. That's the plain way to find which links can be twisted, and README.md
-   gives only the time of one call.
+3. **Asking `ring_through` about every link takes quadratic time,** even where there's no ring. A
+   row of 20,000 nodes took 3 s. That's the plain way to find which links can be twisted, and
+   README.md gives only the time of one call.
 
 The other gaps that README.md and NOTES.md name were as they describe:
 
 - A twist set alone is refused in a ring that closes on the line of the swing, which is the open
   question in NOTES.md.
-- After a twist inside a straight run, the next bend's twist isn't the dihedral that the points show.
+- After a twist inside a straight run, the next bend's twist isn't the dihedral that the points
+  show.
 - A twist of 0 made a clash of a pair that was clear by 5e-7, a distance of 1,000 along the chain,
   and `apply` didn't report it.
 - A search at a hub with 20,000 spokes took 9 s.
