@@ -7,14 +7,16 @@ import vectors { vec3 }
 import ./helpers {
   any_vector, are_near, bond_angle, dihedral_angle, in_a_row, is_same_turn, rotated,
 }
-import ./wires { any_wire, branched_w, chain_through, expect_corners, flat, on_axis, wire_w }
+import ./wires {
+  any_wire, branched_w, chain_through, expect_corners, flat, on_axis, to_three_decimals, wire_w,
+}
 
-fn table_of(points: [Point], tolerance: F64 = 0.01, radius: F64 = 5.0) -> BendTable {
+pub fn table_of(points: [Point], tolerance: F64 = 0.01, radius: F64 = 5.0) -> BendTable {
   chain_through(points).bend_table(0, points.size - 1, tolerance, radius)
 }
 
 // Each row is a node, a straight, a rotation and an angle.
-fn expect_rows(measured: BendTable, rows: [(Int, F64, F64, F64)], last_straight: F64) {
+pub fn expect_rows(measured: BendTable, rows: [(Int, F64, F64, F64)], last_straight: F64) {
   expect measured.bends.size == rows.size and measured.last_straight.is_near(last_straight, 1e-6)
   for i, (node, straight, rotation, angle) in rows {
     bend = measured.bends[i]
@@ -113,7 +115,7 @@ test "at three decimals, the rotation after a straight run is right in every att
   for _ in 0..500 {
     (center, axis, angle) = (any_vector(edit rng), any_vector(edit rng), 2.0 * pi * rng.float())
     turned = exact.map(point => rotated(point, center, axis / axis.length(), angle))
-    measured = table_of(turned.map(point => point.map(x => (x * 1000.0).round() / 1000.0)))
+    measured = table_of(to_three_decimals(turned))
     expect measured.bends.map(bend => bend.node else -1) == [1, 4]
     expect measured.bends[1].rotation.is_near(right, 0.01.to_radians())
   }

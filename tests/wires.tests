@@ -27,6 +27,23 @@ pub fn flat(points: [(F64, F64)]) -> List<Point> { points.map(((x, y)) => vec3(x
 
 pub fn on_axis(xs: [F64]) -> List<Point> { xs.map(x => vec3(x, 0.0, 0.0)) }
 
+// Follows straight legs from each bend to the next, with a node about every `spacing`.
+pub fn sampled(bends: [Point], spacing: F64) -> List<Point> {
+  var points: List<Point> = [bends[0]]
+  for i in 1..bends.size {
+    leg = bends[i] - bends[i - 1]
+    count = (leg.length() / spacing).round().to_int() else panic("a leg has a finite length")
+    for k in 1..count { points.push(bends[i - 1] + leg * (F64(k) / F64(count))) }
+    points.push(bends[i])
+  }
+
+  points
+}
+
+pub fn to_three_decimals(points: [Point]) -> List<Point> {
+  points.map(point => point.map(x => (x * 1000.0).round() / 1000.0))
+}
+
 // Makes a wire of a few legs, with nodes that are off their legs by up to about the tolerance, so
 // that many runs are only just straight. Some nodes repeat a point, or are closer together than the
 // tolerance, and some legs are curved.
