@@ -21,7 +21,7 @@ import math { pi }
 import vectors { vec3 }
 import extra/space { Bounds }
 import extra/space/bvh
-import ./src/corners { are_runs, corners_of, has_none_spare }
+import ./src/corners { are_runs, corners_of, has_none_partway, has_none_spare }
 import ./src/frame { Frame, Joint, Swung, Turn, are_in_line, wrapped }
 import ./src/place { Place, is_in_range, within_range }
 import ./src/problem

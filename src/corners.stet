@@ -1,12 +1,14 @@
 // Cuts a row of points into straight runs. A corner is a position in that row.
 
-import ./frame { Vector }
+import vectors { vec3 }
+import ./frame { Vector, runs_straight_on }
 import ./segment { Chord }
 
 // Returns corners that include both ends, with straight runs between them and none to spare.
 pub fn corners_of(points: [Vector], tolerance: F64) -> List<Int> {
   proved require points.size >= 2
   claim are_runs(points, result, tolerance) and has_none_spare(points, result, tolerance)
+  claim has_none_partway(points, result, tolerance)
 
   if is_straight(points, 0, points.size - 1, tolerance) { return [0, points.size - 1] }
 
@@ -149,6 +151,38 @@ pub spec fn are_runs(points: [Vector], corners: [Int], tolerance: F64) -> Bool {
 
 pub spec fn has_none_spare(points: [Vector], corners: [Int], tolerance: F64) -> Bool {
   every i in 2..corners.size { not is_run(points, corners[i - 2], corners[i], tolerance) }
+}
+
+// Whether no corner is partway along an exact straight that counts as a run.
+pub spec fn has_none_partway(points: [Vector], corners: [Int], tolerance: F64) -> Bool {
+  every corner in corners { not is_partway(points, corner, tolerance) }
+}
+
+spec fn is_partway(points: [Vector], at: Int, tolerance: F64) -> Bool {
+  any from: Int, to: Int {
+    from < at < to and is_exact_straight(points, from, to) and is_run(points, from, to, tolerance)
+  }
+}
+
+// Whether the links between two points run straight on, and those on either side don't.
+spec fn is_exact_straight(points: [Vector], from: Int, to: Int) -> Bool {
+  not goes_straight_at(points, from)
+    and not goes_straight_at(points, to)
+    and every at in from + 1..to { goes_straight_at(points, at) }
+}
+
+spec fn goes_straight_at(points: [Vector], at: Int) -> Bool {
+  0 < at < points.size - 1 and runs_straight_on(heading_at(points, at), points[at + 1] - points[at])
+}
+
+// The offset of the last link up to a point that has any length.
+spec fn heading_at(points: [Vector], at: Int) -> Vector {
+  if not 0 < at < points.size { return vec3(0.0, 0.0, 0.0) }
+  if points[at] == points[at - 1] {
+    heading_at(points, at - 1)
+  } else {
+    points[at] - points[at - 1]
+  }
 }
 
 spec fn Way.has_run(self, points: [Vector], first: Int, second: Int, tolerance: F64) -> Bool {

@@ -78,6 +78,14 @@ pub fn Frame.has_beside(self, offset: Vector) -> Bool {
   off_line_by <= seen.bend <= pi - off_line_by and seen.twist.abs() <= straight_within
 }
 
+// Whether a link runs straight on from an earlier one, given their offsets. One that has no length
+// has no direction to differ by.
+pub fn runs_straight_on(earlier: Vector, later: Vector) -> Bool {
+  before = direction_of(earlier) else return true
+  after = direction_of(later) else return true
+  before.dot(after) > 0.0 and before.cross(after).length() <= straight_within
+}
+
 // A right-handed rotation about a unit vector.
 pub type Turn { axis: Vector, angle: F64 }
 

@@ -199,8 +199,8 @@ fn check_radius(radius: F64) {
 
 // The claims are written in terms of these definitions, which are never compiled.
 
-// Whether corners, which are positions in `wire`, cut it into straight runs with none to spare, and
-// a table has a row for each inner one.
+// Whether corners, which are positions in `wire`, cut it into straight runs with none to spare and
+// none partway along an exact straight, and a table has a row for each inner one.
 pub spec fn Chain.is_cut_by(
   self,
   measured: BendTable,
@@ -211,6 +211,7 @@ pub spec fn Chain.is_cut_by(
   (every node in wire { 0 <= node < @points.size })
     and are_runs(wire.map(node => @points[node]), corners, tolerance)
     and has_none_spare(wire.map(node => @points[node]), corners, tolerance)
+    and has_none_partway(wire.map(node => @points[node]), corners, tolerance)
     and measured.bends.size == corners.size - 2
     and every i, bend in measured.bends { bend.node == wire.get(corners[i + 1]) }
 }

@@ -2,10 +2,12 @@
 
 import chains { BendTable, Point }
 import math { pi }
+import random
 import vectors { vec3 }
-import ./helpers { are_near, is_same_turn, rotated }
+import ../src/corners { corners_of }
+import ./helpers { any_vector, are_near, is_same_turn, rotated }
 import ./tables { expect_rows, table_of }
-import ./wires { chain_through, flat, sampled, to_three_decimals }
+import ./wires { chain_through, expect_corners, flat, sampled, to_three_decimals }
 
 const right = pi / 2.0
 
@@ -70,3 +72,58 @@ fn turned_and_rounded(points: [Point]) -> List<Point> {
 
 expect nodes_of(table_of(turned_and_rounded(dense_z()), 0.5)) == [200, 400]
 expect nodes_of(table_of(turned_and_rounded(shallow_then_sharp()), 0.1)) == [100, 200]
+
+// Draws the ends and bends of a wire whose legs are from 2 to 20 long. A third of its angles are
+// under three times the least one, and about as many others are under a radian.
+fn any_bends(edit rng: random.Rng, least_angle: F64, most_angle: F64) -> List<Point> {
+  var bends: List<Point> = [any_vector(edit rng)], heading = any_vector(edit rng)
+  for _ in 0..rng.between(2, 8) {
+    heading /= heading.length()
+    bends.push(bends[bends.size - 1] + heading * (2.0 + 18.0 * rng.float()))
+
+    limit = [3.0 * least_angle, 1.0, most_angle][rng.below(3)]
+    axis = heading.cross(any_vector(edit rng))
+    angle = least_angle + (limit - least_angle) * rng.float()
+    heading = rotated(heading, vec3(0.0, 0.0, 0.0), axis / axis.length(), angle)
+  }
+
+  bends
+}
+
+fn expect_at_bends(points: [Point], bends: [Point], tolerance: F64) {
+  corners = corners_of(points, tolerance)
+  expect_corners(points, corners, tolerance)
+  expect corners.filter(at => not bends.has(points[at])) == []
+}
+
+test "each corner of an exact wire is a real bend, at any tolerance" (seed: u32) {
+  var rng = random.new(seed)
+  bends = any_bends(edit rng, 10.0.powi(-rng.between(1, 9)), pi)
+  var points = List<Point>()
+  for point in sampled(bends, 0.3 + rng.float()) {
+    for _ in 0..if rng.chance(0.1) { 3 } else { 1 } { points.push(point) }
+  }
+
+  expect_at_bends(points, bends, 10.0.pow(1.0 - rng.float() * each(3.0, 12.0)))
+}
+
+// Rounding moves a node by under 0.001, and the node after a bend is at least 0.01 off its line.
+test "each corner of a rounded wire is a real bend, where that's in no doubt" (seed: u32) {
+  var rng = random.new(seed)
+  spacing = 0.3 + rng.float()
+  bends = any_bends(edit rng, 0.015 / spacing, 3.0)
+  points = to_three_decimals(sampled(bends, spacing))
+  expect_at_bends(points, to_three_decimals(bends), 0.015 * 200.0.pow(rng.float()))
+}
+
+// One corner in the middle would do for the two bends, and no node there stands out from the rest.
+test "a straight that's parallel to the wire's ends has no corner in it" {
+  exact = sampled(flat([(0.0, 0.0), (50.0, 1.0), (100.0, 1.0), (150.0, 0.0)]), 1.0)
+  expect corners_of(each(exact, turned_and_rounded(exact)), 0.4) == [0, 50, 100, 150]
+}
+
+test "a straight that isn't a run at a very fine tolerance may have corners in it" {
+  points = flat([(0.0, 0.0), (1.0, 0.0), (2.0, 0.0), (3.0, 5e-10), (4.0, 1e-9), (4.0, 5.0)])
+  expect corners_of(points, 1e-9) == [0, 4, 5]
+  expect corners_of(points, 1e-12) == [0, 2, 4, 5]
+}
