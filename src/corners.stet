@@ -1,10 +1,11 @@
 // Cuts a row of points into straight runs. A corner is a position in that row.
 
-import vectors { vec3 }
-import ./frame { Vector, runs_straight_on }
+import ./frame { Vector }
 import ./segment { Chord }
+import ./straights { is_exact_straight, noise_marks, straight_marks }
 
-// Returns corners that include both ends, with straight runs between them and none to spare.
+// Returns corners that include both ends, with straight runs between them and none to spare. It
+// starts from the real bends, and only ever drops corners.
 pub fn corners_of(points: [Vector], tolerance: F64) -> List<Int> {
   proved require points.size >= 2
   claim are_runs(points, result, tolerance) and has_none_spare(points, result, tolerance)
@@ -14,9 +15,10 @@ pub fn corners_of(points: [Vector], tolerance: F64) -> List<Int> {
 
   // A run can be straight though a part of it isn't, so dropping one corner can make another spare.
   // The passes go each way in turn, or a run that can grow backward would gain one corner a pass.
-  var corners = List.filled_by(points.size, at => at), way = Way.forward
+  var corners = real_bends(points, tolerance), way = Way.forward
   loop {
     invariant way.has_runs(points, corners, tolerance)
+    invariant has_none_partway(points, corners, tolerance)
     decreases corners.size
 
     fewer = thinned(points, corners, way, tolerance)
@@ -26,6 +28,49 @@ pub fn corners_of(points: [Vector], tolerance: F64) -> List<Int> {
   }
 
   if way is :forward { corners } else { corners.reversed() }
+}
+
+// Returns the ends, and the points where the wire bends by more than noise would make it.
+fn real_bends(points: [Vector], tolerance: F64) -> List<Int> {
+  proved require points.size >= 2
+  claim are_runs(points, result, tolerance) and has_none_partway(points, result, tolerance)
+
+  all = List.filled_by(points.size, at => at)
+  bends = without_marked(points, all, straight_marks(points), tolerance)
+  prove has_none_partway(points, bends, tolerance)
+  noise = noise_marks(bends.map(at => points[at]), tolerance)
+  without_marked(points, bends, noise, tolerance)
+}
+
+// Drops each stretch of marked inner corners, unless the run that's left wouldn't be straight.
+fn without_marked(points: [Vector], corners: [Int], marks: [Bool], tolerance: F64) -> List<Int> {
+  proved require are_runs(points, corners, tolerance) and marks.size == corners.size
+  claim are_runs(points, result, tolerance)
+  claim every corner in result { may_keep(points, corners, marks, corner, tolerance) }
+
+  var kept: List<Int> = [0], start = 0
+  for end in 1..corners.size {
+    invariant 0 <= start < end and lead_to(points, kept, corners[start], tolerance)
+    invariant every corner in kept { may_keep(points, corners, marks, corner, tolerance) }
+    invariant (start == 0 or start == corners.size - 1 or not marks[start])
+      and every i in start + 1..end { marks[i] and i < corners.size - 1 }
+
+    if marks[end] and end < corners.size - 1 { continue }
+    proof corners_are_in_order(points, corners, Way.forward, start, end, tolerance)
+    if end > start + 1 and not is_straight(points, corners[start], corners[end], tolerance) {
+      for i in start + 1..end {
+        invariant lead_to(points, kept, corners[i - 1], tolerance)
+        invariant every corner in kept { may_keep(points, corners, marks, corner, tolerance) }
+
+        kept.push(corners[i])
+      }
+    }
+
+    kept.push(corners[end])
+    start = end
+  }
+
+  kept
 }
 
 // The order that some corners are listed in.
@@ -40,6 +85,7 @@ fn Way.sorted(self, first: Int, second: Int) -> (Int, Int) {
 fn thinned(points: [Vector], corners: [Int], way: Way, tolerance: F64) -> List<Int> {
   proved require way.has_runs(points, corners, tolerance)
   claim way.has_runs(points, result, tolerance) and result.size <= corners.size
+  claim every corner in result { corners.has(corner) }
   claim if result.size == corners.size {
     every i in 2..corners.size {
       not way.has_run(points, corners[i - 2], corners[i], tolerance)
@@ -143,9 +189,14 @@ spec fn are_on_course(
 
 // Whether corners lead from the first point to the last, by straight runs.
 pub spec fn are_runs(points: [Vector], corners: [Int], tolerance: F64) -> Bool {
-  corners.size >= 2
+  corners.size >= 2 and lead_to(points, corners, points.size - 1, tolerance)
+}
+
+// Whether they lead that way as far as `end`.
+spec fn lead_to(points: [Vector], corners: [Int], end: Int, tolerance: F64) -> Bool {
+  corners.size >= 1
     and corners[0] == 0
-    and corners[corners.size - 1] == points.size - 1
+    and corners[corners.size - 1] == end
     and every i in 1..corners.size { is_run(points, corners[i - 1], corners[i], tolerance) }
 }
 
@@ -164,24 +215,17 @@ spec fn is_partway(points: [Vector], at: Int, tolerance: F64) -> Bool {
   }
 }
 
-// Whether the links between two points run straight on, and those on either side don't.
-spec fn is_exact_straight(points: [Vector], from: Int, to: Int) -> Bool {
-  not goes_straight_at(points, from)
-    and not goes_straight_at(points, to)
-    and every at in from + 1..to { goes_straight_at(points, at) }
-}
-
-spec fn goes_straight_at(points: [Vector], at: Int) -> Bool {
-  0 < at < points.size - 1 and runs_straight_on(heading_at(points, at), points[at + 1] - points[at])
-}
-
-// The offset of the last link up to a point that has any length.
-spec fn heading_at(points: [Vector], at: Int) -> Vector {
-  if not 0 < at < points.size { return vec3(0.0, 0.0, 0.0) }
-  if points[at] == points[at - 1] {
-    heading_at(points, at - 1)
-  } else {
-    points[at] - points[at - 1]
+// Whether a point is one of some corners, and isn't in a stretch of marked ones that makes a run.
+spec fn may_keep(points: [Vector], corners: [Int], marks: [Bool], at: Int, tolerance: F64) -> Bool {
+  marks.size == corners.size and any i in 0..corners.size {
+    corners[i] == at and every from in 0..i {
+      every to in i + 1..corners.size {
+        marks[from]
+          or marks[to]
+          or (any between in from + 1..to { not marks[between] })
+          or not is_run(points, corners[from], corners[to], tolerance)
+      }
+    }
   }
 }
 

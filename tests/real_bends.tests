@@ -127,3 +127,9 @@ test "a straight that isn't a run at a very fine tolerance may have corners in i
   expect corners_of(points, 1e-9) == [0, 4, 5]
   expect corners_of(points, 1e-12) == [0, 2, 4, 5]
 }
+
+test "where straights have many nodes, a tolerance of ten times the noise is enough" (seed: u32) {
+  var rng = random.new(seed)
+  bends = any_bends(edit rng, 0.1, 3.0)
+  expect_at_bends(to_three_decimals(sampled(bends, 0.15)), to_three_decimals(bends), 0.01)
+}

@@ -1,0 +1,114 @@
+// Finds the points of a wire where it doesn't really bend: those partway along an exact straight,
+// and those that only noise sets apart from one.
+
+import vectors { vec3 }
+import ./frame { Vector, length_of, runs_straight_on }
+import ./segment { Chord }
+
+// Noise is a small share of the tolerance. Up to a larger share, it also has to be small beside its
+// straight's length. In a very noisy wire a few points are often in line by chance, and one of them
+// may make the best corner.
+const surely_noise = 1.0 / 64.0
+const maybe_noise = 1.0 / 4.0
+const noise_per_length = 1.0 / 256.0
+
+// Says for each point whether the wire goes straight on through it. Where a bend's point is
+// repeated, the wire turns at the last copy.
+pub fn straight_marks(points: [Vector]) -> List<Bool> {
+  claim result.size == points.size
+    and every at, is_marked in result { is_marked == goes_straight_at(points, at) }
+
+  var marks = List<Bool>(), heading = vec3(0.0, 0.0, 0.0)
+  for at, point in points {
+    invariant marks.size == at and identical(heading, heading_at(points, at - 1))
+    invariant every i, is_marked in marks { is_marked == goes_straight_at(points, i) }
+
+    if at > 0 and point != points[at - 1] { heading = point - points[at - 1] }
+    marks.push(0 < at < points.size - 1 and runs_straight_on(heading, points[at + 1] - point))
+  }
+
+  marks
+}
+
+// Says for each point whether it's only noise along a straight.
+pub fn noise_marks(points: [Vector], tolerance: F64) -> List<Bool> {
+  proved require points.size >= 2
+  claim result.size == points.size
+
+  offsets = dropped_offsets(points, tolerance * maybe_noise)
+  var marks = List.filled(points.size, false), from = 0
+  for to, offset in offsets {
+    invariant 0 <= from <= to and marks.size == points.size
+
+    if offset is not none { continue }
+    limit = max(tolerance * surely_noise, length_of(points[to] - points[from]) * noise_per_length)
+    for at in from + 1..to { marks[at] = offsets[at] is some(off) and off <= limit }
+    from = to
+  }
+
+  marks
+}
+
+// Drops inner points one at a time, and returns how far each was off the chord between the two
+// beside it. A point is only dropped if that's within the limit, and no farther than those two are
+// off theirs. So the noise along a straight goes first, and leaves the bends at its ends.
+fn dropped_offsets(points: [Vector], limit: F64) -> List<F64?> {
+  proved require points.size >= 2
+  claim result.size == points.size
+
+  var offsets = List<F64?>.filled(points.size, none)
+
+  // The points that are left are in two stacks, whose tops are neighbors.
+  var behind: List<Int> = [0], ahead = List.filled_by(points.size - 1, i => points.size - 1 - i)
+  while ahead.size >= 2 {
+    invariant behind.size >= 1 and offsets.size == points.size
+    invariant (every at in behind { 0 <= at < points.size })
+      and every at in ahead { 0 <= at < points.size }
+    decreases (behind.size + ahead.size, ahead.size)
+
+    (here, next) = (ahead[ahead.size - 1], ahead[ahead.size - 2])
+    ahead.truncate(ahead.size - 1)
+    off = off_chord(points[behind[behind.size - 1]], points[here], points[next])
+    if off <= limit
+        and (ahead.size == 1
+          or off <= off_chord(points[here], points[next], points[ahead[ahead.size - 2]])) {
+      offsets[here] = off
+
+      // Dropping it changes how the two points before it compare with their neighbors.
+      for _ in 0..2 {
+        if behind.size > 1 and behind.pop() is some(at) { ahead.push(at) }
+      }
+    } else {
+      behind.push(here)
+    }
+  }
+
+  offsets
+}
+
+fn off_chord(before: Vector, point: Vector, after: Vector) -> F64 {
+  Chord.new(before, after).distance_to(point)
+}
+
+// The claims are written in terms of these definitions, which are never compiled.
+
+// Whether the links between two points run straight on, and those on either side don't.
+pub spec fn is_exact_straight(points: [Vector], from: Int, to: Int) -> Bool {
+  not goes_straight_at(points, from)
+    and not goes_straight_at(points, to)
+    and every at in from + 1..to { goes_straight_at(points, at) }
+}
+
+pub spec fn goes_straight_at(points: [Vector], at: Int) -> Bool {
+  0 < at < points.size - 1 and runs_straight_on(heading_at(points, at), points[at + 1] - points[at])
+}
+
+// The offset of the last link up to a point that has any length.
+spec fn heading_at(points: [Vector], at: Int) -> Vector {
+  if not 0 < at < points.size { return vec3(0.0, 0.0, 0.0) }
+  if points[at] == points[at - 1] {
+    heading_at(points, at - 1)
+  } else {
+    points[at] - points[at - 1]
+  }
+}
