@@ -2,6 +2,7 @@
 // at a time, at each end in turn.
 
 import chains { Chain, Point }
+import random
 import vectors { vec3 }
 
 const size = 1_000_000
@@ -11,6 +12,17 @@ const time_limit = 20s
 
 fn main() {
   time_table("the ticket's zigzag", zigzag(1e5, 4.99e-11, size / 2), 1.0)
+
+  // A zigzag is slowest to join if it widens almost as fast as its turning narrows it.
+  var rng = random.new(0)
+  for _ in 0..6 {
+    per_radian = 10.0.pow(3.5 + 2.0 * rng.float())
+    growth = (1.0 - 10.0.pow(-1.5 - 2.5 * rng.float())) * 0.5 / (per_radian * per_radian)
+    tolerance = 10.0.pow(6.0 * rng.float() - 3.0)
+    drawn = zigzag(per_radian, growth, rng.between(size / 4, size / 2)).map(at => at * tolerance)
+    name = "a zigzag that turns a radian in {per_radian.round()} nodes"
+    time_table(name, if rng.chance(0.5) { drawn } else { drawn.reversed() }, tolerance)
+  }
 }
 
 // A zigzag whose plane turns a radian in so many nodes. It's 1 wide at its waist, and widens by
