@@ -4,6 +4,9 @@ import ./frame { Vector }
 import ./segment { Chord }
 import ./straights { is_exact_straight, noise_marks, straight_marks }
 
+// The budget for joining runs, for each point. Finding a run of a million points takes about 30.
+const tries_per_point = 40
+
 // Returns corners that include both ends, with straight runs between them and none to spare. It
 // starts from the real bends, and only ever drops corners.
 pub fn corners_of(points: [Vector], tolerance: F64) -> List<Int> {
@@ -13,21 +16,11 @@ pub fn corners_of(points: [Vector], tolerance: F64) -> List<Int> {
 
   if is_straight(points, 0, points.size - 1, tolerance) { return [0, points.size - 1] }
 
-  // A run can be straight though a part of it isn't, so dropping one corner can make another spare.
-  // The passes go each way in turn, or a run that can grow backward would gain one corner a pass.
-  var corners = real_bends(points, tolerance), way = Way.forward
-  loop {
-    invariant way.has_runs(points, corners, tolerance)
-    invariant has_none_partway(points, corners, tolerance)
-    decreases corners.size
-
-    fewer = thinned(points, corners, way, tolerance)
-    if fewer.size == corners.size { break }
-    corners = fewer.reversed()
-    way = if way is :forward { :backward } else { :forward }
-  }
-
-  if way is :forward { corners } else { corners.reversed() }
+  // Halving is only the fallback, since it gives a noisy wire more corners than joining does.
+  bends = real_bends(points, tolerance)
+  joined(points, bends, tolerance, tries_per_point * points.size)
+    else joined(points, halved(points, bends, tolerance), tolerance, none)
+    else panic("joining only gives up if it has a budget")
 }
 
 // Returns the ends, and the points where the wire bends by more than noise would make it.
@@ -73,7 +66,53 @@ fn without_marked(points: [Vector], corners: [Int], marks: [Bool], tolerance: F6
   kept
 }
 
-// The order that some corners are listed in.
+// Joins runs until no corner is spare. A run can be straight though a part of it isn't, so growing
+// at one end can let it grow at the other. If that goes on a corner or two at a time, it takes
+// quadratic time. So the points of each run that's tried come out of a budget, and this gives up
+// when that's spent.
+fn joined(points: [Vector], corners: [Int], tolerance: F64, budget: Size?) -> List<Int>? {
+  proved require are_runs(points, corners, tolerance)
+  claim if result is some(kept) {
+    are_runs(points, kept, tolerance)
+      and has_none_spare(points, kept, tolerance)
+      and every corner in kept { corners.has(corner) }
+  } else {
+    budget is not none
+  }
+
+  // The corners are in two stacks, whose tops are the ends of the run that's growing.
+  var behind: List<Int> = [0], ahead = corners[1..].reversed(), left = budget
+  while ahead.size > 0 {
+    invariant behind.size > 0 and behind[0] == 0 and (left is none) == (budget is none)
+    invariant Way.forward.has_runs(points, behind, tolerance)
+      and Way.backward.has_runs(points, ahead, tolerance)
+      and has_none_spare(points, behind, tolerance)
+    invariant if ahead.size > 0 {
+      ahead[0] == points.size - 1
+        and is_run(points, behind[behind.size - 1], ahead[ahead.size - 1], tolerance)
+    } else {
+      behind.size >= 2 and behind[behind.size - 1] == points.size - 1
+    }
+
+    invariant (every corner in behind { corners.has(corner) })
+      and every corner in ahead { corners.has(corner) }
+    decreases (ahead.size, behind.size)
+
+    if left == 0 { return none }
+    from = behind[behind.size - 1]
+    ahead.truncate(1 + farthest_in_reach(points, ahead, :backward, from, tolerance, edit left))
+    to = ahead[ahead.size - 1]
+    behind.truncate(1 + farthest_in_reach(points, behind, :forward, to, tolerance, edit left))
+    if behind[behind.size - 1] == from {
+      ahead.truncate(ahead.size - 1)
+      behind.push(to)
+    }
+  }
+
+  behind
+}
+
+// The order that a stack of corners is in, from its bottom to its top.
 type Way = forward | backward
 
 // Puts two corners in the order of the points.
@@ -81,60 +120,73 @@ fn Way.sorted(self, first: Int, second: Int) -> (Int, Int) {
   if self is :forward { (first, second) } else { (second, first) }
 }
 
-// Joins runs, in the order that they're listed. It drops a corner unless none is spare.
-fn thinned(points: [Vector], corners: [Int], way: Way, tolerance: F64) -> List<Int> {
-  proved require way.has_runs(points, corners, tolerance)
-  claim way.has_runs(points, result, tolerance) and result.size <= corners.size
-  claim every corner in result { corners.has(corner) }
-  claim if result.size == corners.size {
-    every i in 2..corners.size {
-      not way.has_run(points, corners[i - 2], corners[i], tolerance)
-    }
-  }
-
-  var kept: List<Int> = [corners[0]], at = 0
-  while at < corners.size - 1 {
-    invariant kept[0] == corners[0] and kept[kept.size - 1] == corners[at]
-    invariant every i in 1..kept.size { way.has_run(points, kept[i - 1], kept[i], tolerance) }
-    invariant if kept.size == at + 1 {
-      every i in 2..min(at + 2, corners.size) {
-        not way.has_run(points, corners[i - 2], corners[i], tolerance)
-      }
-    }
-
-    at = end_of_run(points, corners, way, at, tolerance)
-    kept.push(corners[at])
-  }
-
-  kept
-}
-
-// Finds a later corner that a run from `corners[start]` can reach, though it can't reach the next.
+// Finds a place in a stack that a run from `end` can reach, though it can't reach the one below.
 // Each try takes time in proportion to its length, so this doubles the run and then halves the gap.
-fn end_of_run(points: [Vector], corners: [Int], way: Way, start: Int, tolerance: F64) -> Int {
-  proved require way.has_runs(points, corners, tolerance) and 0 <= start < corners.size - 1
-  claim start < result < corners.size
-    and way.has_run(points, corners[start], corners[result], tolerance)
-  claim result == corners.size - 1
-    or not way.has_run(points, corners[start], corners[result + 1], tolerance)
+fn farthest_in_reach(
+  points: [Vector],
+  stack: [Int],
+  way: Way,
+  end: Int,
+  tolerance: F64,
+  edit budget: Size?,
+) -> Int {
+  proved require stack.size > 0
+    and way.has_runs(points, stack, tolerance)
+    and way.has_run(points, stack[stack.size - 1], end, tolerance)
+  claim 0 <= result < stack.size and way.has_run(points, stack[result], end, tolerance)
+  claim result == 0 or not way.has_run(points, stack[result - 1], end, tolerance)
+  claim (budget is none) == (old budget is none)
 
-  var reached = start + 1, missed = corners.size
-  while reached + 1 < missed {
-    invariant start < reached < missed <= corners.size
+  var reached = stack.size - 1, missed = -1
+  while missed + 1 < reached {
+    invariant -1 <= missed < reached < stack.size
 
     // The run is straight as far as `reached`, and isn't as far as `missed`.
-    invariant way.has_run(points, corners[start], corners[reached], tolerance)
-      and (missed == corners.size
-        or not way.has_run(points, corners[start], corners[missed], tolerance))
-    decreases missed - reached
+    invariant way.has_run(points, stack[reached], end, tolerance)
+      and (missed == -1 or not way.has_run(points, stack[missed], end, tolerance))
+    decreases reached - missed
 
-    next = reached + min(reached - start, (missed - reached) / 2)
-    (from, to) = way.sorted(corners[start], corners[next])
-    proof corners_are_in_order(points, corners, way, start, next, tolerance)
+    next = reached - min(stack.size - reached, (reached - missed) / 2)
+    (from, to) = way.sorted(stack[next], end)
+    proof corners_are_in_order(points, stack, way, next, stack.size - 1, tolerance)
+    if budget is some(left) { budget = max(left - (to - from), 0) }
     if is_straight(points, from, to, tolerance) { reached = next } else { missed = next }
   }
 
   reached
+}
+
+// Cuts the wire in two, and then each part that isn't straight, at the corner in its middle half
+// that's farthest from its chord. That finds long runs at once, without growing them.
+fn halved(points: [Vector], corners: [Int], tolerance: F64) -> List<Int> {
+  proved require are_runs(points, corners, tolerance)
+  claim are_runs(points, result, tolerance) and every corner in result { corners.has(corner) }
+
+  // Each part that's left starts where the one before it ends, and the first is on top.
+  var kept: List<Int> = [0], start = 0, ends: List<Int> = [corners.size - 1]
+  while ends.last() is some(end) {
+    invariant 0 <= start < corners.size and lead_to(points, kept, corners[start], tolerance)
+    invariant every corner in kept { corners.has(corner) }
+    invariant (ends.first() else start) == corners.size - 1 and every j, later in ends {
+      start < later < corners.size and every i in 0..j { ends[i] > later }
+    }
+
+    decreases (corners.size - start, ends.last() else 0)
+
+    proof corners_are_in_order(points, corners, Way.forward, start, end, tolerance)
+    if end == start + 1 or is_straight(points, corners[start], corners[end], tolerance) {
+      kept.push(corners[end])
+      ends.truncate(ends.size - 1)
+      start = end
+    } else {
+      chord = Chord.new(points[corners[start]], points[corners[end]])
+      (first, last) = (start + 1 + (end - start) / 4, end - 1 - (end - start) / 4)
+      farthest = corners[first..last + 1].find_max_by(corner => chord.distance_to(points[corner]))
+      ends.push(first + (farthest else panic("a part's middle half has a corner")))
+    }
+  }
+
+  kept
 }
 
 // The two corners needn't be tried. A point that's near the chord is no more than the tolerance
@@ -234,11 +286,9 @@ spec fn Way.has_run(self, points: [Vector], first: Int, second: Int, tolerance: 
   is_run(points, from, to, tolerance)
 }
 
-// Like `are_runs`, for corners that are listed this way.
+// Whether straight runs lead from each corner to the next, when they're listed this way.
 spec fn Way.has_runs(self, points: [Vector], corners: [Int], tolerance: F64) -> Bool {
-  corners.size >= 2
-    and @sorted(corners[0], corners[corners.size - 1]) == (0, points.size - 1)
-    and every i in 1..corners.size { @has_run(points, corners[i - 1], corners[i], tolerance) }
+  every i in 1..corners.size { @has_run(points, corners[i - 1], corners[i], tolerance) }
 }
 
 proof fn corners_are_in_order(
