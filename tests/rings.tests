@@ -1,6 +1,7 @@
-import chains { Chain }
+import chains { Chain, Link }
+import random
 import vectors { vec3 }
-import ./helpers { hops_from, sample, tangle }
+import ./helpers { any_shape, hops_from, sample, tangle }
 
 test "a ring is listed just when a link has a way round, and it's a shortest one" (seed: u32) {
   given = sample(seed, max_rings: 4)
@@ -15,6 +16,52 @@ test "a ring is listed just when a link has a way round, and it's a shortest one
       expect given.links.has((ring[i - 1], ring[i])) or given.links.has((ring[i], ring[i - 1]))
     }
   }
+}
+
+// Spreads out from a link's far end, by the links in their order, until it gets to the near end.
+fn plain_ring(chain: Chain, link: Link) -> List<Int>? {
+  (near, far) = if chain.step(link.0)?.from == link.1 { (link.1, link.0) } else { link }
+  var ways: List<List<Int>> = [[far]], seen = Set.of([far])
+  for done in 0..chain.points.size {
+    way = copy try ways.get(done)
+    for (a, b) in chain.links() {
+      next = if a == way[0] { b } else if b == way[0] { a } else { continue }
+      if (way[0] == far and next == near) or seen.has(next) { continue }
+      if next == near { return [near] + way }
+      seen.add(next)
+      ways.push([next] + way)
+    }
+  }
+
+  none
+}
+
+fn expect_plain_rings(chain: Chain) {
+  for (a, b) in chain.links() {
+    for link in [(a, b), (b, a)] { expect chain.ring_through(link) == plain_ring(chain, link) }
+  }
+}
+
+// Makes a net of squares with gaps, hubs and other links, where many rings tie for smallest.
+fn any_net(edit rng: random.Rng) -> Chain {
+  (size, width, hub) = (rng.between(2, 48), rng.between(2, 7), rng.below(2))
+  (rungs, spokes, others) = (rng.float(), rng.float().powi(3), rng.float().powi(6))
+  var links = List<Link>()
+  for node in 1..size {
+    links.push((node, if node % width == 0 { node - width } else { node - 1 }))
+    if node >= width and rng.chance(rungs) { links.push((node - width, node)) }
+    if node > hub and rng.chance(spokes) { links.push((hub, node)) }
+    if rng.chance(others) { links.push((rng.below(node), node)) }
+  }
+
+  rng.shuffle(edit links)
+  Chain.from_points(List.filled(size, vec3(0.0, 0.0, 0.0)), links, rng.below(size))
+}
+
+test "of the smallest rings, it's the one that a plain search finds first" (seed: u32) {
+  var rng = random.new(seed)
+  expect_plain_rings(any_net(edit rng))
+  expect_plain_rings(Chain.from_shape(any_shape(edit rng)))
 }
 
 test "where points form rings, each step is on a shortest way from the root" (seed: u32) {
