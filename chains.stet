@@ -27,8 +27,8 @@ import ./src/place { Place, is_in_range, within_range }
 import ./src/problem
 import ./src/segment { Segment }
 import ./src/skeleton {
-  Skeleton, are_distant, are_links, distance_is_mutual, is_link, is_network, is_network_of_parents,
-  is_way, joins, only_hinge_leads_beyond, root_side_is_not_beyond,
+  RingLinks, Skeleton, are_distant, are_links, distance_is_mutual, is_link, is_network,
+  is_network_of_parents, is_way, joins, only_hinge_leads_beyond, root_side_is_not_beyond,
 }
 
 pub type Point = vectors.Vec3<F64>
@@ -67,11 +67,13 @@ pub data Shape {
 // are those of the link that leads to it.
 pub type Chain {
   skeleton: Skeleton,
+  ring_links: RingLinks,
   joints: List<Joint>,
   frames: List<Frame>,
   pub readonly points: List<Point>,
 }
   claim @joints.size == @frames.size == @points.size == @skeleton.parents.size
+  claim @skeleton.has_rings_only_at(@ring_links)
 
 // The root's joint, which only fills its place in the list.
 const no_joint = Joint { length: 0.0, bend: 0.0, twist: 0.0 }
@@ -107,7 +109,7 @@ pub fn Chain.from_points(points: [Point], links: [Link], root: Int = 0) -> Chain
     frames[node] = frames[parent].after(joints[node])
   }
 
-  Chain { skeleton, joints, frames, points }
+  Chain { ring_links: skeleton.ring_links(), skeleton, joints, frames, points }
 }
 
 // Works out where each node of a shape is.
@@ -217,7 +219,7 @@ fn Chain.placed(take skeleton: Skeleton, take joints: List<Joint>, start: Place)
     if node != skeleton.root { points[node] = within_range(points[node]) }
   }
 
-  Chain { skeleton, joints, frames, points }
+  Chain { ring_links: skeleton.ring_links(), skeleton, joints, frames, points }
 }
 
 // Returns the chain by its lengths, bends and twists. Each step comes after the one that it leaves.
@@ -274,7 +276,7 @@ pub fn Chain.ring_through(self, link: Link) -> List<Int>? fails Problem {
   }
 
   (near, far) = @skeleton.outward(link)
-  @skeleton.ring_through(near, far)
+  @skeleton.ring_through(@ring_links, near, far)
 }
 
 fn checked_length(node: Int, length: F64) -> F64 {

@@ -90,7 +90,8 @@ pub fn Chain.apply_ignoring_clashes(edit self, change: Edit) fails Problem {
     @skeleton.is_only_way(near, far)
   }
 
-  if @hinge(change) is some((near, far)) and @skeleton.ring_through(near, far) is some(ring) {
+  if @hinge(change) is some((near, far))
+      and @skeleton.ring_through(@ring_links, near, far) is some(ring) {
     fail Problem.in_ring(ring)
   }
 

@@ -3,7 +3,7 @@
 // A search takes each node once at most, so its loop counts up to the number of nodes. The claims
 // show that this never cuts one short.
 
-part proofs/nearby, proofs/rings, proofs/ways, walk
+part proofs/nearby, proofs/rings, proofs/ways, rings, walk
 
 import ./problem { Problem }
 
@@ -202,9 +202,8 @@ pub fn Skeleton.outward(self, link: Link) -> Link {
 }
 
 // Returns the nodes of a smallest ring that a link is in, from `near` the long way round to `far`.
-// The search spreads out from `far`, so if there's no ring it only visits what's beyond the link.
-pub fn Skeleton.ring_through(self, near: Int, far: Int) -> List<Int>? {
-  proved require joins(@links, near, far)
+pub fn Skeleton.ring_through(self, ring_links: RingLinks, near: Int, far: Int) -> List<Int>? {
+  proved require joins(@links, near, far) and @has_rings_only_at(ring_links)
   claim if result is some(ring) {
     is_way(ring, near, far, @links, (near, far))
       and ring.size >= 3
@@ -213,11 +212,12 @@ pub fn Skeleton.ring_through(self, near: Int, far: Int) -> List<Int>? {
   }
 
   claim if result is none { not @is_beyond((near, far), near) }
-  claim if result is none {
-    every way: List<Int> {
-      not is_way(way, near, far, @links, (near, far))
-        and not is_way(way, far, near, @links, (near, far))
-    }
+  claim if result is none { has_no_way_round(@links, (near, far)) }
+
+  if @parents[far] == near and not ring_links.has(key_of(near, far)) {
+    prove @is_only_way(near, far) by { unfold @has_rings_only_at(ring_links) }
+    proof only_way_is_no_ring(self, near, far)
+    return none
   }
 
   var came_from = Map.of_pairs([(far, far)]), queue: List<Int> = [far]
@@ -255,13 +255,7 @@ pub fn Skeleton.ring_through(self, near: Int, far: Int) -> List<Int>? {
 
   proof pigeonhole_in_range(queue, n => n, 0, @neighbors.size)
   prove is_closed(queue, @links, (near, far))
-  prove every way: List<Int> {
-    not is_way(way, near, far, @links, (near, far))
-      and not is_way(way, far, near, @links, (near, far))
-  } by {
-    stays_on_one_side(way, queue, @links, (near, far))
-  }
-
+  proof closed_group_has_no_ring(self, queue, (near, far))
   none
 }
 
@@ -362,6 +356,12 @@ pub spec fn is_way(nodes: [Int], start: Int, end: Int, links: [Link], avoided: L
     and nodes[0] == start
     and nodes[nodes.size - 1] == end
     and every i in 1..nodes.size { is_hop(links, nodes[i - 1], nodes[i], avoided) }
+}
+
+pub spec fn has_no_way_round(links: [Link], link: Link) -> Bool {
+  every way: List<Int> {
+    not is_way(way, link.0, link.1, links, link) and not is_way(way, link.1, link.0, links, link)
+  }
 }
 
 // Whether every way round a link, from either end to the other, has at least this many nodes.

@@ -1,7 +1,53 @@
-// Shows that the search for a ring finds a smallest one. A node's depth is how many links the
-// search took to reach it from the hinge's far end.
+// Shows that no ring is missed, and that the search for one finds a smallest.
 
 part of skeleton
+
+// Whether each node's shortcut leads up to a node that it's together with.
+spec fn Skeleton.are_shortcuts(self, shortcuts: [Int]) -> Bool {
+  shortcuts.size == @parents.size and every node, top in shortcuts {
+    0 <= top < @parents.size and @ranks[top] <= @ranks[node] and @are_together(shortcuts, node, top)
+  }
+}
+
+// Whether two nodes are on the same side of each link that isn't known to be in a ring.
+spec fn Skeleton.are_together(self, shortcuts: [Int], a: Int, b: Int) -> Bool {
+  every node, top in shortcuts {
+    if top == node { @hangs_from(a, node) == @hangs_from(b, node) }
+  }
+}
+
+proof fn only_way_is_no_ring(skeleton: Skeleton, near: Int, far: Int) {
+  require 0 <= far < skeleton.parents.size, skeleton.parents[far] == near
+  require skeleton.is_only_way(near, far)
+  claim not skeleton.is_beyond((near, far), near) and has_no_way_round(skeleton.links, (near, far))
+
+  group = range_list(0, skeleton.parents.size).filter(node => skeleton.hangs_from(node, far))
+  ranks_after_top(skeleton, near, far)
+  prove group.has(far) and not group.has(near) and is_closed(group, skeleton.links, (near, far))
+  closed_group_has_no_ring(skeleton, group, (near, far))
+}
+
+proof fn ranks_after_top(skeleton: Skeleton, node: Int, top: Int) {
+  require 0 <= node < skeleton.parents.size, 0 <= top < skeleton.parents.size
+  decreases skeleton.ranks[node]
+  claim if skeleton.hangs_from(node, top) { skeleton.ranks[node] >= skeleton.ranks[top] }
+
+  if skeleton.parents[node] is some(parent) { ranks_after_top(skeleton, parent, top) }
+}
+
+proof fn closed_group_has_no_ring(skeleton: Skeleton, group: [Int], hinge: Link) {
+  require group.has(hinge.1), not group.has(hinge.0), is_closed(group, skeleton.links, hinge)
+  require group.size <= skeleton.parents.size,
+    every node in group { 0 <= node < skeleton.parents.size }
+  claim not skeleton.is_beyond(hinge, hinge.0) and has_no_way_round(skeleton.links, hinge)
+
+  prove every way: List<Int> {
+    not is_way(way, hinge.0, hinge.1, skeleton.links, hinge)
+      and not is_way(way, hinge.1, hinge.0, skeleton.links, hinge)
+  } by {
+    stays_on_one_side(way, group, skeleton.links, hinge)
+  }
+}
 
 // Whether each node that a search reached is one link deeper than the one that it came from.
 spec fn descends(came_from: Map<Int, Int>, depths: [Int], start: Int) -> Bool {
