@@ -62,6 +62,159 @@ pub fn Skeleton.ring_links(self) -> RingLinks {
   found
 }
 
+// Returns the nodes of a smallest ring that a link is in, from `near` the long way round to `far`.
+// Of several, it's the one that leaves each node by the earliest link, going from `far`.
+//
+// A search spreads out from each end at the same pace, so one that comes to a hub needn't try all
+// of its spokes before the other meets it there.
+pub fn Skeleton.ring_through(self, ring_links: RingLinks, near: Int, far: Int) -> List<Int>? {
+  proved require joins(@links, near, far) and @has_rings_only_at(ring_links)
+  claim if result is some(ring) {
+    is_way(ring, near, far, @links, (near, far))
+      and ring.size >= 3
+      and ring.all_distinct(node => node)
+      and no_way_is_shorter(ring.size, @links, (near, far))
+  }
+
+  claim if result is none { not @is_beyond((near, far), near) }
+  claim if result is none { has_no_way_round(@links, (near, far)) }
+
+  if @parents[far] == near and not ring_links.has(key_of(near, far)) {
+    prove @is_only_way(near, far) by { unfold @has_rings_only_at(ring_links) }
+    proof only_way_is_no_ring(self, near, far)
+    return none
+  }
+
+  var out = Spread.new((near, far), ties: :first_found)
+  var back = Spread.new((far, near), ties: :earliest_link)
+  loop {
+    invariant @is_sound(out) and @is_sound(back)
+    invariant out.hinge == (near, far) and back.hinge == (far, near)
+    decreases (@parents.size - out.done, Int.max_value() - out.tried)
+
+    proof pigeonhole_in_range(out.queue, node => node, 0, @parents.size)
+    if out.queue.find_where(node => back.has_settled(node)) is some(at) {
+      (to_near, to_far) = (back.trail(out.queue[at]), out.trail(out.queue[at]))
+      ring = to_near.reversed() + to_far[1..]
+      proof none_is_shorter(self, out, back, at)
+      proof trails_make_a_ring(self, out, back, at, to_near, to_far, ring)
+      return ring
+    }
+
+    if out.done == out.queue.size {
+      proof spent_search_has_no_ring(self, out)
+      return none
+    }
+
+    // The rounds get longer, since looking for a meeting takes as long as the queue.
+    tries = 2 * out.queue.size + 2
+    @spread(edit out, ring_links, tries)
+    @spread(edit back, ring_links, tries)
+    proof pigeonhole_in_range(out.queue, node => node, 0, @parents.size)
+  }
+}
+
+// A search that spreads out from a hinge's second end, nearest first, without using the hinge.
+data Spread {
+  hinge: Link,
+  ties: Ties,
+  visits: Map<Int, Visit>,
+  queue: List<Int>,
+  // How many nodes of the queue it has gone on from, and how many links of the next it has tried.
+  done: Int = 0,
+  tried: Int = 0,
+}
+
+// The node that a search came from, and how many links it took from its start.
+data Visit { from: Int, depth: Int }
+
+// Which way a search keeps, of two to the same node that are as short.
+type Ties = first_found | earliest_link
+
+fn Spread.new(hinge: Link, ties: Ties) -> Spread {
+  start = hinge.1
+  Spread {
+    hinge,
+    ties,
+    visits: Map.of_pairs([(start, Visit { from: start, depth: 0 })]),
+    queue: [start],
+  }
+}
+
+// Lets a search try up to so many more links.
+fn Skeleton.spread(self, edit search: Spread, ring_links: RingLinks, tries: Int) {
+  proved require @is_sound(search) and tries > 0
+  claim @is_sound(search) and search.hinge == old search.hinge
+  claim if old search.done < old search.queue.size { search.is_ahead_of(old search) }
+
+  for count in 0..tries {
+    invariant @is_sound(search) and search.hinge == old search.hinge
+    invariant if count == 0 {
+      identical(search, old search)
+    } else {
+      search.is_ahead_of(old search)
+    }
+
+    if search.done == search.queue.size { break }
+    @try_link(edit search, ring_links)
+  }
+}
+
+fn Skeleton.try_link(self, edit search: Spread, ring_links: RingLinks) {
+  proved require @is_sound(search) and search.done < search.queue.size
+  claim @is_sound(search) and search.hinge == old search.hinge and search.is_ahead_of(old search)
+
+  node = search.queue[search.done]
+  next = @neighbors[node].get(search.tried) else {
+    search.done += 1
+    search.tried = 0
+    return
+  }
+
+  search.tried += 1
+  if (next, node) == search.hinge or (node, next) == search.hinge { return }
+
+  visit = Visit { from: node, depth: search.visits[node].depth + 1 }
+  if search.visits.get(next) is some(earlier) {
+    if search.ties is :earliest_link
+        and earlier.depth == visit.depth
+        and ring_links.get(key_of(next, node)) is some(new_link)
+        and ring_links.get(key_of(next, earlier.from)) is some(old_link)
+        and new_link < old_link {
+      search.visits[next] = visit
+    }
+  } else {
+    search.visits[next] = visit
+    search.queue.push(next)
+  }
+}
+
+// Whether a search has found every shortest way to a node.
+fn Spread.has_settled(self, node: Int) -> Bool {
+  proved require 0 <= @done and every queued in @queue { @visits.has(queued) }
+
+  visit = @visits.get(node) else return false
+  @done >= @queue.size or visit.depth <= @visits[@queue[@done]].depth
+}
+
+// Follows a search back from a node to where it began.
+fn Spread.trail(self, end: Int) -> List<Int> {
+  proved require descends(@visits, @hinge.1) and @visits.has(end)
+  claim @is_trail(result, end)
+
+  var nodes: List<Int> = [end], node = end
+  while node != @hinge.1 {
+    invariant nodes.size > 0 and nodes[0] == end and nodes[nodes.size - 1] == node
+    invariant @goes_back_along(nodes)
+    decreases @visits[node].depth
+
+    node = @visits[node].from
+    nodes.push(node)
+  }
+
+  nodes
+}
+
 // The claims are written in terms of these definitions, which are never compiled.
 
 // Whether each link that a node hangs by is one of these, or is the only way to its branch.

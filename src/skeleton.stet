@@ -201,99 +201,6 @@ pub fn Skeleton.outward(self, link: Link) -> Link {
   if @parents[a] == b { (b, a) } else { (a, b) }
 }
 
-// Returns the nodes of a smallest ring that a link is in, from `near` the long way round to `far`.
-pub fn Skeleton.ring_through(self, ring_links: RingLinks, near: Int, far: Int) -> List<Int>? {
-  proved require joins(@links, near, far) and @has_rings_only_at(ring_links)
-  claim if result is some(ring) {
-    is_way(ring, near, far, @links, (near, far))
-      and ring.size >= 3
-      and ring.all_distinct(node => node)
-      and no_way_is_shorter(ring.size, @links, (near, far))
-  }
-
-  claim if result is none { not @is_beyond((near, far), near) }
-  claim if result is none { has_no_way_round(@links, (near, far)) }
-
-  if @parents[far] == near and not ring_links.has(key_of(near, far)) {
-    prove @is_only_way(near, far) by { unfold @has_rings_only_at(ring_links) }
-    proof only_way_is_no_ring(self, near, far)
-    return none
-  }
-
-  var came_from = Map.of_pairs([(far, far)]), queue: List<Int> = [far]
-  var depths: ProofOnly<List<Int>> = proof_only(@ranks.map(_ => 0))
-  for done in 0..@neighbors.size {
-    invariant 0 <= done <= queue.size and not came_from.has(near)
-    invariant leads_back(came_from, depths, @links, (near, far))
-    invariant @is_queue_of(came_from, queue, depths, done)
-    invariant every n in queue[..done] {
-      are_reached(@neighbors[n], n, came_from, depths, (near, far))
-    }
-
-    node = queue.get(done) else break
-    for at, next in @neighbors[node] {
-      invariant done < queue.size and queue[done] == node and not came_from.has(near)
-      invariant leads_back(came_from, depths, @links, (near, far))
-      invariant @is_queue_of(came_from, queue, depths, done)
-      invariant every n in queue[..done] {
-        are_reached(@neighbors[n], n, came_from, depths, (near, far))
-      }
-
-      invariant are_reached(@neighbors[node][..at], node, came_from, depths, (near, far))
-
-      if (node == far and next == near) or came_from.has(next) { continue }
-      if next == near {
-        proof none_is_shorter(self, came_from, queue, depths, done, (near, far))
-        return trail(came_from, proof_only(depths), near, node, far)
-      }
-
-      came_from[next] = node
-      depths = proof_only(depths.with_item_at(next, depths[node] + 1))
-      queue.push(next)
-    }
-  }
-
-  proof pigeonhole_in_range(queue, n => n, 0, @neighbors.size)
-  prove is_closed(queue, @links, (near, far))
-  proof closed_group_has_no_ring(self, queue, (near, far))
-  none
-}
-
-// Follows a search back to where it began, from `end` by way of `last`.
-fn trail(
-  came_from: Map<Int, Int>,
-  depths: ProofOnly<List<Int>>,
-  end: Int,
-  last: Int,
-  start: Int,
-) -> List<Int> {
-  proved require descends(came_from, depths, start)
-    and came_from.has(last)
-    and not came_from.has(end)
-  claim result.size == depths[last] + 2 and result.all_distinct(node => node)
-  claim result[0] == end and result[1] == last and result[result.size - 1] == start
-  claim every i in 2..result.size {
-    result[i - 1] != start and came_from.get(result[i - 1]) == result[i]
-  }
-
-  var nodes: List<Int> = [end, last], node = last
-  for steps in 0..came_from.size {
-    invariant nodes.size == steps + 2
-      and nodes[0] == end
-      and nodes[1] == last
-      and nodes[nodes.size - 1] == node
-    invariant every i in 1..nodes.size {
-      came_from.has(nodes[i]) and depths[nodes[i]] == depths[last] + 1 - i
-    }
-
-    if node == start { break }
-    node = came_from.get(node) else panic("the search reached each node from another")
-    nodes.push(node)
-  }
-
-  nodes
-}
-
 // Says for each node whether it's `top` or hangs from it.
 pub fn Skeleton.branch(self, top: Int) -> List<Bool> {
   claim result.size == @parents.size

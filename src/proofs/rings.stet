@@ -50,125 +50,172 @@ proof fn closed_group_has_no_ring(skeleton: Skeleton, group: [Int], hinge: Link)
 }
 
 // Whether each node that a search reached is one link deeper than the one that it came from.
-spec fn descends(came_from: Map<Int, Int>, depths: [Int], start: Int) -> Bool {
-  came_from.has(start) and every node, previous in came_from {
-    0 <= node < depths.size
-      and 0 <= previous < depths.size
-      and came_from.has(previous)
-      and 0 <= depths[node] < came_from.size
-      and depths[node] == if node == start { 0 } else { depths[previous] + 1 }
+spec fn descends(visits: Map<Int, Visit>, start: Int) -> Bool {
+  visits.has(start) and every node, visit in visits {
+    visits.has(visit.from)
+      and 0 <= visit.depth < visits.size
+      and visit.depth == if node == start { 0 } else { visits[visit.from].depth + 1 }
   }
 }
 
-// Whether it also recorded only real links, and not the hinge.
-spec fn leads_back(came_from: Map<Int, Int>, depths: [Int], links: [Link], hinge: Link) -> Bool {
-  descends(came_from, depths, hinge.1) and every node, previous in came_from {
-    node == hinge.1 or is_hop(links, node, previous, hinge)
-  }
+// Whether a search has only come by real links, and has missed none of those that it has tried.
+spec fn Skeleton.is_sound(self, search: Spread) -> Bool {
+  Spread { hinge, visits, queue, done, tried, .. } = search
+  descends(visits, hinge.1)
+    and (every node, visit in visits { node == hinge.1 or is_hop(@links, node, visit.from, hinge) })
+    and (every node in queue { 0 <= node < @parents.size })
+    and search.is_queued_by_depth()
+    and (every node in queue[..done] { search.has_reached(@neighbors[node], node) })
+    and 0 <= tried
+    and if done < queue.size {
+      tried <= @neighbors[queue[done]].size
+        and search.has_reached(@neighbors[queue[done]][..tried], queue[done])
+    } else {
+      tried == 0
+    }
 }
 
-// Whether a queue has each node that was reached once, by depth, and its rest spans two depths at
-// most.
-spec fn Skeleton.is_queue_of(
-  self,
-  came_from: Map<Int, Int>,
-  queue: [Int],
-  depths: [Int],
-  done: Int,
-) -> Bool {
-  depths.size == @neighbors.size
-    and (every node in queue { 0 <= node < depths.size })
-    and (every node: Int { came_from.has(node) == queue.has(node) })
-    and queue.all_distinct(node => node)
-    and every j, later in queue {
+// Whether the queue has each node that was reached once, by depth, and none is more than one link
+// deeper than one that the search has yet to go on from.
+spec fn Spread.is_queued_by_depth(self) -> Bool {
+  0 <= @done <= @queue.size
+    and (every node: Int { @visits.has(node) == @queue.has(node) })
+    and @queue.all_distinct(node => node)
+    and every j, later in @queue {
       every i in 0..j {
-        depths[queue[i]] <= depths[later] and (i < done or depths[later] <= depths[queue[i]] + 1)
+        @depth(@queue[i]) <= @depth(later) and (i < @done or @depth(later) <= @depth(@queue[i]) + 1)
       }
     }
 }
+
+spec fn Spread.depth(self, node: Int) -> Int { @visits.get(node)?.depth else 0 }
 
 // Whether a search has reached these neighbors of a node, no more than one link deeper than it.
-spec fn are_reached(
-  neighbors: [Int],
-  node: Int,
-  came_from: Map<Int, Int>,
-  depths: [Int],
-  hinge: Link,
-) -> Bool {
+spec fn Spread.has_reached(self, neighbors: [Int], node: Int) -> Bool {
   every next in neighbors {
-    (node, next) == (hinge.1, hinge.0)
-      or (came_from.has(next)
-        and 0 <= next < depths.size
-        and 0 <= node < depths.size
-        and depths[next] <= depths[node] + 1)
+    (next, node) == @hinge
+      or (node, next) == @hinge
+      or (@visits.has(next) and @depth(next) <= @depth(node) + 1)
   }
 }
 
-// Whether a search has followed every link, but the hinge, from each node that's above a depth.
-spec fn is_searched_to(
-  depth: Int,
-  group: [Int],
-  depths: [Int],
-  links: [Link],
-  hinge: Link,
-) -> Bool {
-  (every node in group { 0 <= node < depths.size })
-    and group.has(hinge.1)
-    and depths[hinge.1] == 0
-    and every a: Int, b: Int {
-      if group.has(a) and depths[a] < depth and is_hop(links, a, b, hinge) {
-        group.has(b) and depths[b] <= depths[a] + 1
-      }
-    }
+spec fn Spread.is_ahead_of(self, earlier: Spread) -> Bool {
+  @done > earlier.done or (@done == earlier.done and @tried > earlier.tried)
 }
 
-// A way round that was shorter would have led the search to the near end already.
-proof fn none_is_shorter(
+// Whether each of these nodes is the one that a search came from to the one before.
+spec fn Spread.goes_back_along(self, nodes: [Int]) -> Bool {
+  every i, node in nodes {
+    @visits.has(node)
+      and @depth(node) == @depth(nodes[0]) - i
+      and (i == 0 or @visits.get(nodes[i - 1])?.from == node)
+  }
+}
+
+spec fn Spread.is_trail(self, nodes: [Int], end: Int) -> Bool {
+  nodes.size > 0
+    and nodes[0] == end
+    and nodes[nodes.size - 1] == @hinge.1
+    and @goes_back_along(nodes)
+}
+
+// Whether a place in one search's queue is the first whose node the other has settled.
+spec fn Skeleton.is_meeting(self, out: Spread, back: Spread, at: Int) -> Bool {
+  @is_sound(out)
+    and @is_sound(back)
+    and back.hinge == (out.hinge.1, out.hinge.0)
+    and out.hinge.0 != out.hinge.1
+    and 0 <= at < out.queue.size
+    and back.has_settled(out.queue[at])
+    and every node in out.queue[..at] { not back.has_settled(node) }
+}
+
+proof fn spent_search_has_no_ring(skeleton: Skeleton, search: Spread) {
+  require skeleton.is_sound(search), search.done == search.queue.size
+  require not search.visits.has(search.hinge.0)
+  claim not skeleton.is_beyond(search.hinge, search.hinge.0)
+    and has_no_way_round(skeleton.links, search.hinge)
+
+  pigeonhole_in_range(search.queue, node => node, 0, skeleton.parents.size)
+  closed_group_has_no_ring(skeleton, search.queue, search.hinge)
+}
+
+// The two trails only share the meeting, or the searches would have met sooner.
+proof fn trails_make_a_ring(
   skeleton: Skeleton,
-  came_from: Map<Int, Int>,
-  queue: [Int],
-  depths: [Int],
-  done: Int,
-  hinge: Link,
+  out: Spread,
+  back: Spread,
+  at: Int,
+  to_near: [Int],
+  to_far: [Int],
+  ring: [Int],
 ) {
-  require 0 <= done < queue.size, not came_from.has(hinge.0), descends(came_from, depths, hinge.1)
-  require skeleton.is_queue_of(came_from, queue, depths, done)
-  require every n in queue[..done] {
-    are_reached(skeleton.neighbors[n], n, came_from, depths, hinge)
+  require skeleton.is_meeting(out, back, at)
+  require back.is_trail(to_near, out.queue[at]), out.is_trail(to_far, out.queue[at])
+  require ring == to_near.reversed() + to_far[1..]
+  claim is_way(ring, out.hinge.0, out.hinge.1, skeleton.links, out.hinge)
+  claim ring.size == out.depth(out.queue[at]) + back.depth(out.queue[at]) + 1 and ring.size >= 3
+  claim ring.all_distinct(node => node)
+
+  prove every node in to_near { back.has_settled(node) }
+  prove every node in to_far[1..] { not back.has_settled(node) }
+}
+
+// So would they on a way round that was shorter.
+proof fn none_is_shorter(skeleton: Skeleton, out: Spread, back: Spread, at: Int) {
+  require skeleton.is_meeting(out, back, at)
+
+  spec size = out.depth(out.queue[at]) + back.depth(out.queue[at]) + 1
+  claim no_way_is_shorter(size, skeleton.links, out.hinge)
+
+  (near, far) = out.hinge
+  prove every way: List<Int> {
+    if is_way(way, far, near, skeleton.links, out.hinge) { way.size >= size }
+  } by {
+    way_is_no_shorter(skeleton, out, back, at, way, way.reversed())
   }
 
-  claim no_way_is_shorter(depths[queue[done]] + 2, skeleton.links, hinge)
-
-  (depth, links) = (depths[queue[done]], skeleton.links)
   prove every way: List<Int> {
-    if is_way(way, hinge.1, hinge.0, links, hinge) { way.size >= depth + 2 }
+    if is_way(way, near, far, skeleton.links, out.hinge) { way.size >= size }
   } by {
-    reaches_along(way, way.size - 1, depth, queue, depths, links, hinge)
-  }
-
-  prove every way: List<Int> {
-    if is_way(way, hinge.0, hinge.1, links, hinge) { way.size >= depth + 2 }
-  } by {
-    reaches_along(way.reversed(), way.size - 1, depth, queue, depths, links, hinge)
+    way_is_no_shorter(skeleton, out, back, at, way.reversed(), way)
   }
 }
 
-proof fn reaches_along(
-  way: [Int],
+proof fn way_is_no_shorter(
+  skeleton: Skeleton,
+  out: Spread,
+  back: Spread,
   at: Int,
-  depth: Int,
-  group: [Int],
-  depths: [Int],
-  links: [Link],
-  hinge: Link,
+  way: [Int],
+  way_back: [Int],
 ) {
-  require is_searched_to(depth, group, depths, links, hinge)
-  require is_way(way, hinge.1, hinge.0, links, hinge), 0 <= at < way.size
+  require skeleton.is_meeting(out, back, at)
+  require is_way(way, out.hinge.1, out.hinge.0, skeleton.links, out.hinge)
+  require is_way(way_back, out.hinge.0, out.hinge.1, skeleton.links, back.hinge)
+  require way.size == way_back.size, every i, node in way { way_back[way.size - 1 - i] == node }
+  claim way.size >= out.depth(out.queue[at]) + back.depth(out.queue[at]) + 1
+
+  (out_depth, back_depth) = (out.depth(out.queue[at]), back.depth(out.queue[at]))
+  i = max(min(out_depth, way.size) - 1, 0)
+  if way.size <= out_depth + back_depth {
+    reaches_along(skeleton, out, way, i)
+    reaches_along(skeleton, back, way_back, way.size - 1 - i)
+  }
+}
+
+// A search has reached the start of any way, as far as the depth that it's going on from.
+proof fn reaches_along(skeleton: Skeleton, search: Spread, way: [Int], at: Int) {
+  require skeleton.is_sound(search), 0 <= at < way.size
+  require is_way(way, search.hinge.1, search.hinge.0, skeleton.links, search.hinge)
   require every node in way { Int.min_value() <= node <= Int.max_value() }
+  require search.done == search.queue.size or at <= search.depth(search.queue[search.done])
   decreases at
-  claim if at <= depth { group.has(way[at]) and depths[way[at]] <= at }
+  claim search.visits.has(way[at]) and search.depth(way[at]) <= at
 
   if at > 0 {
-    reaches_along(way, at - 1, depth, group, depths, links, hinge)
+    reaches_along(skeleton, search, way, at - 1)
+    prove search.queue[..search.done].has(way[at - 1])
+    prove skeleton.neighbors[way[at - 1]].has(way[at])
   }
 }
