@@ -133,3 +133,9 @@ test "where straights have many nodes, a tolerance of ten times the noise is eno
   bends = any_bends(edit rng, 0.1, 3.0)
   expect_at_bends(to_three_decimals(sampled(bends, 0.15)), to_three_decimals(bends), 0.01)
 }
+
+test "a noisy wire with room to spare may be refused until the tolerance is twice its noise" {
+  points = flat([(0.0, 0.0), (46.0, 0.08), (48.0, -0.08), (50.0, 0.0), (50.0, 50.0)])
+  expect table_of(points, 0.1) fails :too_short(2, 3)
+  expect straights_of(table_of(points, each(0.16, 0.8))) == ["45.000", "45.000"]
+}

@@ -53,6 +53,16 @@ test "a wire follows steps, and not a link that closes a ring" {
   expect chain.bend_table(3, 4, 0.01, 5.0) fails :out_of_order(3, 4)
 }
 
+test "a closed frame's table goes the short way round, unless its closing link is left out" {
+  points = flat([(0.0, 0.0), (50.0, 0.0), (100.0, 0.0), (100.0, 60.0), (0.0, 60.0), (0.0, 20.0)])
+  open = table_of(points)
+  expect open.bends.map(bend => bend.node else -1) == [2, 3, 4]
+  expect open.cut_length().to_fixed(3) == "293.562"
+
+  closed = Chain.from_points(points, in_a_row(6) + [(5, 0)]).bend_table(0, 5, 0.01, 5.0)
+  expect_rows(closed, [], 20.0)
+}
+
 test "a straight that's negative by no more than the tolerance is 0, and by more is refused" {
   points = flat([(0.0, 30.0), (0.0, 0.0), (5.0, -0.004), (9.996, 0.0), (9.996, 30.0)])
   measured = table_of(points)
