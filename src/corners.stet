@@ -84,6 +84,8 @@ fn joined(points: [Vector], corners: [Int], tolerance: F64, budget: Size?) -> Li
   var behind: List<Int> = [0], ahead = corners[1..].reversed(), left = budget
   while ahead.size > 0 {
     invariant behind.size > 0 and behind[0] == 0 and (left is none) == (budget is none)
+
+    // Straight runs lead from each corner to the next, and those behind have none to spare.
     invariant Way.forward.has_runs(points, behind, tolerance)
       and Way.backward.has_runs(points, ahead, tolerance)
       and has_none_spare(points, behind, tolerance)
@@ -139,8 +141,6 @@ fn farthest_in_reach(
 
   var reached = stack.size - 1, missed = -1
   while missed + 1 < reached {
-    invariant -1 <= missed < reached < stack.size
-
     // The run is straight as far as `reached`, and isn't as far as `missed`.
     invariant way.has_run(points, stack[reached], end, tolerance)
       and (missed == -1 or not way.has_run(points, stack[missed], end, tolerance))
@@ -166,7 +166,6 @@ fn halved(points: [Vector], corners: [Int], tolerance: F64) -> List<Int> {
   var kept: List<Int> = [0], start = 0, ends: List<Int> = [corners.size - 1]
   while ends.last() is some(end) {
     invariant 0 <= start < corners.size and lead_to(points, kept, corners[start], tolerance)
-    invariant every corner in kept { corners.has(corner) }
     invariant (ends.first() else start) == corners.size - 1 and every j, later in ends {
       start < later < corners.size and every i in 0..j { ends[i] > later }
     }

@@ -148,7 +148,6 @@ fn Skeleton.spread(self, edit search: Spread, ring_links: RingLinks, tries: Int)
   claim if old search.done < old search.queue.size { search.is_ahead_of(old search) }
 
   for count in 0..tries {
-    invariant @is_sound(search) and search.hinge == old search.hinge
     invariant if count == 0 {
       identical(search, old search)
     } else {

@@ -38,8 +38,6 @@ pub fn noise_marks(points: [Vector], tolerance: F64) -> List<Bool> {
   offsets = dropped_offsets(points, tolerance * maybe_noise)
   var marks = List.filled(points.size, false), from = 0
   for to, offset in offsets {
-    invariant 0 <= from <= to and marks.size == points.size
-
     if offset is not none { continue }
     limit = max(tolerance * surely_noise, length_of(points[to] - points[from]) * noise_per_length)
     for at in from + 1..to { marks[at] = offsets[at] is some(off) and off <= limit }
@@ -61,7 +59,6 @@ fn dropped_offsets(points: [Vector], limit: F64) -> List<F64?> {
   // The points that are left are in two stacks, whose tops are neighbors.
   var behind: List<Int> = [0], ahead = List.filled_by(points.size - 1, i => points.size - 1 - i)
   while ahead.size >= 2 {
-    invariant behind.size >= 1 and offsets.size == points.size
     invariant (every at in behind { 0 <= at < points.size })
       and every at in ahead { 0 <= at < points.size }
     decreases (behind.size + ahead.size, ahead.size)
