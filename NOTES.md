@@ -1,10 +1,7 @@
 # Notes
 
 ## Open questions about the spec
-- **May a step that's in a ring ever have its twist set alone?** The ticket lets the link before be
-  in a ring, but is silent on the step's own link. Swinging that would pull the ring apart, so rule
-  4 refuses it. Like the other edits, it goes by the links alone. So it's refused even where the
-  ring would survive, as when it closes at a point on the line of the swing.
+None.
 
 ## Rules that must always hold
 1. My points come back from a round trip within tolerance, even through straight runs.
@@ -24,6 +21,8 @@
 12. A step whose twist is set alone has the twist that I asked for, and no other step's length, bend
     or twist changes.
 13. Setting a twist alone leaves every node outside that step's branch exactly where it was.
+14. No corner is partway along an exact straight that counts as a run.
+15. I'm shown a smallest ring through a link just when there is one.
 
 ## Other rules
 - A step's twist is about the link before it, as a chemist's dihedral angle is. Setting it twists
@@ -41,7 +40,9 @@
 - What's beyond an edit is placed afresh, so it's rigid only within tolerance. Even a twist of 0 may
   shift a measured point by 1e-9 of its distance along the chain. A pair there that was clear by
   less than that can come to clash, and `apply` won't report it.
-- A search for clashes may be slow in the cases that README.md lists.
+- A search for clashes, or for every link's ring, may be slow in the cases that README.md lists.
+- Of several smallest rings, I'm shown the one that leaves each node by the link that was given
+  first, going back from the last node of its list.
 - A link that's given twice, either way round, counts once. A link from a node to itself is refused,
   and so is a node that isn't connected to the root.
 - Where points form a ring, each node's step comes from a neighbor on a shortest way to the root.
@@ -64,6 +65,8 @@
 - One node is beyond another if steps lead out to it from there. A link that closes a ring doesn't
   count, and is never part of a wire.
 - A wire that's straight from end to end has no bends, whatever other corners would do.
+- An exact straight goes as far as its links do. A link with no length doesn't end it, so where a
+  bend's point is repeated, the corner is the last of those nodes.
 - Nothing falls back along a run whose two corners are at the same point. Such a run keeps the
   direction of the one before, or of the one after if it's the first.
 - A corner whose runs are in line, within 1e-9 radians, has an angle and a rotation of 0. The next

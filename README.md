@@ -91,6 +91,9 @@ heading, and for links that are nearly in line or have no length.
 `bend_table` measures the wire that steps lead along, from a start node out to an end node. Other
 branches are ignored.
 
+**A closed frame's table goes the short way round,** since `from_points` gives each node a step on a
+shortest way from the root. To get the whole frame, leave out the link that closes it.
+
 ```stet
 import geometry/chains { Bend, BendTable, Chain }
 import math { pi }
@@ -121,7 +124,13 @@ Corners are nodes, including both ends, that cut the wire into straight runs. A 
 each of its nodes is within the tolerance of the segment between its corners, and none falls back
 along that segment by more than the tolerance from an earlier one. No corner is spare: without it,
 the joined run wouldn't be straight. Where several choices would do, the same wire always gets the
-same one. So where nodes are close together, a corner may be a little past the real bend.
+same one.
+
+No corner is partway along an exact straight, whose links each run straight on from the one before,
+within 1e-9 radians. So an exact wire's corners are at its real bends. The only exception is a
+tolerance so fine that the whole straight isn't a run. Rounding that's far below the tolerance
+doesn't move a corner either, unless the bend is so slight that the next node is still in line but
+for rounding.
 
 **A sampled arc gives several small bends,** and not one large one. To get one, give the wire a
 single node where the two straights' lines meet.
@@ -146,9 +155,23 @@ shape's, and `cut_length()`, which is all the straights and arcs. The refusals c
 | `:too_sharp(corner)` | The first bend that's over 179 degrees. |
 | `:too_short(corner, corner)` | The first straight that's negative by more than the tolerance. |
 
-**A table doesn't try other corners before it refuses.** So where nodes are close together, a wire
-with a bend or a straight that's near its limit may be `:too_sharp` or `:too_short`, even though
-another choice of corners would pass.
+**A table doesn't try other corners before it refuses.** So any wire whose nodes leave a choice of
+corners may be `:too_sharp` or `:too_short`, even though another choice would pass. **A noisy wire
+can be refused however much room it has.** (0,0,0), (46,0.08,0), (48,-0.08,0), (50,0,0), (50,50,0)
+is refused with a tolerance of 0.1 and a radius of 5, though one right angle at node 3 would do.
+
+**Choose a tolerance of about ten times the noise, and never less than twice.** The noise is the
+farthest that a node may be from its true place. For three decimals that's under 0.001, so use 0.01.
+Don't go far higher, since a bend that stays within the tolerance may be left out.
+
+| The tolerance | What to expect |
+|-|-|
+| Under twice the noise | A straight may not count as a run, since its ends are off too. It then gets false corners, which are often too close together for the radius. |
+| From twice | Each straight is a run, but a corner may be past its bend, by about `tolerance / sin(angle)`. That's far for a shallow bend, and may leave the next straight too short. |
+| From ten times | Corners are at the real bends, as nearly as the noise shows them. That takes straights that are over 500 times as long as the noise. For shorter ones, use 130 times. |
+
+Of 1,000 drawn wires with bends of 10 to 120 degrees, straights of 20 or more, a node every 0.1, a
+tolerance of 0.1 and a radius of 5, none was refused with noise of 0.049, and 987 were with 0.07.
 
 `Chain.from_table` makes a chain with a node for each corner, numbered from its root, 0. A typed
 table starts and faces as a shape does by default, and its first rotation is measured from the side.
@@ -174,8 +197,9 @@ whole chain about its heading. If the root has others, counting any that close r
 
 `:set_twist_alone` moves one prong of a fork, or one side group of a molecule. The other steps from
 the same node stay still, and no other step's length, bend or twist changes. The link before may be
-in a ring, but the step's own link may not. A step from the root swings about the shape's heading,
-however many links the root has. A straight step's branch spins about the step's own line.
+in a ring, but the step's own link may not, even where the ring would survive. A step from the root
+swings about the shape's heading, however many links the root has. A straight step's branch spins
+about the step's own line.
 
 The four nodes of `:set_rotation` must each be beyond the one before, as four corners in a row are.
 Its line needn't be the hinge's, so it may change the bends and twists of the steps from `c`, and
@@ -192,9 +216,22 @@ gap, so that rounding doesn't make a clash of two that just touch. `apply` retur
 links aren't both on the same side of the hinge, even one that was there before. A clash doesn't
 stop the edit.
 
-On a chain of a million nodes, each call took about a second or less. That includes the tables of
-rods, coils and zigzags, even ones that are only just straight. A search for clashes tries each pair
-of links whose boxes are within the gap, and is slower in these cases:
+## Speed
+On a chain of a million nodes, each call took about a second or less, except as follows.
+
+A table took up to 2 s for a zigzag that's tuned so that its runs are only just straight. The
+slowest wire that a long search could find took 3 s, and was a rod that ends in such a zigzag. No
+limit on the time is proved.
+
+Asking `ring_through` about every link of 200,000 nodes took about a second or less, with no rings
+or with many small ones, even if they all share a hub. It takes quadratic time in two cases:
+
+- A ring is large, since each of its links lists all of it. One of 4,000 nodes took 1 s.
+- Many rings pass through the same two hubs. With 20,000 nodes that are each linked to both, it took
+  about 40 s.
+
+A search for clashes tries each pair of links whose boxes are within the gap, and is slower in these
+cases:
 
 - Many links crowd one place. A hub with 40,000 spokes took 30 s.
 - Long links lie side by side, aslant the axes. A zigzag of 100,000 links, whose runs are 1,000 long
@@ -202,6 +239,10 @@ of links whose boxes are within the gap, and is slower in these cases:
 - The gap spans many links. A million, with a gap of 110 links, took 7 s.
 - Many links come close to a far-off part, and `links_between` is large, since the search walks up
   to that far along the chain from each. A hairpin of 100,000 links took over 10 s with 10,000.
+- Long links of very different lengths lie side by side. A comb of 500,000 teeth, 1 apart along an
+  axis, took 12 s with teeth from 1,000 to 1e6 long, and 1 s when all were 1e6.
+- The links' sizes span many powers of ten. A flat spiral of 300,000 nodes, whose radius grows from
+  1 to 1e100, took 20 s.
 
 ## What's proved
 These hold for every chain and every call that returns. The proofs are about which nodes and links
@@ -230,6 +271,8 @@ tested:
 - A table's rows name the inner corners of the wire from the start to the end, in order. Going by
   the computed distances from a run's segment and along it, each node between two corners is within
   the tolerance of their run, none falls back by more, and no corner is spare.
+- No corner is partway along an exact straight that counts as a run. Whether one link runs straight
+  on from another is computed too, and that arithmetic is only tested.
 - It has the radius that was given, starts at the start's point, and has no negative straight.
 - `bend_table` refuses a missing node, an end that isn't beyond the start, a bad tolerance and a bad
   radius, each just when it should and in that order. It can otherwise only fail with `:too_sharp`
@@ -251,7 +294,8 @@ tested:
   bad.
 - An edit at a ring's link fails with `:in_ring`, unless the clearance is bad. The list leads from
   one end of the hinge to the other by other links, names each node once, and no ring through that
-  link is smaller. `ring_through` finds such a list just when there is one.
+  link is smaller. `ring_through` finds such a list just when there is one. Which it finds, of
+  several that are as small, is only tested.
 - A refused edit changes nothing.
 - An accepted edit leaves the root, and every point that can be reached from it without using the
   hinge, exactly unchanged. No other link joins the two sides.
@@ -278,10 +322,10 @@ tested:
 - `apply` reports just those pairs that aren't both on the same side of the hinge.
 
 **Panics and loops**
-- Every call ends, and no index is out of range. That covers the four loops that `stet add` says may
+- Every call ends, and no index is out of range. That covers the six loops that `stet add` says may
   not end.
-- `stet add` also counts three calls of `panic`, of which two are proved never to be reached. The
-  third is checked at run time: `from_points` and `bend_table` assume that a unit vector has a
+- `stet add` also counts five calls of `panic`, of which four are proved never to be reached. The
+  fifth is checked at run time: `from_points` and `bend_table` assume that a unit vector has a
   perpendicular.
 - This doesn't cover running out of memory, or out of stack while a clash search builds its tree of
   boxes. It relies on the claims of Stet's own libraries.
@@ -301,6 +345,8 @@ tested:
   in line is tested too.
 - A node's computed distances from a run's segment and along it are the true ones, but for rounding.
   The corners of drawn wires are checked against plain geometry.
+- The corners of drawn wires are at their real bends, both when they're exact and when they're
+  rounded to three decimals, with a tolerance of ten times that noise or more.
 - A table's straights, rotations, angles and length to cut are the textbook ones for its corners.
   With coordinates at three decimals, the rotation after a straight run was within 0.01 degrees in
   each of 500 attitudes.
