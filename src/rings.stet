@@ -7,7 +7,8 @@ pub type RingLinks = Map<Link, Int>
 
 fn key_of(a: Int, b: Int) -> Link { (min(a, b), max(a, b)) }
 
-// A closure's ring takes in the links from each of its ends up to where those ways meet.
+// Lists the links that are in rings. A closure's ring takes in the links from each of its ends up
+// to where those ways meet.
 pub fn Skeleton.ring_links(self) -> RingLinks {
   claim @has_rings_only_at(result)
 
@@ -27,6 +28,7 @@ pub fn Skeleton.ring_links(self) -> RingLinks {
     invariant @are_shortcuts(shortcuts)
     invariant every link in closures[..at] { @are_together(shortcuts, link.0, link.1) }
 
+    // The end that ranks later can't be above the other, so the ring goes on up from it.
     var low = a, high = b
     while low != high {
       invariant 0 <= low < @parents.size and 0 <= high < @parents.size and @are_shortcuts(shortcuts)
@@ -38,7 +40,7 @@ pub fn Skeleton.ring_links(self) -> RingLinks {
       if ranks[low] < ranks[high] { swap(edit low, edit high) }
       parent = @parents[low] else panic("the root ranks below any other node")
       next = if shortcuts[low] == low { parent } else { shortcuts[low] }
-      shortcuts[low] = shortcuts[next]
+      shortcuts[low] = shortcuts[next]  // That also shortens the climb for later closures.
       low = next
     }
   }
@@ -85,6 +87,7 @@ pub fn Skeleton.ring_through(self, ring_links: RingLinks, near: Int, far: Int) -
     return none
   }
 
+  // The ring follows the search from `near` backward, so that one has to compare links itself.
   var out = Spread.new((near, far), ties: :first_found)
   var back = Spread.new((far, near), ties: :earliest_link)
   loop {
