@@ -1,69 +1,61 @@
 # Notes
 
-## Open questions about the spec
-None.
-
 ## Rules that must always hold
-1. My points come back from a round trip within tolerance, even through straight runs.
-2. An edit leaves every point on the root's side exactly where it was.
-3. Everything beyond an edit moves as one piece, by the amount that I asked for.
-4. No edit pulls a ring apart. It's refused, and I'm shown a real ring through that link.
+"Within tolerance" is 1e-8 of a point's distance from the root, measured along the chain. Setting a
+rotation is an edit, and keeps every rule of one.
+
+1. My points come back from a round trip within tolerance, even through straight runs, and after I
+   set a rotation.
+2. An edit leaves every point on the root's side exactly where it was. No twist edit moves a branch
+   of the root other than the one that it's made in, and a twist that's set alone moves no node
+   outside its step's branch.
+3. Everything beyond an edit moves as one piece, by the amount that I asked for. A step whose twist
+   is set alone gets that twist, and no other step's length, bend or twist changes.
+4. I'm shown a smallest ring through a link just when there is one. An edit at that link is refused
+   with such a ring, so no edit pulls a ring apart.
 5. A refused edit changes nothing.
 6. Within tolerance, I'm told of every distant pair of links that an edit brings too close, and
    never of a pair that is clear.
-7. No twist edit moves a branch of the root other than the one that it's made in.
-8. A node's references name only the root and nodes whose steps come before its own, and I can place
+7. A node's references name only the root and nodes whose steps come before its own, and I can place
    it from them with its step's numbers.
-9. Every node of my wire is within my tolerance of its run, and no corner is spare.
-10. A chain from my wire's table has its corners, within a round trip's tolerance plus whatever was
-    added to make straights 0.
-11. Setting a rotation keeps every rule of an edit, and the chain still survives a round trip.
-12. A step whose twist is set alone has the twist that I asked for, and no other step's length, bend
-    or twist changes.
-13. Setting a twist alone leaves every node outside that step's branch exactly where it was.
-14. No corner is partway along an exact straight that counts as a run.
-15. I'm shown a smallest ring through a link just when there is one.
+8. Every node of my wire is within my table's tolerance of its run. No corner is spare, or partway
+   along an exact straight that counts as a run.
+9. A chain from my wire's table has its corners, within tolerance plus whatever was added to make
+   straights 0.
 
 ## Other rules
-- A step's twist is about the link before it, as a chemist's dihedral angle is. Setting it twists
-  that link, and every branch from the same node swings along. Setting it alone swings just that
-  step's branch about the same line, or about the shape's heading for any step from the root.
-- A twist that's set alone is made at the step's own link, as a bend is. That's the link that
-  mustn't be in a ring, and that clashes are reported across.
-- "Within tolerance" is 1e-8 of a point's distance from the root, measured along the chain.
-- The parts that can clash are whole links. The caller gives the gap, and how many links apart
-  counts as distant.
-- An edit reports a pair that was already too close if it's made between the two, so that an edit
-  that leaves a clash in place doesn't look like a cure.
-- Bending or stretching a ring's link is refused, just as twisting it is.
-- A twist inside a straight run stays on the straight step, and changes no later step's twist.
+Points and shapes:
+- A link that's given twice, either way round, counts once.
+- A shape keeps the steps that it was given, even if a closure offers a shorter way.
+- A measured link that doubles back gets a twist of pi, and one that's straight or has no length
+  gets 0. Each of those hands the last bend's direction on unchanged.
+- A bend outside 0 to pi is refused. Any finite twist is accepted, and kept as one from -pi to pi.
+- A point that a shape or an edit would put out of range by no more than the tolerance is put on the
+  range's edge. A point or an origin that's given has to be in range.
+- One node is beyond another if steps lead out to it from there. A link that closes a ring doesn't
+  count, and is never part of a wire.
+
+Edits, rings and clashes:
 - What's beyond an edit is placed afresh, so it's rigid only within tolerance. Even a twist of 0 may
   shift a measured point by 1e-9 of its distance along the chain. A pair there that was clear by
   less than that can come to clash, and `apply` won't report it.
-- A search for clashes, or for every link's ring, may be slow in the cases that README.md lists.
-- Of several smallest rings, I'm shown the one that leaves each node by the link that was given
-  first, going back from the last node of its list.
-- A link that's given twice, either way round, counts once. A link from a node to itself is refused,
-  and so is a node that isn't connected to the root.
-- Where points form a ring, each node's step comes from a neighbor on a shortest way to the root.
-  A shape keeps the steps that it was given, even if a closure offers a shorter way.
-- A measured link that doubles back gets a twist of pi, and one that's straight or has no length
-  gets 0. Each of those hands the last bend's direction on unchanged.
 - A link with no length is twisted about the direction that its step would have, which is that of
   the link before unless the step was given a bend.
-- A bend outside 0 to pi is refused. Any finite twist is accepted, and kept as one from -pi to pi.
 - A link that's straightened keeps its twist, so bending it again restores the chain.
-- A twist that would be from the first or second step's node is still from it past a straight run.
-- Links that share a node never clash. Nor do links that are exactly the gap apart, unless rounding
-  has moved them by more than 1e-8 of the gap, as it can millions of gaps from the origin.
-- A point that a shape or an edit would put out of range by no more than the tolerance is put on the
-  range's edge. A point or an origin that's given has to be in range.
+- When a rotation is set, two nodes at the same point are in line with any third.
 - An edit that's refused with a ring or with `:no_link_before` gets that even if its number is bad
   too, but a bad clearance comes first.
+- Of several smallest rings, I'm shown the one that leaves each node by the link that was given
+  first, going back from the last node of its list.
+- Links that share a node never clash. Nor do links that are exactly the gap apart, unless rounding
+  has moved them by more than 1e-8 of the gap, as it can millions of gaps from the origin.
+
+References:
+- A twist that would be from the first or second step's node is still from it past a straight run.
 - If another of the root's links is in line with the first step, the twists of the steps that leave
   it get a stand-in, even where they're really measured from the second step's node.
-- One node is beyond another if steps lead out to it from there. A link that closes a ring doesn't
-  count, and is never part of a wire.
+
+Tables:
 - A wire that's straight from end to end has no bends, whatever other corners would do.
 - An exact straight goes as far as its links do. A link with no length doesn't end it, so where a
   bend's point is repeated, the corner is the last of those nodes.
@@ -76,4 +68,3 @@ None.
 - A chain from a table ignores the rows' nodes. Its refusals number the corners as the chain would,
   and name a straight by the corner that it leads to.
 - A typed rotation may be any finite angle. One at a bend of 0 adds to the next bend's.
-- When a rotation is set, two nodes at the same point are in line with any third.
