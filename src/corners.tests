@@ -1,5 +1,5 @@
 import random
-import ../tests/wires { any_wire, expect_corners }
+import ../tests/helpers/wires { any_wire, expect_corners }
 
 // Only long, tuned wires spend the budget, so this tries what follows on ordinary ones.
 test "halving and then joining gives straight runs with no corner to spare" (seed: u32) {

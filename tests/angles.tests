@@ -4,7 +4,8 @@ import chains { Chain }
 import math { pi }
 import random
 import vectors { vec3 }
-import ./helpers { any_vector, bond_angle, dihedral_angle, in_a_row, sample }
+import ./helpers/geometry { bond_angle, dihedral_angle }
+import ./helpers/samples { any_vector, in_a_row, sample }
 
 // The node that comes before `from` on the way to `to`. Before the root, that's its first other
 // neighbor.

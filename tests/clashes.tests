@@ -1,8 +1,8 @@
 import chains { Chain, Clash, Clearance, Edit }
 import math { pi }
 import vectors { vec3 }
-import ./all_pairs { expect_report, plain_clashes }
-import ./helpers { Sample, chain_of, in_a_row, sample, tangle, wire }
+import ./helpers/all_pairs { expect_report, plain_clashes }
+import ./helpers/samples { Sample, chain_of, in_a_row, sample, tangle, wire }
 
 type Between = Int where 1 <= it <= 4
 

@@ -1,7 +1,7 @@
 import random
 import vectors { vec3 }
 import ../src/corners { corners_of }
-import ./wires { any_wire, expect_corners, flat, on_axis }
+import ./helpers/wires { any_wire, expect_corners, flat, on_axis }
 
 test "every run is straight, and no corner is spare" (seed: u32) {
   var rng = random.new(seed)

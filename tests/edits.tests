@@ -1,7 +1,8 @@
 import chains { Chain, Edit, Link, Point, Shape, Step }
 import math { pi }
 import vectors { vec3 }
-import ./helpers { Sample, are_near, chain_of, rotated, sample, wire }
+import ./helpers/geometry { are_near, rotated }
+import ./helpers/samples { Sample, chain_of, sample, wire }
 
 // Makes an edit at a link, and compares it with the spec: it's refused if the link has a way round,
 // and otherwise the root's side stays exactly as it is and the rest goes where `move` takes it.

@@ -4,8 +4,9 @@ import chains { Bend, BendTable, Chain, Point }
 import math { pi }
 import random
 import vectors { vec3 }
-import ./helpers { any_vector, are_near, in_a_row, is_same_turn, sample }
-import ./wires { any_wire, chain_through, flat, on_axis, wire_w }
+import ./helpers/geometry { are_near, is_same_turn }
+import ./helpers/samples { any_vector, in_a_row, sample }
+import ./helpers/wires { any_wire, chain_through, flat, on_axis, wire_w }
 
 fn typed() -> BendTable {
   BendTable {

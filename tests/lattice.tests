@@ -4,25 +4,25 @@
 import chains { Chain, Clash, Clearance, Link, Shape, Step }
 import math { pi }
 import random
-import ./helpers { any_vector }
+import ./helpers/samples { any_vector }
 
 type Whole = [Int; 3]
 
 // A link's length, and its twist in quarter turns.
 data Leg { length: Int, quarters: Int }
 
-fn corners_of(legs: [Leg]) -> List<Whole> {
-  var corners: List<Whole> = [[0, 0, 0]], heading: Whole = [1, 0, 0], side: Whole = [0, 1, 0]
+fn whole_points(legs: [Leg]) -> List<Whole> {
+  var points: List<Whole> = [[0, 0, 0]], heading: Whole = [1, 0, 0], side: Whole = [0, 1, 0]
   for at, leg in legs {
     for _ in 0..leg.quarters { side = cross(heading, side) }
     (heading, side) = (side, [-heading[0], -heading[1], -heading[2]])
 
-    var corner = corners[at]
-    for axis in 0..3 { corner[axis] += heading[axis] * leg.length }
-    corners.push(corner)
+    var point = points[at]
+    for axis in 0..3 { point[axis] += heading[axis] * leg.length }
+    points.push(point)
   }
 
-  corners
+  points
 }
 
 fn cross(a: Whole, b: Whole) -> Whole {
@@ -32,14 +32,14 @@ fn cross(a: Whole, b: Whole) -> Whole {
 // The pairs of links that share no node, and whose squared distance is less than `squared`. Each
 // link runs along an axis, so it's its own box.
 fn close_pairs(legs: [Leg], squared: Int) -> List<(Link, Link)> {
-  corners = corners_of(legs)
+  points = whole_points(legs)
   var pairs = List<(Link, Link)>()
   for i in 0..legs.size {
     for j in i + 2..legs.size {
       var sum = 0
       for axis in 0..3 {
-        (a, b) = (corners[i][axis], corners[i + 1][axis])
-        (c, d) = (corners[j][axis], corners[j + 1][axis])
+        (a, b) = (points[i][axis], points[i + 1][axis])
+        (c, d) = (points[j][axis], points[j + 1][axis])
         sum += max(0, max(min(a, b) - max(c, d), min(c, d) - max(a, b))).pow(2)
       }
 

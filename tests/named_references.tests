@@ -3,9 +3,9 @@
 import chains { Chain, Point, References }
 import math { pi }
 import random
-import ./helpers { any_bend, any_shape, any_twist, any_vector, sample }
-import ./model { Model, Pose }
-import ./references { expect_usable_references }
+import ./helpers/model { Model, Pose }
+import ./helpers/samples { any_bend, any_shape, any_twist, any_vector, sample }
+import ./helpers/z_matrix { expect_usable_references }
 
 // The angle that an offset makes with a link, and its angle about the link.
 fn angles_of(offset: Point, link: Pose) -> (F64, F64) {

@@ -5,9 +5,11 @@ import math { pi }
 import random
 import vectors { vec3 }
 import ../src/corners { corners_of }
-import ./helpers { any_vector, are_near, is_same_turn, rotated }
-import ./tables { expect_rows, table_of }
-import ./wires { chain_through, expect_corners, flat, sampled, to_three_decimals }
+import ./helpers/geometry { are_near, is_same_turn, rotated }
+import ./helpers/samples { any_vector }
+import ./helpers/wires {
+  chain_through, expect_corners, expect_rows, flat, sampled, table_of, to_three_decimals,
+}
 
 const right = pi / 2.0
 

@@ -2,46 +2,9 @@ import chains { Chain, Point, References, Shape, Step }
 import math { pi }
 import random
 import vectors { vec3 }
-import ./helpers {
-  Sample, any_shape, any_vector, are_near, chain_of, ethane, letter_u, sample, wire,
-}
-
-fn length_of(vector: Point) -> F64 { vector.x.hypot(vector.y).hypot(vector.z) }
-
-// Dividing first keeps the squares within a float's range at any scale.
-fn direction(from: Point, to: Point) -> Point {
-  size = (to - from).max_abs_component()
-  (to - from).map(x => x / size).normalize() else panic("two references coincide")
-}
-
-// The textbook way to place a point from three others.
-fn placed_from(references: References, step: Step) -> Point {
-  (a, b, c) =
-    (references.twist_from.point, references.bend_from.point, references.length_from.point)
-  axis = direction(b, c)
-  normal = direction(a, b).cross(axis).normalize() else panic("the references are in line")
-  outward = normal.cross(axis) * step.twist.cos() + normal * step.twist.sin()
-  c + (axis * step.bend.cos() + outward * step.bend.sin()) * step.length
-}
-
-pub fn expect_usable_references(chain: Chain) {
-  references = chain.references()
-  expect references.size == chain.points.size and references[chain.root()] is none
-  var earlier = Set.of([chain.root()])
-  for step in chain.shape().steps {
-    chosen = references[step.to] else panic("only the root has no references")
-    point = chain.points[step.to]
-    rounding = 8.0 * F64.epsilon() * length_of(point) + 1e-323
-    expect length_of(placed_from(chosen, step) - point) <= 1e-5 * step.length + rounding
-    for reference in [chosen.length_from, chosen.bend_from, chosen.twist_from] {
-      if reference.node is some(node) {
-        expect earlier.has(node) and reference.point == chain.points[node]
-      }
-    }
-
-    _ = earlier.add(step.to)
-  }
-}
+import ./helpers/geometry { are_near }
+import ./helpers/samples { Sample, any_shape, any_vector, chain_of, ethane, letter_u, sample, wire }
+import ./helpers/z_matrix { expect_usable_references }
 
 // Returns the three reference nodes of the last node, with -1 for a stand-in.
 fn last_references(turns: [(F64, F64)]) -> [Int; 3] {

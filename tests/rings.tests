@@ -1,7 +1,7 @@
 import chains { Chain, Link }
 import random
 import vectors { vec3 }
-import ./helpers { any_shape, hops_from, sample, tangle }
+import ./helpers/samples { any_shape, hops_from, sample, tangle }
 
 test "a ring is listed just when a link has a way round, and it's a shortest one" (seed: u32) {
   given = sample(seed, max_rings: 4)

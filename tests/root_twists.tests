@@ -4,7 +4,8 @@ import chains { Chain, Clearance, Edit, Problem, Shape }
 import math { pi }
 import random
 import vectors { vec3 }
-import ./helpers { any_shape, are_near, ethane, hops_from, letter_u, sample, square, wire }
+import ./helpers/geometry { are_near }
+import ./helpers/samples { any_shape, ethane, hops_from, letter_u, sample, square, wire }
 
 // Makes an edit, unless it's refused. Either way, a node may only move if steps join it to `inside`
 // without passing through the root, and no link may be stretched.

@@ -4,26 +4,18 @@ import chains { Chain, Clearance, Edit, Point, Problem, Shape }
 import math { pi }
 import random
 import vectors { vec3 }
-import ./all_pairs { expect_report, plain_clashes }
-import ./helpers {
-  Sample, any_four, any_shape, any_twist, are_near, chain_of, dihedral_angle, in_a_row,
-  is_same_turn, sample, wire,
-}
-import ./model { Model }
-import ./references { expect_usable_references }
-import ./wires { branched_w, chain_through, flat, wire_w }
+import ./helpers/all_pairs { expect_report, plain_clashes }
+import ./helpers/geometry { are_near, dihedral_angle, is_same_turn }
+import ./helpers/model { Model }
+import ./helpers/refusals { expect_refusal }
+import ./helpers/samples { any_four, any_shape, any_twist, chain_of, in_a_row, sample, wire }
+import ./helpers/wires { branched_w, chain_through, flat, wire_w }
+import ./helpers/z_matrix { expect_usable_references }
 
 const clearance = Clearance { gap: 0.83, links_between: 2 }
 
 fn rotations(chain: Chain) -> List<F64> {
   chain.bend_table(0, 5, 0.01, 5.0).bends.map(bend => bend.rotation)
-}
-
-pub fn expect_refusal(before: Chain, change: Edit, problem: Problem) {
-  var chain = copy before
-  expect chain.apply(change, clearance) fails problem
-  expect chain.apply_ignoring_clashes(change) fails problem
-  expect chain.points == before.points and chain.shape() == before.shape()
 }
 
 test "setting a rotation swings each branch beyond the third node, and reports the clash" {

@@ -1,7 +1,8 @@
 import chains { Chain, Point }
 import math { pi }
 import vectors { vec3 }
-import ./helpers { Sample, are_near, in_a_row, sample }
+import ./helpers/geometry { are_near }
+import ./helpers/samples { Sample, in_a_row, sample }
 
 // Expects each point back within 1e-8 of its distance from the root along the chain.
 fn expect_round_trip(given: Sample) {

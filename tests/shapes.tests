@@ -1,7 +1,8 @@
 import chains { Chain, Shape, Step }
 import math { pi }
 import vectors { vec3 }
-import ./helpers { are_near, chain_of, wire }
+import ./helpers/geometry { are_near }
+import ./helpers/samples { chain_of, wire }
 
 const right = pi / 2.0
 

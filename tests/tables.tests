@@ -4,25 +4,11 @@ import chains { BendTable, Chain, Point, Problem }
 import math { pi }
 import random
 import vectors { vec3 }
-import ./helpers {
-  any_vector, are_near, bond_angle, dihedral_angle, in_a_row, is_same_turn, rotated,
-}
-import ./wires {
-  any_wire, branched_w, chain_through, expect_corners, flat, on_axis, to_three_decimals, wire_w,
-}
-
-pub fn table_of(points: [Point], tolerance: F64 = 0.01, radius: F64 = 5.0) -> BendTable {
-  chain_through(points).bend_table(0, points.size - 1, tolerance, radius)
-}
-
-// Each row is a node, a straight, a rotation and an angle.
-pub fn expect_rows(measured: BendTable, rows: [(Int, F64, F64, F64)], last_straight: F64) {
-  expect measured.bends.size == rows.size and measured.last_straight.is_near(last_straight, 1e-6)
-  for i, (node, straight, rotation, angle) in rows {
-    bend = measured.bends[i]
-    expect bend.node == node and bend.straight.is_near(straight, 1e-6)
-    expect bend.rotation.is_near(rotation, 1e-6) and bend.angle.is_near(angle, 1e-6)
-  }
+import ./helpers/geometry { are_near, bond_angle, dihedral_angle, is_same_turn, rotated }
+import ./helpers/samples { any_vector, in_a_row }
+import ./helpers/wires {
+  any_wire, branched_w, chain_through, expect_corners, expect_rows, flat, on_axis, table_of,
+  to_three_decimals, wire_w,
 }
 
 const right = pi / 2.0

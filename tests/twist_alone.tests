@@ -4,10 +4,11 @@ import chains { Chain, Clearance, Link, Point, Shape, Step }
 import math { pi }
 import random
 import vectors { vec3 }
-import ./helpers { any_shape, any_twist, are_near, chain_of, is_same_turn, square, wire }
-import ./rotations { expect_refusal }
+import ./helpers/geometry { are_near, is_same_turn }
+import ./helpers/refusals { expect_refusal }
+import ./helpers/samples { any_shape, any_twist, chain_of, square, wire }
 
-// The ticket's F, which forks at node 2, with any more nodes and links.
+// A chain that forks at node 2 into prongs to nodes 3 and 4, with any more nodes and links.
 fn fork(more_points: [Point] = [], more_links: [Link] = []) -> Chain {
   points: List<Point> = [
     vec3(0.0, 10.0, 0.0),

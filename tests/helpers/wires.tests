@@ -1,9 +1,10 @@
-// Drawn wires, and a slow, plain test of their corners. Nothing here uses the package's arithmetic.
+// Fixed and drawn wires, and checks of their tables. The slow, plain check of their corners uses
+// none of the package's arithmetic.
 
-import chains { Chain, Point }
+import chains { BendTable, Chain, Point }
 import random
 import vectors { vec3 }
-import ./helpers { any_vector, in_a_row }
+import ./samples { any_vector, in_a_row }
 
 // Two right angles, with a run between them that's only nearly straight.
 pub const wire_w: List<Point> = [
@@ -21,6 +22,11 @@ pub fn chain_through(points: [Point]) -> Chain { Chain.from_points(points, in_a_
 pub fn branched_w() -> Chain {
   tips = [vec3(70.0, 0.0, 10.0), vec3(20.0, 0.0, -10.0), vec3(-10.0, 0.0, 30.0)]
   Chain.from_points(wire_w + tips, in_a_row(6) + [(6, 4), (7, 2), (8, 5)])
+}
+
+// The table from the first of some points to the last.
+pub fn table_of(points: [Point], tolerance: F64 = 0.01, radius: F64 = 5.0) -> BendTable {
+  chain_through(points).bend_table(0, points.size - 1, tolerance, radius)
 }
 
 pub fn flat(points: [(F64, F64)]) -> List<Point> { points.map(((x, y)) => vec3(x, y, 0.0)) }
@@ -89,5 +95,15 @@ pub fn expect_corners(points: [Point], corners: [Int], tolerance: F64) {
 
   for i in 2..corners.size {
     expect crookedness(points[corners[i - 2]..corners[i] + 1]) > tolerance - 1e-12
+  }
+}
+
+// Each row is a node, a straight, a rotation and an angle.
+pub fn expect_rows(measured: BendTable, rows: [(Int, F64, F64, F64)], last_straight: F64) {
+  expect measured.bends.size == rows.size and measured.last_straight.is_near(last_straight, 1e-6)
+  for i, (node, straight, rotation, angle) in rows {
+    bend = measured.bends[i]
+    expect bend.node == node and bend.straight.is_near(straight, 1e-6)
+    expect bend.rotation.is_near(rotation, 1e-6) and bend.angle.is_near(angle, 1e-6)
   }
 }

@@ -1,41 +1,9 @@
-// Samples and plain geometry for the tests. Nothing here uses the package's own arithmetic.
+// Fixed and drawn chains for the tests, and a plain count of the links between their nodes.
 
 import chains { Chain, Link, Point, Shape, Step }
 import math { pi }
 import random
 import vectors { vec3 }
-
-pub fn are_near(actual: [Point], expected: [Point], tolerance: F64 = 1e-12) -> Bool {
-  actual.size == expected.size
-    and List
-      .filled_by(actual.size, i => (actual[i] - expected[i]).length())
-      .all(gap => gap <= tolerance)
-}
-
-// Rodrigues' formula.
-pub fn rotated(point: Point, center: Point, axis: Point, angle: F64) -> Point {
-  arm = point - center
-  center
-    + arm * angle.cos()
-    + axis.cross(arm) * angle.sin()
-    + axis * axis.dot(arm) * (1.0 - angle.cos())
-}
-
-// The textbook angle at `b`.
-pub fn bond_angle(a: Point, b: Point, c: Point) -> F64 {
-  (a - b).cross(c - b).length().atan2((a - b).dot(c - b))
-}
-
-// The textbook angle about the line from `b` to `c`.
-pub fn dihedral_angle(a: Point, b: Point, c: Point, d: Point) -> F64 {
-  (first, second) = ((b - a).cross(c - b), (c - b).cross(d - c))
-  ((c - b).length() * (b - a).dot(second)).atan2(first.dot(second))
-}
-
-// Whether two angles are the same turn, to within a tolerance.
-pub fn is_same_turn(a: F64, b: F64, tolerance: F64) -> Bool {
-  ((a - b) / 2.0).sin().abs() <= tolerance / 2.0
-}
 
 // The steps of an unbranched chain with links of length 1, from each link's bend and twist.
 pub fn wire(turns: [(F64, F64)]) -> List<Step> {

@@ -3,7 +3,8 @@
 
 import chains { Edit, Link, Point, Shape, Step }
 import vectors { vec3 }
-import ./helpers { Sample, dihedral_angle, rotated }
+import ./geometry { dihedral_angle, rotated }
+import ./samples { Sample }
 
 // A node, with the direction of the link that leads to it and the side that a twist of 0 bends to.
 pub data Pose { point: Point, heading: Point, side: Point }

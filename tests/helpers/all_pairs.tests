@@ -2,8 +2,8 @@
 // two links from the package, and src/segment.tests checks that.
 
 import chains { Chain, Clash, Clearance, Link }
-import ../src/segment { Segment }
-import ./helpers { hops_from }
+import ../../src/segment { Segment }
+import ./samples { hops_from }
 
 pub fn plain_clashes(chain: Chain, clearance: Clearance) -> List<Clash> {
   links = chain.links()

@@ -1,11 +1,12 @@
-// Runs of mixed edits, each of which is checked against tests/model.tests.
+// Many edits of mixed kinds, one after another. Each is checked against helpers/model.tests.
 
 import chains { Chain, Clearance, Edit, Shape }
 import math { pi }
 import random
-import ./all_pairs { expect_report, plain_clashes }
-import ./helpers { any_bend, any_four, any_length, any_shape, any_twist, are_near, sample, tangle }
-import ./model { Model }
+import ./helpers/all_pairs { expect_report, plain_clashes }
+import ./helpers/geometry { are_near }
+import ./helpers/model { Model }
+import ./helpers/samples { any_bend, any_four, any_length, any_shape, any_twist, sample, tangle }
 
 const clearance = Clearance { gap: 0.83, links_between: 2 }
 
@@ -67,7 +68,13 @@ fn expect_edit(edit chain: Chain, edit model: Model, change: Edit) {
   expect_report(reported, plain_clashes(before, clearance), plain_clashes(chain, clearance), hops)
 }
 
-fn expect_run(edit rng: random.Rng, take start: Chain, shape: Shape, edits: Int, tolerance: F64) {
+fn expect_mixed_edits(
+  edit rng: random.Rng,
+  take start: Chain,
+  shape: Shape,
+  edits: Int,
+  tolerance: F64,
+) {
   var chain = start, model = Model.of(shape)
   expect_like(chain, model, tolerance)
   for _ in 0..edits {
@@ -77,17 +84,17 @@ fn expect_run(edit rng: random.Rng, take start: Chain, shape: Shape, edits: Int,
   }
 }
 
-test "a drawn shape follows the model through a run of mixed edits" (seed: u32) {
+test "a drawn shape follows the model through mixed edits" (seed: u32) {
   var rng = random.new(seed)
   shape = any_shape(edit rng)
-  expect_run(edit rng, Chain.from_shape(shape), shape, 30, 1e-10)
+  expect_mixed_edits(edit rng, Chain.from_shape(shape), shape, 30, 1e-10)
 }
 
 // Measuring may straighten a link by 1e-9 radians, so these can't be held as close.
-test "a measured chain follows the model through a run of mixed edits" (seed: u32) {
+test "a measured chain follows the model through mixed edits" (seed: u32) {
   var rng = random.stream(seed, 1)
   chain = sample(seed).chain()
-  expect_run(edit rng, chain, chain.shape(), 30, 1e-7)
+  expect_mixed_edits(edit rng, chain, chain.shape(), 30, 1e-7)
 }
 
 test "a chain follows the model through other edits after each rotation" (seed: u32) {
@@ -99,18 +106,18 @@ test "a chain follows the model through other edits after each rotation" (seed: 
       expect problem is :in_ring(_) | :in_line(_, _, _)
     }
 
-    expect_run(edit rng, chain, chain.shape(), 5, 1e-10)
+    expect_mixed_edits(edit rng, chain, chain.shape(), 5, 1e-10)
   }
 }
 
 test "a thousand edits don't wear a shape away from the model" {
   var rng = random.new(each(0..4))
   shape = any_shape(edit rng)
-  expect_run(edit rng, Chain.from_shape(shape), shape, 1_000, 1e-9)
+  expect_mixed_edits(edit rng, Chain.from_shape(shape), shape, 1_000, 1e-9)
 }
 
-test "a tangle follows the model through a run of mixed edits" {
+test "a tangle follows the model through mixed edits" {
   var rng = random.new(0)
   chain = tangle(each(1, 2), 120).chain()
-  expect_run(edit rng, chain, chain.shape(), 30, 1e-7)
+  expect_mixed_edits(edit rng, chain, chain.shape(), 30, 1e-7)
 }
