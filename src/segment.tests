@@ -1,5 +1,6 @@
 import random
 import vectors { vec3 }
+import ../tests/helpers/samples { any_vector }
 
 type Coordinate = Int where -3 <= it <= 3
 
@@ -56,7 +57,5 @@ test "the distance is right when one segment is far shorter, or they're nearly p
   searched = least(s => least(t => (a.start.mix(a.end, s) - b.start.mix(b.end, t)).length()))
   expect a.distance_to(b).is_near(searched, 1e-13) and b.distance_to(a).is_near(searched, 1e-13)
 }
-
-fn any_vector(edit rng: random.Rng) -> Vector { vec3(rng.normal(), rng.normal(), rng.normal()) }
 
 fn small_vector(edit rng: random.Rng) -> Vector { any_vector(edit rng) * 10.0.powi(-rng.below(17)) }

@@ -4,7 +4,7 @@ import chains { Chain }
 import math { pi }
 import random
 import vectors { vec3 }
-import ./helpers/geometry { bond_angle, dihedral_angle }
+import ./helpers/geometry { bond_angle, dihedral_angle, is_same_turn }
 import ./helpers/samples { any_vector, in_a_row, sample }
 
 // The node that comes before `from` on the way to `to`. Before the root, that's its first other
@@ -30,7 +30,7 @@ test "each bend and twist is the angle that the points show, wherever the root i
     // A further branch from the root is twisted from the second.
     a = if c == given.root { steps[1].to } else { node_before(chain, b, c) else continue }
     twist = dihedral_angle(points[a], points[b], points[c], points[d])
-    expect ((step.twist - twist) / 2.0).sin().abs() <= 1e-9
+    expect is_same_turn(step.twist, twist, 2e-9)
   }
 }
 

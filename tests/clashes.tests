@@ -2,6 +2,7 @@ import chains { Chain, Clash, Clearance, Edit }
 import math { pi }
 import vectors { vec3 }
 import ./helpers/all_pairs { expect_report, plain_clashes }
+import ./helpers/refusals { expect_refusal }
 import ./helpers/samples { Sample, chain_of, in_a_row, sample, tangle, wire }
 
 type Between = Int where 1 <= it <= 4
@@ -131,13 +132,8 @@ test "turning the whole chain brings nothing closer" {
 }
 
 test "an edit with a bad clearance isn't made" {
-  var chain = crossing()
-  expect chain.apply(:twist((1, 2), 1.0), Clearance {
-    gap: -1.0,
-    links_between: 1,
-  }) fails :bad_clearance
-
-  expect chain.points == crossing().points
+  clearance = Clearance { gap: -1.0, links_between: 1 }
+  expect_refusal(crossing(), :twist((1, 2), 1.0), :bad_clearance, clearance)
 }
 
 test "a wire that's folded to just the gap doesn't clash" {

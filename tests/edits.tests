@@ -2,17 +2,16 @@ import chains { Chain, Edit, Link, Point, Shape, Step }
 import math { pi }
 import vectors { vec3 }
 import ./helpers/geometry { are_near, rotated }
+import ./helpers/refusals { expect_refusal }
 import ./helpers/samples { Sample, chain_of, sample, wire }
 
 // Makes an edit at a link, and compares it with the spec: it's refused if the link has a way round,
 // and otherwise the root's side stays exactly as it is and the rest goes where `move` takes it.
 fn expect_edit(given: Sample, change: Edit, link: Link, move: fn(Point) -> Point) {
   var chain = given.chain()
-  before = chain.shape()
   if given.hops_without(link, link.0)[link.1] is not none {
     ring = chain.ring_through(link) else panic("the link has a way round")
-    expect chain.apply_ignoring_clashes(change) fails :in_ring(ring)
-    expect chain.points == given.points and chain.shape() == before
+    expect_refusal(chain, change, :in_ring(ring))
     return
   }
 
@@ -196,10 +195,8 @@ test "a length or a bend that makes no sense is refused" {
 }
 
 test "an edit that would push a later point out of range changes nothing" {
-  start = chain_of([Step { from: 0, to: 1, length: 1.0 }, Step { from: 1, to: 2, length: 6e299 }])
-  var chain = copy start
-  expect chain.apply_ignoring_clashes(:set_length(1, 6e299)) fails :out_of_range(2)
-  expect chain.points == start.points and chain.shape() == start.shape()
+  chain = chain_of([Step { from: 0, to: 1, length: 1.0 }, Step { from: 1, to: 2, length: 6e299 }])
+  expect_refusal(chain, :set_length(1, 6e299), :out_of_range(2))
 }
 
 test "an edit that leaves a point on the edge of the range is accepted" {

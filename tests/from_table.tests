@@ -4,7 +4,7 @@ import chains { Bend, BendTable, Chain, Point }
 import math { pi }
 import random
 import vectors { vec3 }
-import ./helpers/geometry { are_near, is_same_turn }
+import ./helpers/geometry { are_near, is_same_turn, length_of }
 import ./helpers/samples { any_vector, in_a_row, sample }
 import ./helpers/wires { any_wire, chain_through, flat, on_axis, wire_w }
 
@@ -117,16 +117,13 @@ fn expect_corners_back(chain: Chain, start: Int, end: Int, tolerance: F64, radiu
   var allowed = 0.0
   for i, step in rebuilt.shape().steps {
     (from, to) = (chain.points[corners[i]], chain.points[corners[i + 1]])
-    length = distance(from, to)
+    length = length_of(from - to)
     added = if straights[i] == 0.0 { max(step.length - length, 0.0) } else { 0.0 }
     expect added <= tolerance + 1e-8 * length
     allowed += 1e-8 * length + added
-    expect distance(rebuilt.points[i + 1], to) <= allowed
+    expect length_of(rebuilt.points[i + 1] - to) <= allowed
   }
 }
-
-// Squares wouldn't fit a float at the extreme scales.
-fn distance(a: Point, b: Point) -> F64 { (a.x - b.x).hypot(a.y - b.y).hypot(a.z - b.z) }
 
 test "the chain from a drawn wire's table has its corners, at any scale" (seed: u32) {
   var rng = random.new(seed)

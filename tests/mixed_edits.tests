@@ -4,8 +4,9 @@ import chains { Chain, Clearance, Edit, Shape }
 import math { pi }
 import random
 import ./helpers/all_pairs { expect_report, plain_clashes }
-import ./helpers/geometry { are_near }
+import ./helpers/geometry { are_near, is_same_turn }
 import ./helpers/model { Model }
+import ./helpers/refusals { expect_refusal_in_place }
 import ./helpers/samples { any_bend, any_four, any_length, any_shape, any_twist, sample, tangle }
 
 const clearance = Clearance { gap: 0.83, links_between: 2 }
@@ -30,7 +31,7 @@ fn expect_like(chain: Chain, model: Model, tolerance: F64) {
   for node, wanted in model.steps {
     step = chain.step(node) else panic("no step leads to {node}")
     expect (step.from, step.length, step.bend) == (wanted.from, wanted.length, wanted.bend)
-    expect step.twist.abs() <= pi and ((step.twist - wanted.twist) / 2.0).sin().abs() <= 1e-12
+    expect step.twist.abs() <= pi and is_same_turn(step.twist, wanted.twist, 2e-12)
     expect shape.steps.has(step)
   }
 
@@ -42,8 +43,7 @@ fn expect_like(chain: Chain, model: Model, tolerance: F64) {
 fn expect_edit(edit chain: Chain, edit model: Model, change: Edit) {
   before = copy chain
   if change is :set_twist(node, _) and model.hinge(change) is none and model.has_fork_at_root() {
-    expect chain.apply(change, clearance) fails :no_link_before(node)
-    expect chain.points == before.points and chain.shape() == before.shape()
+    expect_refusal_in_place(edit chain, change, :no_link_before(node), clearance)
     return
   }
 
@@ -56,8 +56,7 @@ fn expect_edit(edit chain: Chain, edit model: Model, change: Edit) {
 
   if model.sample().hops_without(hinge, hinge.0)[hinge.1] is not none {
     ring = chain.ring_through(hinge) else panic("the link has a way round")
-    expect chain.apply(change, clearance) fails :in_ring(ring)
-    expect chain.points == before.points and chain.shape() == before.shape()
+    expect_refusal_in_place(edit chain, change, :in_ring(ring), clearance)
     return
   }
 

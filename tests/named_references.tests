@@ -4,7 +4,7 @@ import chains { Chain, Point, References }
 import math { pi }
 import random
 import ./helpers/model { Model, Pose }
-import ./helpers/samples { any_bend, any_shape, any_twist, any_vector, sample }
+import ./helpers/samples { any_bend, any_twist, any_vector, measured_or_drawn, sample }
 import ./helpers/z_matrix { expect_usable_references }
 
 // The angle that an offset makes with a link, and its angle about the link.
@@ -73,12 +73,7 @@ fn expect_named_references(chain: Chain) {
 
 test "the first two steps' nodes are named just where they serve, after edits too" (seed: u32) {
   var rng = random.stream(seed, 1)
-  var chain = if each(true, false) {
-    sample(seed).chain()
-  } else {
-    Chain.from_shape(any_shape(edit rng))
-  }
-
+  var chain = measured_or_drawn(seed, edit rng)
   expect_named_references(chain)
   for step in chain.shape().steps.first_items(4) {
     if chain.ring_through((step.from, step.to)) is not none { continue }

@@ -5,7 +5,8 @@ import math { pi }
 import random
 import vectors { vec3 }
 import ./helpers/geometry { are_near }
-import ./helpers/samples { any_shape, ethane, hops_from, letter_u, sample, square, wire }
+import ./helpers/refusals { expect_refusal }
+import ./helpers/samples { ethane, hops_from, letter_u, measured_or_drawn, square, wire }
 
 // Makes an edit, unless it's refused. Either way, a node may only move if steps join it to `inside`
 // without passing through the root, and no link may be stretched.
@@ -27,12 +28,7 @@ fn expect_one_branch_moves(before: Chain, change: Edit, inside: Int) {
 
 test "no twist edit moves a branch of the root other than its own" (seed: u32) {
   var rng = random.stream(seed, 1)
-  chain = if each(true, false) {
-    sample(seed).chain()
-  } else {
-    Chain.from_shape(any_shape(edit rng))
-  }
-
+  chain = measured_or_drawn(seed, edit rng)
   for step in chain.shape().steps {
     expect_one_branch_moves(chain, :set_twist(step.to, 1.0), step.to)
     expect_one_branch_moves(chain, :set_twist_alone(step.to, 1.0), step.to)
@@ -44,23 +40,18 @@ test "no twist edit moves a branch of the root other than its own" (seed: u32) {
 }
 
 test "setting a twist at a root with several links is refused, even with a bad number" {
-  var chain = ethane(0)
   node = each(3, 1)
   change: Edit = :set_twist(node, each(0.0, F64.nan()))
-  expect chain.apply_ignoring_clashes(change) fails :no_link_before(node)
-  expect chain.apply(change, Clearance { gap: 0.5, links_between: 1 }) fails :no_link_before(node)
-  expect chain.apply(change, Clearance { gap: -1.0, links_between: 1 }) fails :bad_clearance
-  expect chain.points == ethane(0).points and chain.shape() == ethane(0).shape()
+  expect_refusal(ethane(0), change, :no_link_before(node), Clearance { gap: 0.5, links_between: 1 })
+  expect_refusal(ethane(0), change, :bad_clearance, Clearance { gap: -1.0, links_between: 1 })
 }
 
 expect "{Problem.no_link_before(3)}"
   == "there is no link before the step to node 3, so twist one of the root's links instead"
 
 test "setting a twist doesn't spin a ring through the root" {
-  var chain = square()
-  expect chain.apply_ignoring_clashes(:set_twist(1, 1.0)) fails :no_link_before(1)
-  expect chain.apply_ignoring_clashes(:set_twist(2, 1.0)) fails :in_ring([0, 3, 2, 1])
-  expect chain.points == square().points
+  expect_refusal(square(), :set_twist(1, 1.0), :no_link_before(1))
+  expect_refusal(square(), :set_twist(2, 1.0), :in_ring([0, 3, 2, 1]))
 }
 
 test "a closure counts as one of the root's links, unless it repeats the step" {

@@ -8,7 +8,7 @@ import ./helpers/all_pairs { expect_report, plain_clashes }
 import ./helpers/geometry { are_near, dihedral_angle, is_same_turn }
 import ./helpers/model { Model }
 import ./helpers/refusals { expect_refusal }
-import ./helpers/samples { any_four, any_shape, any_twist, chain_of, in_a_row, sample, wire }
+import ./helpers/samples { any_four, any_twist, chain_of, in_a_row, measured_or_drawn, wire }
 import ./helpers/wires { branched_w, chain_through, flat, wire_w }
 import ./helpers/z_matrix { expect_usable_references }
 
@@ -109,7 +109,7 @@ fn expect_rotation(edit chain: Chain, nodes: (Int, Int, Int, Int), angle: F64) {
   is_clear = min(spread(at[0], at[1], at[2]), spread(at[1], at[2], at[3])) > 0.1
   reported = chain.apply(change, clearance) catch :in_line(x, y, z) {
     expect spread(before.points[x], before.points[y], before.points[z]) <= 1e-5
-    expect chain.points == before.points and chain.shape() == before.shape()
+    expect_refusal(before, change, :in_line(x, y, z))
     return
   }
 
@@ -140,12 +140,7 @@ fn expect_rotation(edit chain: Chain, nodes: (Int, Int, Int, Int), angle: F64) {
 
 test "a run of rotations follows the model, and keeps every rule of an edit" (seed: u32) {
   var rng = random.stream(seed, 1)
-  var chain = if each(true, false) {
-    sample(seed).chain()
-  } else {
-    Chain.from_shape(any_shape(edit rng))
-  }
-
+  var chain = measured_or_drawn(seed, edit rng)
   for _ in 0..12 {
     nodes = any_four(edit rng, chain) else continue
     expect_rotation(edit chain, nodes, any_twist(edit rng))

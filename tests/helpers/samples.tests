@@ -109,6 +109,11 @@ pub fn any_shape(edit rng: random.Rng) -> Shape {
   Shape { steps, closures, root: nodes[0], origin, heading, side }
 }
 
+// Makes a test run twice: with a chain that's measured from points, and with one from a shape.
+pub fn measured_or_drawn(seed: u32, edit rng: random.Rng) -> Chain {
+  if each(true, false) { sample(seed).chain() } else { Chain.from_shape(any_shape(edit rng)) }
+}
+
 pub fn any_length(edit rng: random.Rng) -> F64 {
   if rng.chance(0.1) { 0.0 } else { 3.0 * rng.float() }
 }
