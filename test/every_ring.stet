@@ -3,14 +3,13 @@
 import chains { Chain, Link }
 import random
 import vectors { vec3 }
+import ../tests/helpers/rows { in_a_row }
+import ./checks { check, time_limit }
 
 const size = 200_000
 
-// The ticket asks for a few seconds. This leaves room for a slow machine.
-const time_limit = 20s
-
 fn main() {
-  row = List.filled_by(size - 1, i => (i, i + 1))
+  row = in_a_row(size)
   ask_all("row", row, links_in_rings: 0)
 
   hexagons = row + List.filled_by(size / 10, i => (10 * i, 10 * i + 5))
@@ -84,8 +83,4 @@ fn ask_all(name: Str, links: [Link], links_in_rings: Int, root: Int = 0) {
 
   Console.print("{name}: {links.size} links took {(Clock.monotonic() - start).ms()} ms")
   check(found == links_in_rings, "each link that's in a ring is shown one")
-}
-
-fn check(holds: Bool, rule: Str) {
-  if not holds { panic("expected that {rule}") }
 }

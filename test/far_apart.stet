@@ -3,12 +3,14 @@
 
 import chains { Chain, Clearance, Link, Point }
 import vectors { vec3 }
+import ../tests/helpers/rows { coil_of, in_a_row }
+import ./checks { check }
 
 const size = 200_000
 
 fn main() {
-  row = List.filled_by(size - 1, i => (i, i + 1))
-  coil = List.filled_by(size, i => vec3(F64(i).cos(), F64(i).sin(), 0.2 * F64(i)))
+  row = in_a_row(size)
+  coil = coil_of(size)
   compare("coil", coil, row, Clearance { gap: 0.4, links_between: 2 })
 
   // These links are shorter than the gap, so each is close to several that it doesn't touch.
@@ -51,6 +53,6 @@ fn time_searches(chain: Chain, clearance: Clearance) -> Duration {
   start = Clock.monotonic()
   var found = chain.clashes(clearance)
   if chain.ring_through(middle) is none { found += edited.apply(:twist(middle, 0.0), clearance) }
-  if not found.is_empty() { panic("expected that nothing clashes") }
+  check(found.is_empty(), "nothing clashes")
   Clock.monotonic() - start
 }

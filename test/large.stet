@@ -2,6 +2,8 @@
 
 import chains { Chain, Clearance, Link, Point }
 import vectors { vec3 }
+import ../tests/helpers/rows { coil_of, in_a_row }
+import ./checks { check }
 
 const size = 1_000_000
 const middle = size / 2
@@ -10,8 +12,8 @@ const middle = size / 2
 const clearance = Clearance { gap: 0.4, links_between: 2 }
 
 fn main() {
-  row = List.filled_by(size - 1, i => (i, i + 1))
-  coil = List.filled_by(size, i => vec3(F64(i).cos(), F64(i).sin(), 0.2 * F64(i)))
+  row = in_a_row(size)
+  coil = coil_of(size)
   exercise("coil", coil, row, (middle, middle + 1))
 
   rod = List.filled_by(size, i => vec3(0.3, 0.5, 0.7) * F64(i))
@@ -71,8 +73,4 @@ fn print_lap(edit since: MonotonicTime, what: Str) {
   now = Clock.monotonic()
   Console.print("{what} took {(now - since).ms()} ms")
   since = now
-}
-
-fn check(holds: Bool, rule: Str) {
-  if not holds { panic("expected that {rule}") }
 }

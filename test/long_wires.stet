@@ -3,29 +3,20 @@
 import chains { Chain, Clearance, Point }
 import random
 import vectors { vec3 }
+import ../tests/helpers/rows { chain_through, coil_of, to_three_decimals }
+import ./checks { check, time_limit }
 
 const size = 1_000_000
 const tolerance = 0.01
 
-// The ticket asks for a few seconds. This leaves room for a slow machine, but not for a search that
-// takes quadratic time.
-const time_limit = 20s
-
 fn main() {
   rod = List.filled_by(size, i => vec3(0.3, 0.5, 0.7) * F64(i))
-  check(bends_of("rod", rod.map(rounded)) == 0, "a rod has no bends")
+  check(bends_of("rod", to_three_decimals(rod)) == 0, "a rod has no bends")
   check(bends_of("hooked rod", rod + [vec3(0.0, 9e5, 0.0)]) == 1, "a hooked rod has one bend")
 
-  coil = List.filled_by(size, i => vec3(F64(i).cos(), F64(i).sin(), 0.2 * F64(i)))
+  coil = coil_of(size)
   check(bends_of("coil", coil) == size - 2, "a coarse coil bends at each node")
-  for step in [1e-2, 1e-5] {
-    fine = List.filled_by(size, i => {
-      angle = F64(i) * step
-      vec3(angle.cos(), angle.sin(), 0.2 * angle)
-    })
-
-    _ = bends_of("coil in steps of {step}", fine)
-  }
+  for step in [1e-2, 1e-5] { _ = bends_of("coil in steps of {step}", coil_of(size, step)) }
 
   for leg in [1, 1_000] {
     zigzag = List.filled_by(size, i => vec3(F64(i), F64((i % (2 * leg) - leg).abs()), 0.0))
@@ -53,12 +44,6 @@ fn main() {
   }
 
   set_rotations(coil)
-}
-
-fn rounded(point: Point) -> Point { point.map(x => (x * 1000.0).round() / 1000.0) }
-
-fn chain_through(points: [Point]) -> Chain {
-  Chain.from_points(points, List.filled_by(points.size - 1, i => (i, i + 1)))
 }
 
 // Makes a wire's table and the chain from it, and returns how many bends there are.
@@ -99,8 +84,4 @@ fn set_rotations(coil: [Point]) {
   start = Clock.monotonic()
   hub.apply_ignoring_clashes(:set_rotation((0, 1, 3, 4), 1.0))
   Console.print("hub: a rotation took {(Clock.monotonic() - start).ms()} ms")
-}
-
-fn check(holds: Bool, rule: Str) {
-  if not holds { panic("expected that {rule}") }
 }

@@ -4,14 +4,14 @@
 import chains { Chain, Point }
 import random
 import vectors { vec3 }
+import ../tests/helpers/rows { chain_through }
+import ./checks { check, time_limit }
 
 const size = 1_000_000
 
-// The ticket asks for a few seconds. This leaves room for a slow machine.
-const time_limit = 20s
-
 fn main() {
-  time_table("the ticket's zigzag", zigzag(1e5, 4.99e-11, size / 2), 1.0)
+  // With no budget for joining runs, this one takes minutes.
+  time_table("a finely tuned zigzag", zigzag(1e5, 4.99e-11, size / 2), 1.0)
 
   // A zigzag is slowest to join if it widens almost as fast as its turning narrows it.
   var rng = random.new(0)
@@ -35,10 +35,10 @@ fn zigzag(per_radian: F64, growth: F64, waist: Int) -> List<Point> {
 }
 
 fn time_table(name: Str, points: [Point], tolerance: F64) {
-  chain = Chain.from_points(points, List.filled_by(points.size - 1, i => (i, i + 1)))
+  chain = chain_through(points)
   start = Clock.monotonic()
   measured = chain.bend_table(0, points.size - 1, tolerance, 0.0)
   taken = Clock.monotonic() - start
   Console.print("{name}: {measured.bends.size} bends took {taken.ms()} ms")
-  if taken > time_limit { panic("expected that the table of {name} is quick") }
+  check(taken <= time_limit, "the table of {name} is quick")
 }

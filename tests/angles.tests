@@ -5,7 +5,8 @@ import math { pi }
 import random
 import vectors { vec3 }
 import ./helpers/geometry { bond_angle, dihedral_angle, is_same_turn }
-import ./helpers/samples { any_vector, in_a_row, sample }
+import ./helpers/rows { in_a_row }
+import ./helpers/samples { any_vector, sample }
 
 // The node that comes before `from` on the way to `to`. Before the root, that's its first other
 // neighbor.

@@ -3,7 +3,8 @@ import math { pi }
 import vectors { vec3 }
 import ./helpers/all_pairs { expect_report, plain_clashes }
 import ./helpers/refusals { expect_refusal }
-import ./helpers/samples { Sample, chain_of, in_a_row, sample, tangle, wire }
+import ./helpers/rows { chain_through, coil_of, in_a_row }
+import ./helpers/samples { Sample, chain_of, sample, tangle, wire }
 
 type Between = Int where 1 <= it <= 4
 
@@ -156,7 +157,6 @@ test "slanting links that are exactly the gap apart don't clash" {
 // This runs into the test's limit if the search walks the whole coil from each link.
 test "a large links_between doesn't slow the search of a clear coil" {
   size = 50_000
-  coil = List.filled_by(size, i => vec3(F64(i).cos(), F64(i).sin(), 0.2 * F64(i)))
-  chain = Chain.from_points(coil, in_a_row(size))
+  chain = chain_through(coil_of(size))
   expect chain.clashes(Clearance { gap: 0.4, links_between: size / 2 }) == []
 }

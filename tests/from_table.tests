@@ -5,8 +5,9 @@ import math { pi }
 import random
 import vectors { vec3 }
 import ./helpers/geometry { are_near, is_same_turn, length_of }
-import ./helpers/samples { any_vector, in_a_row, sample }
-import ./helpers/wires { any_wire, chain_through, flat, on_axis, wire_w }
+import ./helpers/rows { chain_through, in_a_row }
+import ./helpers/samples { any_vector, sample }
+import ./helpers/wires { any_wire, flat, on_axis, wire_w }
 
 fn typed() -> BendTable {
   BendTable {

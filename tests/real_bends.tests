@@ -6,10 +6,9 @@ import random
 import vectors { vec3 }
 import ../src/corners { corners_of }
 import ./helpers/geometry { are_near, is_same_turn, rotated }
+import ./helpers/rows { chain_through, to_three_decimals }
 import ./helpers/samples { any_vector }
-import ./helpers/wires {
-  chain_through, expect_corners, expect_rows, flat, sampled, table_of, to_three_decimals,
-}
+import ./helpers/wires { expect_corners, expect_rows, flat, sampled, table_of }
 
 const right = pi / 2.0
 

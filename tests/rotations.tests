@@ -8,8 +8,9 @@ import ./helpers/all_pairs { expect_report, plain_clashes }
 import ./helpers/geometry { are_near, dihedral_angle, is_same_turn }
 import ./helpers/model { Model }
 import ./helpers/refusals { expect_refusal }
-import ./helpers/samples { any_four, any_twist, chain_of, in_a_row, measured_or_drawn, wire }
-import ./helpers/wires { branched_w, chain_through, flat, wire_w }
+import ./helpers/rows { chain_through, in_a_row }
+import ./helpers/samples { any_four, any_twist, chain_of, measured_or_drawn, wire }
+import ./helpers/wires { branched_w, flat, wire_w }
 import ./helpers/z_matrix { expect_usable_references }
 
 const clearance = Clearance { gap: 0.83, links_between: 2 }

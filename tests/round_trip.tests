@@ -2,7 +2,8 @@ import chains { Chain, Point }
 import math { pi }
 import vectors { vec3 }
 import ./helpers/geometry { are_near }
-import ./helpers/samples { Sample, in_a_row, sample }
+import ./helpers/rows { in_a_row }
+import ./helpers/samples { Sample, sample }
 
 // Expects each point back within 1e-8 of its distance from the root along the chain.
 fn expect_round_trip(given: Sample) {

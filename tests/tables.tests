@@ -5,10 +5,10 @@ import math { pi }
 import random
 import vectors { vec3 }
 import ./helpers/geometry { are_near, bond_angle, dihedral_angle, is_same_turn, rotated }
-import ./helpers/samples { any_vector, in_a_row }
+import ./helpers/rows { chain_through, in_a_row, to_three_decimals }
+import ./helpers/samples { any_vector }
 import ./helpers/wires {
-  any_wire, branched_w, chain_through, expect_corners, expect_rows, flat, on_axis, table_of,
-  to_three_decimals, wire_w,
+  any_wire, branched_w, expect_corners, expect_rows, flat, on_axis, table_of, wire_w,
 }
 
 const right = pi / 2.0

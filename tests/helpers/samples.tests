@@ -4,6 +4,7 @@ import chains { Chain, Link, Point, Shape, Step }
 import math { pi }
 import random
 import vectors { vec3 }
+import ./rows { in_a_row }
 
 // The steps of an unbranched chain with links of length 1, from each link's bend and twist.
 pub fn wire(turns: [(F64, F64)]) -> List<Step> {
@@ -17,9 +18,6 @@ pub fn wire(turns: [(F64, F64)]) -> List<Step> {
 }
 
 pub fn chain_of(steps: [Step]) -> Chain { Chain.from_shape(Shape { steps }) }
-
-// The links that join points 0 to size - 1 in a row.
-pub fn in_a_row(size: Int) -> List<Link> { List.filled_by(size - 1, i => (i, i + 1)) }
 
 pub data Sample { points: List<Point>, links: List<Link>, root: Int }
 

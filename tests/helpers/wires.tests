@@ -4,7 +4,8 @@
 import chains { BendTable, Chain, Point }
 import random
 import vectors { vec3 }
-import ./samples { any_vector, in_a_row }
+import ./rows { chain_through, in_a_row }
+import ./samples { any_vector }
 
 // Two right angles, with a run between them that's only nearly straight.
 pub const wire_w: List<Point> = [
@@ -16,9 +17,7 @@ pub const wire_w: List<Point> = [
   vec3(60.0, 0.0, 30.0),
 ]
 
-pub fn chain_through(points: [Point]) -> Chain { Chain.from_points(points, in_a_row(points.size)) }
-
-// The same, with a branch from each of nodes 4, 2 and 5.
+// A chain through `wire_w`, with a branch from each of nodes 4, 2 and 5.
 pub fn branched_w() -> Chain {
   tips = [vec3(70.0, 0.0, 10.0), vec3(20.0, 0.0, -10.0), vec3(-10.0, 0.0, 30.0)]
   Chain.from_points(wire_w + tips, in_a_row(6) + [(6, 4), (7, 2), (8, 5)])
@@ -44,10 +43,6 @@ pub fn sampled(bends: [Point], spacing: F64) -> List<Point> {
   }
 
   points
-}
-
-pub fn to_three_decimals(points: [Point]) -> List<Point> {
-  points.map(point => point.map(x => (x * 1000.0).round() / 1000.0))
 }
 
 // Makes a wire of a few legs, with nodes that are off their legs by up to about the tolerance, so
