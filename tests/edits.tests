@@ -1,9 +1,9 @@
-import chains { Chain, Edit, Link, Point, Shape, Step }
+import chains { Chain, Clearance, Edit, Link, Point, Shape, Step }
 import math { pi }
 import vectors { vec3 }
 import ./helpers/geometry { are_near, rotated }
 import ./helpers/refusals { expect_refusal }
-import ./helpers/samples { Sample, chain_of, sample, wire }
+import ./helpers/samples { Sample, chain_of, sample, square, wire }
 
 // Makes an edit at a link, and compares it with the spec: it's refused if the link has a way round,
 // and otherwise the root's side stays exactly as it is and the rest goes where `move` takes it.
@@ -125,6 +125,15 @@ test "twisting a link of a ring is refused, and the ring is listed" {
   expect chain.apply_ignoring_clashes(:twist((2, 3), F64.nan())) fails :in_ring([2, 1, 4, 3])
   expect "{chains.Problem.in_ring([2, 1, 4, 3])}"
     == "the link is part of the closed ring [2, 1, 4, 3]"
+}
+
+test "a repeated link counts once, and a bad clearance comes before a ring and a bad length" {
+  chain = Chain.from_points(square().points, [(0, 1), (1, 2), (2, 1), (2, 3), (3, 0), (0, 1)])
+  expect chain.links() == [(0, 1), (1, 2), (2, 3), (3, 0)]
+
+  change: Edit = :set_length(2, -1.0)
+  expect_refusal(chain, change, :bad_clearance, Clearance { gap: -1.0, links_between: 1 })
+  expect_refusal(chain, change, :in_ring([1, 0, 3, 2]), Clearance { gap: 0.5, links_between: 1 })
 }
 
 test "many twists don't wear a chain out of shape" {

@@ -7,7 +7,7 @@ import vectors { vec3 }
 import ./helpers/geometry { are_near, is_same_turn, length_of }
 import ./helpers/rows { chain_through, in_a_row }
 import ./helpers/samples { any_vector, sample }
-import ./helpers/wires { any_wire, flat, on_axis, wire_w }
+import ./helpers/wires { any_wire, expect_rows, flat, on_axis, wire_w }
 
 fn typed() -> BendTable {
   BendTable {
@@ -54,6 +54,25 @@ test "a typed table's first rotation is from the side, and one at a bend of 0 is
 
 expect Chain.from_table(BendTable { radius: 5.0, bends: [], last_straight: 7.0 }).points
   == on_axis([0.0, 7.0])
+
+test "a hairpin is typed as two right angles, and not as one bend of pi" {
+  bend = Bend { straight: 20.0, rotation: 0.0, angle: pi / 2.0 }
+  hairpin = BendTable {
+    radius: 5.0,
+    bends: [bend, Bend { ..bend, straight: 0.0 }],
+    last_straight: 20.0,
+  }
+
+  chain = Chain.from_table(hairpin)
+  expect are_near(chain.points, flat([(0.0, 0.0), (25.0, 0.0), (25.0, 10.0), (0.0, 10.0)]))
+
+  measured = chain.bend_table(0, 3, 0.01, 5.0)
+  expect_rows(measured, [(1, 20.0, 0.0, pi / 2.0), (2, 0.0, 0.0, pi / 2.0)], 20.0)
+  expect measured.cut_length().to_fixed(3) == "55.708"
+
+  folded = BendTable { ..hairpin, bends: [Bend { ..bend, angle: pi }] }
+  expect Chain.from_table(folded) fails :bad_angle(1)
+}
 
 test "a bend of just 179 degrees survives the trip to a chain and back" (seed: u32) {
   var rng = random.new(seed)

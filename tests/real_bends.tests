@@ -66,6 +66,27 @@ test "a node partway along a straight doesn't make it too short" {
   expect nodes_of(table_of(points, 0.2)) == [3]
 }
 
+test "where a bend's point is repeated, the corner is the last of those nodes" {
+  measured = table_of(flat([(0.0, 0.0), (20.0, 0.0), (20.0, 0.0), (20.0, 0.0), (20.0, 30.0)]))
+  expect_rows(measured, [(3, 15.0, 0.0, right)], 25.0)
+  expect measured.cut_length().to_fixed(3) == "47.854"
+}
+
+test "a sampled arc has a small bend at each of its nodes" {
+  arc = List.filled_by(13, i => {
+    angle = F64(i) * pi / 24.0
+    (5.0 * angle.sin(), 5.0 - 5.0 * angle.cos())
+  })
+
+  measured = table_of(flat([(-20.0, 0.0)] + arc + [(5.0, 25.0)]))
+  expect nodes_of(measured) == List.filled_by(13, i => i + 1)
+  for i, bend in measured.bends {
+    expect bend.angle.to_degrees().is_near(if i == 0 or i == 12 { 3.75 } else { 7.5 }, 1e-6)
+  }
+
+  expect measured.cut_length().to_fixed(3) == "47.852"
+}
+
 fn turned_and_rounded(points: [Point]) -> List<Point> {
   axis = vec3(1.0, 2.0, 3.0) / 14.0.sqrt()
   to_three_decimals(points.map(point => rotated(point, vec3(0.0, 0.0, 0.0), axis, 1.0)))

@@ -1,9 +1,9 @@
-import chains { Chain, Point }
+import chains { Chain, Link, Point }
 import math { pi }
 import vectors { vec3 }
 import ./helpers/geometry { are_near }
 import ./helpers/rows { in_a_row }
-import ./helpers/samples { Sample, sample }
+import ./helpers/samples { Sample, sample, square }
 
 // Expects each point back within 1e-8 of its distance from the root along the chain.
 fn expect_round_trip(given: Sample) {
@@ -81,6 +81,14 @@ test "a point that isn't a usable number is refused" {
   expect Chain.from_points(points, [(0, 1)]) fails :out_of_range(1)
 }
 
+// Returns the message that the corners of a square are refused with, if they're given these links.
+fn message_for(links: [Link]) -> Text? {
+  _ = Chain.from_points(square().points, links) catch problem { return "{problem}" }
+  none
+}
+
+expect message_for([(0, 1), (2, 3)]) == "node 2 isn't connected to the root"
+expect message_for(in_a_row(4) + [(2, 2)]) == "node 2 is linked to itself"
 expect Chain.from_points([], []) fails :no_such_node(0)
 
 const edge = 1e300

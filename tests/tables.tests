@@ -1,6 +1,6 @@
 // Tables that are measured from a wire.
 
-import chains { BendTable, Chain, Point, Problem }
+import chains { BendTable, Chain, Point, Problem, Shape }
 import math { pi }
 import random
 import vectors { vec3 }
@@ -39,14 +39,35 @@ test "a wire follows steps, and not a link that closes a ring" {
   expect chain.bend_table(3, 4, 0.01, 5.0) fails :out_of_order(3, 4)
 }
 
+fn frame_points() -> List<Point> {
+  flat([(0.0, 0.0), (50.0, 0.0), (100.0, 0.0), (100.0, 60.0), (0.0, 60.0), (0.0, 20.0)])
+}
+
 test "a closed frame's table goes the short way round, unless its closing link is left out" {
-  points = flat([(0.0, 0.0), (50.0, 0.0), (100.0, 0.0), (100.0, 60.0), (0.0, 60.0), (0.0, 20.0)])
+  points = frame_points()
   open = table_of(points)
   expect open.bends.map(bend => bend.node else -1) == [2, 3, 4]
   expect open.cut_length().to_fixed(3) == "293.562"
 
   closed = Chain.from_points(points, in_a_row(6) + [(5, 0)]).bend_table(0, 5, 0.01, 5.0)
   expect_rows(closed, [], 20.0)
+}
+
+test "a shape that's given a closure keeps its steps, and so has the whole frame's table" {
+  closed = Chain.from_shape(Shape { ..chain_through(frame_points()).shape(), closures: [(5, 0)] })
+  measured = closed.bend_table(0, 5, 0.01, 5.0)
+  expect_rows(measured, [(2, 95.0, 0.0, right), (3, 50.0, 0.0, right), (4, 90.0, 0.0, right)], 35.0)
+  expect measured.cut_length().to_fixed(3) == "293.562"
+  expect closed.ring_through((5, 0)) == [5, 4, 3, 2, 1, 0]
+}
+
+test "a wire runs away from the root, however its nodes are numbered" {
+  points = flat([(0.0, 40.0), (0.0, 0.0), (60.0, 0.0)]) + [vec3(60.0, 0.0, 30.0)]
+  chain = Chain.from_points(points, in_a_row(4), root: 3)
+  measured = chain.bend_table(3, 0, 0.01, 5.0)
+  expect_rows(measured, [(2, 25.0, 0.0, right), (1, 50.0, right, right)], 35.0)
+  expect measured.cut_length().to_fixed(3) == "125.708"
+  expect chain.bend_table(0, 3, 0.01, 5.0) fails :out_of_order(0, 3)
 }
 
 test "a straight that's negative by no more than the tolerance is 0, and by more is refused" {
@@ -98,6 +119,20 @@ test "bad nodes are refused first, then a bad tolerance, and then a bad radius" 
   expect chain.bend_table(0, 5, each(0.0, bad), radius) fails :bad_tolerance
   expect chain.bend_table(0, 5, 0.01, bad) fails :bad_radius
   expect table_of(on_axis([0.0, 10.0, 5.0]), radius: bad) fails :bad_radius
+}
+
+test "a bend that's too sharp and a bad tolerance are refused in words" {
+  (tolerance, message) = each(
+    (0.01, "the bend at node 1 is over 179 degrees"),
+    (0.0, "the tolerance must be finite, and above 0"),
+  )
+
+  _ = table_of(on_axis([0.0, 10.0, 5.0]), tolerance) catch problem {
+    expect "{problem}" == message
+    return
+  }
+
+  panic("expected a refusal")
 }
 
 expect "{Problem.out_of_order(4, 1)}" == "node 1 isn't beyond node 4"
