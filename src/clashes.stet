@@ -119,10 +119,10 @@ fn Chain.clashes_between(
   tree = bvh.new(targets.map(target => @box(links[target])))
   var clashes = List<Clash>()
   var hits = List<Int>()
-  var walk = @skeleton.new_walk(clearance.links_between)
+  var nearby = @skeleton.new_nearby_search(clearance.links_between)
   for at, probe in probes {
-    // One walk serves every probe, so that its marks aren't allocated for each.
-    invariant @skeleton.can_walk(walk) and walk.hops == clearance.links_between
+    // One search along the chain serves every probe, so that its marks aren't allocated for each.
+    invariant @skeleton.has_marks_for(nearby) and nearby.hops == clearance.links_between
     invariant every done in probes[..at] {
       every target in targets {
         if is_wanted(done, target) { @is_covered(clashes, done, target, clearance) }
@@ -136,11 +136,11 @@ fn Chain.clashes_between(
 
     if hits.is_empty() { continue }
 
-    @skeleton.start_walk(edit walk, links[probe])
+    @skeleton.start_nearby_search(edit nearby, links[probe])
     spec earlier = clashes
     for seen, hit in hits {
-      invariant @skeleton.can_walk(walk) and walk.hops == clearance.links_between
-      invariant @skeleton.is_under_way(walk) and walk.link == links[probe]
+      invariant @skeleton.has_marks_for(nearby) and nearby.hops == clearance.links_between
+      invariant @skeleton.is_under_way(nearby) and nearby.link == links[probe]
       invariant @are_clashes(clashes, clearance)
       invariant every clash in clashes { @is_between(clash, probes, targets) }
       invariant every clash in earlier { has_clash(clashes, clash.first, clash.second) }
@@ -152,14 +152,14 @@ fn Chain.clashes_between(
 
       target = targets[hit]
       proof distance_is_mutual(links, links[probe], links[target], clearance.links_between)
-      if not is_wanted(probe, target) or @skeleton.has_reached(walk, links[target]) { continue }
+      if not is_wanted(probe, target) or @skeleton.is_known_near(nearby, links[target]) { continue }
 
-      // The distance comes first, since a walk may have to cover the whole chain.
+      // The distance comes first, since `is_distant` may have to search the whole chain.
       (first, second) = (links[min(probe, target)], links[max(probe, target)])
       distance = @distance(first, second)
       proof tolerance_narrows_gap(clearance.gap)
       if distance < clearance.gap * (1.0 - gap_tolerance)
-          and @skeleton.is_distant(edit walk, links[target]) {
+          and @skeleton.is_distant(edit nearby, links[target]) {
         clashes.push(Clash { first, second, distance })
       }
     }

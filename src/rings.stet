@@ -88,8 +88,8 @@ pub fn Skeleton.ring_through(self, ring_links: RingLinks, near: Int, far: Int) -
   }
 
   // The ring follows the search from `near` backward, so that one has to compare links itself.
-  var out = Spread.new((near, far), ties: :first_found)
-  var back = Spread.new((far, near), ties: :earliest_link)
+  var out = RingSearch.new((near, far), ties: :first_found)
+  var back = RingSearch.new((far, near), ties: :earliest_link)
   loop {
     invariant @is_sound(out) and @is_sound(back)
     invariant out.hinge == (near, far) and back.hinge == (far, near)
@@ -111,14 +111,14 @@ pub fn Skeleton.ring_through(self, ring_links: RingLinks, near: Int, far: Int) -
 
     // The rounds get longer, since looking for a meeting takes as long as the queue.
     tries = 2 * out.queue.size + 2
-    @spread(edit out, ring_links, tries)
-    @spread(edit back, ring_links, tries)
+    @advance(edit out, ring_links, tries)
+    @advance(edit back, ring_links, tries)
     proof pigeonhole_in_range(out.queue, node => node, 0, @parents.size)
   }
 }
 
-// A search that spreads out from a hinge's second end, nearest first, without using the hinge.
-data Spread {
+// A search for a way round a hinge. It spreads out from the second end, nearest first.
+data RingSearch {
   hinge: Link,
   ties: Ties,
   visits: Map<Int, Visit>,
@@ -134,9 +134,9 @@ data Visit { from: Int, depth: Int }
 // Which way a search keeps, of two to the same node that are as short.
 type Ties = first_found | earliest_link
 
-fn Spread.new(hinge: Link, ties: Ties) -> Spread {
+fn RingSearch.new(hinge: Link, ties: Ties) -> RingSearch {
   start = hinge.1
-  Spread {
+  RingSearch {
     hinge,
     ties,
     visits: Map.of_pairs([(start, Visit { from: start, depth: 0 })]),
@@ -145,7 +145,7 @@ fn Spread.new(hinge: Link, ties: Ties) -> Spread {
 }
 
 // Lets a search try up to so many more links.
-fn Skeleton.spread(self, edit search: Spread, ring_links: RingLinks, tries: Int) {
+fn Skeleton.advance(self, edit search: RingSearch, ring_links: RingLinks, tries: Int) {
   proved require @is_sound(search) and tries > 0
   claim @is_sound(search) and search.hinge == old search.hinge
   claim if old search.done < old search.queue.size { search.is_ahead_of(old search) }
@@ -162,7 +162,7 @@ fn Skeleton.spread(self, edit search: Spread, ring_links: RingLinks, tries: Int)
   }
 }
 
-fn Skeleton.try_link(self, edit search: Spread, ring_links: RingLinks) {
+fn Skeleton.try_link(self, edit search: RingSearch, ring_links: RingLinks) {
   proved require @is_sound(search) and search.done < search.queue.size
   claim @is_sound(search) and search.hinge == old search.hinge and search.is_ahead_of(old search)
 
@@ -192,7 +192,7 @@ fn Skeleton.try_link(self, edit search: Spread, ring_links: RingLinks) {
 }
 
 // Whether a search has found every shortest way to a node.
-fn Spread.has_settled(self, node: Int) -> Bool {
+fn RingSearch.has_settled(self, node: Int) -> Bool {
   proved require 0 <= @done and every queued in @queue { @visits.has(queued) }
 
   visit = @visits.get(node) else return false
@@ -200,7 +200,7 @@ fn Spread.has_settled(self, node: Int) -> Bool {
 }
 
 // Follows a search back from a node to where it began.
-fn Spread.trail(self, end: Int) -> List<Int> {
+fn RingSearch.trail(self, end: Int) -> List<Int> {
   proved require descends(@visits, @hinge.1) and @visits.has(end)
   claim @is_trail(result, end)
 

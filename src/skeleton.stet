@@ -1,9 +1,11 @@
 // Which nodes are linked, and which node each one hangs from. It knows nothing of positions.
 //
-// A search takes each node once at most, so its loop counts up to the number of nodes. The claims
-// show that this never cuts one short.
+// It has three searches along the links, each of which takes the nearest nodes first:
+// - `tree_from`, below, spreads out from the root to give each node its parent.
+// - A `RingSearch`, in rings.stet, looks for a way round a link.
+// - A `NearbySearch`, in nearby.stet, finds the links that are too near along the chain to clash.
 
-part proofs/nearby, proofs/rings, proofs/ways, rings, walk
+part nearby, proofs/nearby, proofs/rings, proofs/ways, rings
 
 import ./problem { Problem }
 
@@ -51,7 +53,7 @@ pub fn Skeleton.new(size: Size, root: Int, links: [Link]) -> Skeleton {
     connect(edit neighbors, edit distinct, link)
   }
 
-  Search { parents, order, ranks } = search_from(root, neighbors)
+  Tree { parents, order, ranks } = tree_from(root, neighbors)
   for node, parent in parents {
     if parent is none and node != root {
       prove not is_connected(links, root, node) by { is_cut_off(order, links, root, node) }
@@ -66,16 +68,18 @@ pub fn Skeleton.new(size: Size, root: Int, links: [Link]) -> Skeleton {
   Skeleton { root, links: distinct, parents, order, neighbors, ranks }
 }
 
-// The nodes that a search has reached. Any other has no parent, and isn't in `order`.
-data Search { parents: List<Int?>, order: List<Int>, ranks: ProofOnly<List<Int>> }
+// The nodes that can be reached from the root. Any other has no parent, and isn't in `order`.
+data Tree { parents: List<Int?>, order: List<Int>, ranks: ProofOnly<List<Int>> }
 
-fn search_from(root: Int, neighbors: [List<Int>]) -> Search {
+// This goes on from each node once at most, so its loop counts up to the number of nodes. The
+// claims show that this never cuts it short.
+fn tree_from(root: Int, neighbors: [List<Int>]) -> Tree {
   proved require 0 <= root < neighbors.size
   proved require every near in neighbors {
     every node in near { 0 <= node < neighbors.size }
   }
 
-  claim is_search(result.parents, result.order, result.ranks, root, neighbors)
+  claim is_tree_so_far(result.parents, result.order, result.ranks, root, neighbors)
   claim every node in result.order {
     every next in neighbors[node] { next == root or result.parents[next] is not none }
   }
@@ -84,7 +88,7 @@ fn search_from(root: Int, neighbors: [List<Int>]) -> Search {
   var parents = List<Int?>.filled(size, none), order: List<Int> = [root]
   var ranks: ProofOnly<List<Int>> = proof_only(range_list(0, size).map(_ => 0))
   for done in 0..size {
-    invariant is_search(parents, order, ranks, root, neighbors) and 0 <= done <= order.size
+    invariant is_tree_so_far(parents, order, ranks, root, neighbors) and 0 <= done <= order.size
 
     // The search has reached every neighbor of the nodes that it's done with.
     invariant every n in order[..done] {
@@ -93,7 +97,7 @@ fn search_from(root: Int, neighbors: [List<Int>]) -> Search {
 
     node = order.get(done) else break
     for at, next in neighbors[node] {
-      invariant is_search(parents, order, ranks, root, neighbors)
+      invariant is_tree_so_far(parents, order, ranks, root, neighbors)
 
       invariant every m in neighbors[node][..at] { m == root or parents[m] is not none }
 
@@ -105,7 +109,7 @@ fn search_from(root: Int, neighbors: [List<Int>]) -> Search {
     }
   }
 
-  Search { parents, order, ranks }
+  Tree { parents, order, ranks }
 }
 
 // Adds links that close rings, and leaves every node's parent as it is.

@@ -1,4 +1,4 @@
-// Shows that a walk reaches just the nodes that are near its link.
+// Shows that a search reaches just the nodes that are near its link.
 
 part of skeleton
 
@@ -7,7 +7,13 @@ spec fn is_queued(queue: [(Int, Int)], node: Int, hops: Int) -> Bool {
 }
 
 // Whether a queue has spread out from a link, nearest first, past each of its first `done` nodes.
-spec fn Skeleton.is_spread(self, queue: [(Int, Int)], done: Int, link: Link, hops: Int) -> Bool {
+spec fn Skeleton.is_nearby_queue(
+  self,
+  queue: [(Int, Int)],
+  done: Int,
+  link: Link,
+  hops: Int,
+) -> Bool {
   queue.size >= 2
     and is_queued(queue, link.0, 1)
     and is_queued(queue, link.1, 1)
@@ -67,7 +73,7 @@ proof fn queue_has_all_within(
   link: Link,
   hops: Int,
 ) {
-  require skeleton.is_spread(queue, done, link, hops)
+  require skeleton.is_nearby_queue(queue, done, link, hops)
   require 0 <= done <= queue.size, done == queue.size or queue[done].1 >= hops
   claim every node in 0..skeleton.parents.size {
     is_within(skeleton.links, link, hops, node) == any entry in queue { entry.0 == node }
@@ -93,7 +99,7 @@ proof fn queued_along(
   link: Link,
   hops: Int,
 ) {
-  require skeleton.is_spread(queue, done, link, hops)
+  require skeleton.is_nearby_queue(queue, done, link, hops)
   require 0 <= done <= queue.size, done == queue.size or queue[done].1 >= hops
   require 0 <= at < way.size <= hops, way[0] == link.0 or way[0] == link.1
   require every i in 1..way.size { is_hop(skeleton.links, way[i - 1], way[i], no_link) }

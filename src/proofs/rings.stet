@@ -59,17 +59,17 @@ spec fn descends(visits: Map<Int, Visit>, start: Int) -> Bool {
 }
 
 // Whether a search has only come by real links, and has missed none of those that it has tried.
-spec fn Skeleton.is_sound(self, search: Spread) -> Bool {
-  Spread { hinge, visits, queue, done, tried, .. } = search
+spec fn Skeleton.is_sound(self, search: RingSearch) -> Bool {
+  RingSearch { hinge, visits, queue, done, tried, .. } = search
   descends(visits, hinge.1)
     and (every node, visit in visits { node == hinge.1 or is_hop(@links, node, visit.from, hinge) })
     and (every node in queue { 0 <= node < @parents.size })
     and search.is_queued_by_depth()
-    and (every node in queue[..done] { search.has_reached(@neighbors[node], node) })
+    and (every node in queue[..done] { search.has_tried(@neighbors[node], node) })
     and 0 <= tried
     and if done < queue.size {
       tried <= @neighbors[queue[done]].size
-        and search.has_reached(@neighbors[queue[done]][..tried], queue[done])
+        and search.has_tried(@neighbors[queue[done]][..tried], queue[done])
     } else {
       tried == 0
     }
@@ -77,7 +77,7 @@ spec fn Skeleton.is_sound(self, search: Spread) -> Bool {
 
 // Whether the queue has each node that was reached once, by depth, and none is more than one link
 // deeper than one that the search has yet to go on from.
-spec fn Spread.is_queued_by_depth(self) -> Bool {
+spec fn RingSearch.is_queued_by_depth(self) -> Bool {
   0 <= @done <= @queue.size
     and (every node: Int { @visits.has(node) == @queue.has(node) })
     and @queue.all_distinct(node => node)
@@ -88,10 +88,11 @@ spec fn Spread.is_queued_by_depth(self) -> Bool {
     }
 }
 
-spec fn Spread.depth(self, node: Int) -> Int { @visits.get(node)?.depth else 0 }
+spec fn RingSearch.depth(self, node: Int) -> Int { @visits.get(node)?.depth else 0 }
 
-// Whether a search has reached these neighbors of a node, no more than one link deeper than it.
-spec fn Spread.has_reached(self, neighbors: [Int], node: Int) -> Bool {
+// Whether a search has tried the links from a node to these neighbors. Unless it's the hinge, each
+// then leads to a node that's been reached, no more than one link deeper.
+spec fn RingSearch.has_tried(self, neighbors: [Int], node: Int) -> Bool {
   every next in neighbors {
     (next, node) == @hinge
       or (node, next) == @hinge
@@ -99,12 +100,12 @@ spec fn Spread.has_reached(self, neighbors: [Int], node: Int) -> Bool {
   }
 }
 
-spec fn Spread.is_ahead_of(self, earlier: Spread) -> Bool {
+spec fn RingSearch.is_ahead_of(self, earlier: RingSearch) -> Bool {
   @done > earlier.done or (@done == earlier.done and @tried > earlier.tried)
 }
 
 // Whether each of these nodes is the one that a search came from to the one before.
-spec fn Spread.goes_back_along(self, nodes: [Int]) -> Bool {
+spec fn RingSearch.goes_back_along(self, nodes: [Int]) -> Bool {
   every i, node in nodes {
     @visits.has(node)
       and @depth(node) == @depth(nodes[0]) - i
@@ -112,7 +113,7 @@ spec fn Spread.goes_back_along(self, nodes: [Int]) -> Bool {
   }
 }
 
-spec fn Spread.is_trail(self, nodes: [Int], end: Int) -> Bool {
+spec fn RingSearch.is_trail(self, nodes: [Int], end: Int) -> Bool {
   nodes.size > 0
     and nodes[0] == end
     and nodes[nodes.size - 1] == @hinge.1
@@ -120,7 +121,7 @@ spec fn Spread.is_trail(self, nodes: [Int], end: Int) -> Bool {
 }
 
 // Whether a place in one search's queue is the first whose node the other has settled.
-spec fn Skeleton.is_meeting(self, out: Spread, back: Spread, at: Int) -> Bool {
+spec fn Skeleton.is_meeting(self, out: RingSearch, back: RingSearch, at: Int) -> Bool {
   @is_sound(out)
     and @is_sound(back)
     and back.hinge == (out.hinge.1, out.hinge.0)
@@ -130,7 +131,7 @@ spec fn Skeleton.is_meeting(self, out: Spread, back: Spread, at: Int) -> Bool {
     and every node in out.queue[..at] { not back.has_settled(node) }
 }
 
-proof fn spent_search_has_no_ring(skeleton: Skeleton, search: Spread) {
+proof fn spent_search_has_no_ring(skeleton: Skeleton, search: RingSearch) {
   require skeleton.is_sound(search), search.done == search.queue.size
   require not search.visits.has(search.hinge.0)
   claim not skeleton.is_beyond(search.hinge, search.hinge.0)
@@ -143,8 +144,8 @@ proof fn spent_search_has_no_ring(skeleton: Skeleton, search: Spread) {
 // The two trails only share the meeting, or the searches would have met sooner.
 proof fn trails_make_a_ring(
   skeleton: Skeleton,
-  out: Spread,
-  back: Spread,
+  out: RingSearch,
+  back: RingSearch,
   at: Int,
   to_near: [Int],
   to_far: [Int],
@@ -162,7 +163,7 @@ proof fn trails_make_a_ring(
 }
 
 // So would they on a way round that was shorter.
-proof fn none_is_shorter(skeleton: Skeleton, out: Spread, back: Spread, at: Int) {
+proof fn none_is_shorter(skeleton: Skeleton, out: RingSearch, back: RingSearch, at: Int) {
   require skeleton.is_meeting(out, back, at)
 
   spec size = out.depth(out.queue[at]) + back.depth(out.queue[at]) + 1
@@ -184,8 +185,8 @@ proof fn none_is_shorter(skeleton: Skeleton, out: Spread, back: Spread, at: Int)
 
 proof fn way_is_no_shorter(
   skeleton: Skeleton,
-  out: Spread,
-  back: Spread,
+  out: RingSearch,
+  back: RingSearch,
   at: Int,
   way: [Int],
   way_back: [Int],
@@ -205,7 +206,7 @@ proof fn way_is_no_shorter(
 }
 
 // A search has reached the start of any way, as far as the depth that it's going on from.
-proof fn reaches_along(skeleton: Skeleton, search: Spread, way: [Int], at: Int) {
+proof fn reaches_along(skeleton: Skeleton, search: RingSearch, way: [Int], at: Int) {
   require skeleton.is_sound(search), 0 <= at < way.size
   require is_way(way, search.hinge.1, search.hinge.0, skeleton.links, search.hinge)
   require every node in way { Int.min_value() <= node <= Int.max_value() }

@@ -64,7 +64,7 @@ proof fn hangs_if_beyond(skeleton: Skeleton, hinge: Link, node: Int) {
 
 // Whether a search from the root has recorded each node that it reached just once, after its
 // parent.
-spec fn is_search(
+spec fn is_tree_so_far(
   parents: [Int?],
   order: [Int],
   ranks: [Int],
