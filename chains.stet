@@ -28,7 +28,7 @@ import ./src/problem
 import ./src/segment { Segment }
 import ./src/skeleton {
   RingLinks, Skeleton, are_distant, are_links, distance_is_mutual, is_link, is_network,
-  is_network_of_parents, is_way, joins, only_hinge_leads_beyond, root_side_is_not_beyond,
+  is_network_of_parents, is_way, joins, only_way_has_no_way_round, way_stays_by_branch,
 }
 
 pub type Point = vectors.Vec3<F64>
@@ -276,7 +276,12 @@ pub fn Chain.ring_through(self, link: Link) -> List<Int>? fails Problem {
   }
 
   (near, far) = @skeleton.outward(link)
-  @skeleton.ring_through(@ring_links, near, far)
+  found = @skeleton.ring_through(@ring_links, near, far)
+  prove if found is none { not @is_in_ring(link) } by {
+    only_way_has_no_way_round(@skeleton, near, far)
+  }
+
+  found
 }
 
 fn checked_length(node: Int, length: F64) -> F64 {

@@ -90,14 +90,13 @@ pub fn Chain.apply_ignoring_clashes(edit self, change: Edit) fails Problem {
     @skeleton.is_only_way(near, far)
   }
 
-  if @hinge(change) is some((near, far))
-      and @skeleton.ring_through(@ring_links, near, far) is some(ring) {
-    fail Problem.in_ring(ring)
+  if @hinge(change) is some((near, far)) {
+    if @skeleton.ring_through(@ring_links, near, far) is some(ring) { fail Problem.in_ring(ring) }
+    proof only_way_has_no_way_round(@skeleton, near, far)
   }
 
   moves = @moves(change)
   proof root_side_is_not_moved(self, change)
-  proof hinge_is_only_way(self, change)
   proof other_branches_are_not_moved(self, change)
   proof lone_twist_moves_only_its_branch(self, change)
   for at, move in moves {
@@ -128,7 +127,9 @@ fn Chain.hinge(self, change: Edit) -> Link? {
   claim (fails Problem.no_link_before(_)) == @sets_twist_at_fork(change)
   claim never fails Problem.in_ring(_)
   claim if succeeds { result == @outward_hinge(change) }
-  claim if succeeds and result is some((near, far)) { joins(@skeleton.links, near, far) }
+  claim if succeeds and result is some((near, far)) {
+    joins(@skeleton.links, near, far) and @skeleton.parents[near] != far
+  }
 
   match change {
     :twist(link, _) => @skeleton.outward(link)

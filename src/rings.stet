@@ -65,12 +65,16 @@ pub fn Skeleton.ring_links(self) -> RingLinks {
 }
 
 // Returns the nodes of a smallest ring that a link is in, from `near` the long way round to `far`.
-// Of several, it's the one that leaves each node by the earliest link, going from `far`.
+// The link's end that's nearer the root has to come first, as `outward` gives it.
+// Of several rings, it's the one that leaves each node by the earliest link, going from `far`.
 //
 // A search spreads out from each end at the same pace, so one that comes to a hub needn't try all
 // of its spokes before the other meets it there.
 pub fn Skeleton.ring_through(self, ring_links: RingLinks, near: Int, far: Int) -> List<Int>? {
-  proved require joins(@links, near, far) and @has_rings_only_at(ring_links)
+  proved require 0 <= near < @parents.size and 0 <= far < @parents.size
+  proved require joins(@links, near, far)
+    and @parents[near] != far
+    and @has_rings_only_at(ring_links)
   claim if result is some(ring) {
     is_way(ring, near, far, @links, (near, far))
       and ring.size >= 3
@@ -78,12 +82,10 @@ pub fn Skeleton.ring_through(self, ring_links: RingLinks, near: Int, far: Int) -
       and no_way_is_shorter(ring.size, @links, (near, far))
   }
 
-  claim if result is none { not @is_beyond((near, far), near) }
-  claim if result is none { has_no_way_round(@links, (near, far)) }
+  claim if result is none { @is_only_way(near, far) }
 
   if @parents[far] == near and not ring_links.has(key_of(near, far)) {
     prove @is_only_way(near, far) by { unfold @has_rings_only_at(ring_links) }
-    proof only_way_is_no_ring(self, near, far)
     return none
   }
 
@@ -105,7 +107,7 @@ pub fn Skeleton.ring_through(self, ring_links: RingLinks, near: Int, far: Int) -
     }
 
     if out.done == out.queue.size {
-      proof spent_search_has_no_ring(self, out)
+      proof spent_search_shows_only_way(self, out)
       return none
     }
 

@@ -269,12 +269,6 @@ pub spec fn is_way(nodes: [Int], start: Int, end: Int, links: [Link], avoided: L
     and every i in 1..nodes.size { is_hop(links, nodes[i - 1], nodes[i], avoided) }
 }
 
-pub spec fn has_no_way_round(links: [Link], link: Link) -> Bool {
-  every way: List<Int> {
-    not is_way(way, link.0, link.1, links, link) and not is_way(way, link.1, link.0, links, link)
-  }
-}
-
 // Whether every way round a link, from either end to the other, has at least this many nodes.
 pub spec fn no_way_is_shorter(size: Int, links: [Link], link: Link) -> Bool {
   every way: List<Int> {
@@ -305,7 +299,7 @@ pub spec fn is_closed(group: [Int], links: [Link], hinge: Link) -> Bool {
   }
 }
 
-// Whether a node is `top`, or its parents lead there.
+// Whether a node is `top`, or its parents lead there. README.md then calls it "beyond" `top`.
 pub spec fn Skeleton.hangs_from(self, node: Int, top: Int) -> Bool {
   decreases @ranks.get(node) else 0
 
@@ -329,19 +323,14 @@ pub spec fn Skeleton.is_way_out(self, nodes: [Int], start: Int, end: Int) -> Boo
     and every i in 1..nodes.size { @parents[nodes[i]] == nodes[i - 1] }
 }
 
-// Whether no other link joins the nodes that hang from `far` to the rest.
+// Whether `far` hangs from `near`, and no other link joins its branch to the rest. This is how the
+// skeleton says that a link is in no ring. A user is told that no way leads round the link, which
+// follows by `only_way_has_no_way_round`.
 pub spec fn Skeleton.is_only_way(self, near: Int, far: Int) -> Bool {
-  every link in @links {
+  0 <= far < @parents.size and @parents[far] == near and every link in @links {
     if @hangs_from(link.0, far) != @hangs_from(link.1, far) {
       link == (near, far) or link == (far, near)
     }
-  }
-}
-
-// Whether a node can be reached from a hinge's second end without using the hinge.
-pub spec fn Skeleton.is_beyond(self, hinge: Link, node: Int) -> Bool {
-  every group: List<Int> {
-    if group.has(hinge.1) and is_closed(group, @links, hinge) { group.has(node) }
   }
 }
 

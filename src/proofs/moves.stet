@@ -8,6 +8,10 @@ spec fn Chain.outward_hinge(self, change: Edit) -> Link? {
   if @link_to(a) == (b, a) { (b, a) } else { (a, b) }
 }
 
+spec fn Chain.has_hinge_in_no_ring(self, change: Edit) -> Bool {
+  if @outward_hinge(change) is some((near, far)) { @skeleton.is_only_way(near, far) } else { true }
+}
+
 spec fn has_move(moves: [Move], node: Int) -> Bool {
   any move in moves { move.node == node }
 }
@@ -88,7 +92,7 @@ proof fn moved_nodes_are_beyond(chain: Chain, change: Edit, hinge: Link, node: I
   require chain.outward_hinge(change) == hinge
   require 0 <= node < chain.points.size, chain.is_moved(change, node)
   decreases chain.skeleton.ranks[node]
-  claim chain.skeleton.is_beyond(hinge, node)
+  claim chain.skeleton.hangs_from(node, hinge.1)
 
   if chain.skeleton.parents[node] is some(parent) and not chain.is_changed(change, node) {
     moved_nodes_are_beyond(chain, change, hinge, parent)
@@ -96,10 +100,7 @@ proof fn moved_nodes_are_beyond(chain: Chain, change: Edit, hinge: Link, node: I
 }
 
 proof fn root_side_is_not_moved(chain: Chain, change: Edit) {
-  require if chain.outward_hinge(change) is some(hinge) {
-    joins(chain.skeleton.links, hinge.0, hinge.1) and not chain.skeleton.is_beyond(hinge, hinge.0)
-  }
-
+  require chain.has_hinge_in_no_ring(change)
   claim every node in 0..chain.points.size {
     if chain.hinge_of(change) is some(link) and chain.is_on_roots_side(node, link) {
       not chain.is_moved(change, node)
@@ -108,51 +109,30 @@ proof fn root_side_is_not_moved(chain: Chain, change: Edit) {
 
   if chain.outward_hinge(change) is some(hinge) {
     prove every node in 0..chain.points.size {
-      if chain.is_moved(change, node) { chain.skeleton.is_beyond(hinge, node) }
+      if chain.is_moved(change, node) { chain.skeleton.hangs_from(node, hinge.1) }
     } by {
       moved_nodes_are_beyond(chain, change, hinge, node)
     }
 
     prove every way: List<Int>, node: Int {
       if is_way(way, chain.skeleton.root, node, chain.skeleton.links, hinge) {
-        not chain.skeleton.is_beyond(hinge, node)
+        not chain.skeleton.hangs_from(node, hinge.1)
       }
     } by {
-      root_side_is_not_beyond(chain.skeleton, hinge, way, node)
+      way_stays_by_branch(chain.skeleton, hinge.0, hinge.1, way, way.size - 1)
     }
   }
 }
 
-proof fn hinge_is_only_way(chain: Chain, change: Edit) {
-  require if chain.outward_hinge(change) is some(hinge) {
-    joins(chain.skeleton.links, hinge.0, hinge.1) and not chain.skeleton.is_beyond(hinge, hinge.0)
-  }
-
-  claim if chain.outward_hinge(change) is some((near, far)) {
-    chain.skeleton.is_only_way(near, far)
-  }
-
-  if chain.outward_hinge(change) is some(hinge) { only_hinge_leads_beyond(chain.skeleton, hinge) }
-}
-
 proof fn other_branches_are_not_moved(chain: Chain, change: Edit) {
   require chain.has_target(change), not chain.sets_twist_at_fork(change)
-  require if chain.outward_hinge(change) is some(hinge) {
-    joins(chain.skeleton.links, hinge.0, hinge.1) and not chain.skeleton.is_beyond(hinge, hinge.0)
-  }
-
+  require chain.has_hinge_in_no_ring(change)
   claim every top, above in chain.skeleton.parents {
     if above == chain.root() and not chain.is_made_in(change, top) {
       every node in 0..chain.points.size {
         if chain.skeleton.hangs_from(node, top) { not chain.is_moved(change, node) }
       }
     }
-  }
-
-  // A link that's twisted doesn't lead to the root, since only one that closes a ring could.
-  if chain.outward_hinge(change) is some(hinge) {
-    root_side_is_not_beyond(chain.skeleton, hinge, [chain.root()], chain.root())
-    prove hinge.1 != chain.root()
   }
 
   prove every top in 0..chain.points.size, node in 0..chain.points.size {

@@ -16,39 +16,6 @@ spec fn Skeleton.are_together(self, shortcuts: [Int], a: Int, b: Int) -> Bool {
   }
 }
 
-proof fn only_way_is_no_ring(skeleton: Skeleton, near: Int, far: Int) {
-  require 0 <= far < skeleton.parents.size, skeleton.parents[far] == near
-  require skeleton.is_only_way(near, far)
-  claim not skeleton.is_beyond((near, far), near) and has_no_way_round(skeleton.links, (near, far))
-
-  group = range_list(0, skeleton.parents.size).filter(node => skeleton.hangs_from(node, far))
-  ranks_after_top(skeleton, near, far)
-  prove group.has(far) and not group.has(near) and is_closed(group, skeleton.links, (near, far))
-  closed_group_has_no_ring(skeleton, group, (near, far))
-}
-
-proof fn ranks_after_top(skeleton: Skeleton, node: Int, top: Int) {
-  require 0 <= node < skeleton.parents.size, 0 <= top < skeleton.parents.size
-  decreases skeleton.ranks[node]
-  claim if skeleton.hangs_from(node, top) { skeleton.ranks[node] >= skeleton.ranks[top] }
-
-  if skeleton.parents[node] is some(parent) { ranks_after_top(skeleton, parent, top) }
-}
-
-proof fn closed_group_has_no_ring(skeleton: Skeleton, group: [Int], hinge: Link) {
-  require group.has(hinge.1), not group.has(hinge.0), is_closed(group, skeleton.links, hinge)
-  require group.size <= skeleton.parents.size,
-    every node in group { 0 <= node < skeleton.parents.size }
-  claim not skeleton.is_beyond(hinge, hinge.0) and has_no_way_round(skeleton.links, hinge)
-
-  prove every way: List<Int> {
-    not is_way(way, hinge.0, hinge.1, skeleton.links, hinge)
-      and not is_way(way, hinge.1, hinge.0, skeleton.links, hinge)
-  } by {
-    stays_on_one_side(way, group, skeleton.links, hinge)
-  }
-}
-
 // Whether each node that a search reached is one link deeper than the one that it came from.
 spec fn descends(visits: Map<Int, Visit>, start: Int) -> Bool {
   visits.has(start) and every node, visit in visits {
@@ -131,14 +98,13 @@ spec fn Skeleton.is_meeting(self, out: RingSearch, back: RingSearch, at: Int) ->
     and every node in out.queue[..at] { not back.has_settled(node) }
 }
 
-proof fn spent_search_has_no_ring(skeleton: Skeleton, search: RingSearch) {
+proof fn spent_search_shows_only_way(skeleton: Skeleton, search: RingSearch) {
   require skeleton.is_sound(search), search.done == search.queue.size
-  require not search.visits.has(search.hinge.0)
-  claim not skeleton.is_beyond(search.hinge, search.hinge.0)
-    and has_no_way_round(skeleton.links, search.hinge)
+  require joins(skeleton.links, search.hinge.0, search.hinge.1)
+  require skeleton.parents[search.hinge.0] != search.hinge.1, not search.visits.has(search.hinge.0)
+  claim skeleton.is_only_way(search.hinge.0, search.hinge.1)
 
-  pigeonhole_in_range(search.queue, node => node, 0, skeleton.parents.size)
-  closed_group_has_no_ring(skeleton, search.queue, search.hinge)
+  closed_group_shows_only_way(skeleton, search.queue, search.hinge.0, search.hinge.1)
 }
 
 // The two trails only share the meeting, or the searches would have met sooner.

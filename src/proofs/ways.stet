@@ -2,64 +2,76 @@
 
 part of skeleton
 
-// A way that avoids the hinge is all inside a closed group, or all outside it.
-proof fn stays_on_one_side(way: [Int], group: [Int], links: [Link], hinge: Link) {
-  require is_closed(group, links, hinge)
-  claim if every i in 1..way.size { is_hop(links, way[i - 1], way[i], hinge) } {
-    every i in 0..way.size { group.has(way[i]) == group.has(way[0]) }
-  }
+proof fn ranks_after_top(skeleton: Skeleton, node: Int, top: Int) {
+  require 0 <= node < skeleton.parents.size, 0 <= top < skeleton.parents.size
+  decreases skeleton.ranks[node]
+  claim if skeleton.hangs_from(node, top) { skeleton.ranks[node] >= skeleton.ranks[top] }
+
+  if skeleton.parents[node] is some(parent) { ranks_after_top(skeleton, parent, top) }
 }
 
-// If a hinge isn't in a ring, nothing that can be reached from the root without it is beyond it.
-pub proof fn root_side_is_not_beyond(skeleton: Skeleton, hinge: Link, way: [Int], node: Int) {
-  require joins(skeleton.links, hinge.0, hinge.1), skeleton.parents[hinge.0] != hinge.1
-  require not skeleton.is_beyond(hinge, hinge.0)
-  claim if is_way(way, skeleton.root, node, skeleton.links, hinge) {
-    not skeleton.is_beyond(hinge, node)
+// A way that avoids the only way to a branch can't get into it or out of it.
+pub proof fn way_stays_by_branch(skeleton: Skeleton, near: Int, far: Int, way: [Int], at: Int) {
+  require skeleton.is_only_way(near, far), 0 <= at < way.size
+  require every i in 1..way.size { is_hop(skeleton.links, way[i - 1], way[i], (near, far)) }
+  decreases at
+  claim skeleton.hangs_from(way[at], far) == skeleton.hangs_from(way[0], far)
+
+  if at > 0 { way_stays_by_branch(skeleton, near, far, way, at - 1) }
+}
+
+pub proof fn only_way_has_no_way_round(skeleton: Skeleton, near: Int, far: Int) {
+  require skeleton.is_only_way(near, far)
+  claim every way: List<Int> {
+    not is_way(way, near, far, skeleton.links, (near, far))
+      and not is_way(way, far, near, skeleton.links, (near, far))
   }
 
-  root_is_not_beyond(skeleton, hinge, hinge.0)
-  prove every group: List<Int> {
-    if is_closed(group, skeleton.links, hinge)
-        and is_way(way, skeleton.root, node, skeleton.links, hinge) {
-      group.has(node) == group.has(skeleton.root)
+  ranks_after_top(skeleton, near, far)
+  prove every way: List<Int> {
+    if is_way(way, near, far, skeleton.links, (near, far))
+        or is_way(way, far, near, skeleton.links, (near, far)) {
+      skeleton.hangs_from(near, far)
     }
   } by {
-    stays_on_one_side(way, group, skeleton.links, hinge)
+    way_stays_by_branch(skeleton, near, far, way, way.size - 1)
   }
 }
 
-// Climbing from a node that isn't beyond a hinge never crosses it.
-proof fn root_is_not_beyond(skeleton: Skeleton, hinge: Link, node: Int) {
-  require joins(skeleton.links, hinge.0, hinge.1), skeleton.parents[hinge.0] != hinge.1
-  require 0 <= node < skeleton.parents.size, not skeleton.is_beyond(hinge, node)
-  decreases skeleton.ranks[node]
-  claim not skeleton.is_beyond(hinge, skeleton.root)
+// If only one link leads out of a group, and it leads toward the root, the group is its branch.
+proof fn closed_group_shows_only_way(skeleton: Skeleton, group: [Int], near: Int, far: Int) {
+  require joins(skeleton.links, near, far), skeleton.parents[near] != far
+  require group.has(far), not group.has(near), is_closed(group, skeleton.links, (near, far))
+  claim skeleton.is_only_way(near, far)
 
-  if skeleton.parents[node] is some(parent) { root_is_not_beyond(skeleton, hinge, parent) }
-}
-
-// If a hinge isn't in a ring, what's beyond it is just what hangs from its far end.
-pub proof fn only_hinge_leads_beyond(skeleton: Skeleton, hinge: Link) {
-  require joins(skeleton.links, hinge.0, hinge.1), skeleton.parents[hinge.0] != hinge.1
-  require not skeleton.is_beyond(hinge, hinge.0)
-  claim skeleton.is_only_way(hinge.0, hinge.1)
-
-  root_is_not_beyond(skeleton, hinge, hinge.0)
+  ranks_after_top(skeleton, near, far)
   prove every node in 0..skeleton.parents.size {
-    skeleton.hangs_from(node, hinge.1) == skeleton.is_beyond(hinge, node)
+    (group.has(node) != group.has(skeleton.root))
+      == (skeleton.parents[far] == near and skeleton.hangs_from(node, far))
   } by {
-    hangs_if_beyond(skeleton, hinge, node)
+    climb_crosses_from_branch(skeleton, group, near, far, node)
   }
 }
 
-proof fn hangs_if_beyond(skeleton: Skeleton, hinge: Link, node: Int) {
-  require joins(skeleton.links, hinge.0, hinge.1), skeleton.parents[hinge.0] != hinge.1
-  require 0 <= node < skeleton.parents.size, not skeleton.is_beyond(hinge, skeleton.root)
+// A climb to the root can only cross that link from the branch that hangs by it.
+proof fn climb_crosses_from_branch(
+  skeleton: Skeleton,
+  group: [Int],
+  near: Int,
+  far: Int,
+  node: Int,
+) {
+  require joins(skeleton.links, near, far), skeleton.parents[near] != far
+  require group.has(far), not group.has(near), is_closed(group, skeleton.links, (near, far))
+  require 0 <= node < skeleton.parents.size
   decreases skeleton.ranks[node]
-  claim skeleton.hangs_from(node, hinge.1) == skeleton.is_beyond(hinge, node)
+  claim (group.has(node) != group.has(skeleton.root))
+    == (skeleton.parents[far] == near and skeleton.hangs_from(node, far))
 
-  if skeleton.parents[node] is some(parent) { hangs_if_beyond(skeleton, hinge, parent) }
+  ranks_after_top(skeleton, near, far)
+  if skeleton.parents[node] is some(parent) {
+    climb_crosses_from_branch(skeleton, group, near, far, parent)
+  }
 }
 
 // Whether a search from the root has recorded each node that it reached just once, after its
