@@ -27,8 +27,8 @@ import ./src/place { Place, is_in_range, within_range }
 import ./src/problem
 import ./src/segment { Segment }
 import ./src/skeleton {
-  RingLinks, Skeleton, are_distant, are_links, distance_is_mutual, is_link, is_network,
-  is_network_of_parents, is_way, joins, only_way_has_no_way_round, way_stays_by_branch,
+  Skeleton, are_distant, are_links, distance_is_mutual, is_link, is_network, is_network_of_parents,
+  is_way, joins, only_way_has_no_way_round, way_stays_by_branch,
 }
 
 pub type Point = vectors.Vec3<F64>
@@ -67,13 +67,11 @@ pub data Shape {
 // are those of the link that leads to it.
 pub type Chain {
   skeleton: Skeleton,
-  ring_links: RingLinks,
   joints: List<Joint>,
   frames: List<Frame>,
   pub readonly points: List<Point>,
 }
   claim @joints.size == @frames.size == @points.size == @skeleton.parents.size
-  claim @skeleton.has_rings_only_at(@ring_links)
 
 // The root's joint, which only fills its place in the list.
 const no_joint = Joint { length: 0.0, bend: 0.0, twist: 0.0 }
@@ -109,7 +107,7 @@ pub fn Chain.from_points(points: [Point], links: [Link], root: Int = 0) -> Chain
     frames[node] = frames[parent].after(joints[node])
   }
 
-  Chain { ring_links: skeleton.ring_links(), skeleton, joints, frames, points }
+  Chain { skeleton, joints, frames, points }
 }
 
 // Works out where each node of a shape is.
@@ -128,11 +126,8 @@ pub fn Chain.from_shape(shape: Shape) -> Chain fails Problem {
     }
   }
 
-  var skeleton = Skeleton.new(shape.steps.size + 1, shape.root, shape.step_links())
-  spec tree = skeleton
-  skeleton.close_rings(shape.closures)
-
-  proof steps_lead_from_parents(shape, tree)
+  skeleton = Skeleton.new(shape.steps.size + 1, shape.root, shape.step_links(), shape.closures)
+  proof steps_lead_from_parents(shape, skeleton)
   joints = shape.joints(skeleton.parents)
   frame = Frame.of(shape.heading, shape.side) else fail Problem.bad_directions
   if not is_in_range(shape.origin) { fail Problem.out_of_range(shape.root) }
@@ -219,7 +214,7 @@ fn Chain.placed(take skeleton: Skeleton, take joints: List<Joint>, start: Place)
     if node != skeleton.root { points[node] = within_range(points[node]) }
   }
 
-  Chain { ring_links: skeleton.ring_links(), skeleton, joints, frames, points }
+  Chain { skeleton, joints, frames, points }
 }
 
 // Returns the chain by its lengths, bends and twists. Each step comes after the one that it leaves.
@@ -276,7 +271,7 @@ pub fn Chain.ring_through(self, link: Link) -> List<Int>? fails Problem {
   }
 
   (near, far) = @skeleton.outward(link)
-  found = @skeleton.ring_through(@ring_links, near, far)
+  found = @skeleton.ring_through(near, far)
   prove if found is none { not @is_in_ring(link) } by {
     only_way_has_no_way_round(@skeleton, near, far)
   }

@@ -91,7 +91,7 @@ pub fn Chain.apply_ignoring_clashes(edit self, change: Edit) fails Problem {
   }
 
   if @hinge(change) is some((near, far)) {
-    if @skeleton.ring_through(@ring_links, near, far) is some(ring) { fail Problem.in_ring(ring) }
+    if @skeleton.ring_through(near, far) is some(ring) { fail Problem.in_ring(ring) }
     proof only_way_has_no_way_round(@skeleton, near, far)
   }
 

@@ -3,14 +3,15 @@
 part of skeleton
 
 // Where each link that's in a ring is in `links`. A key has its lower node first.
-pub type RingLinks = Map<Link, Int>
+type RingLinks = Map<Link, Int>
 
 fn key_of(a: Int, b: Int) -> Link { (min(a, b), max(a, b)) }
 
 // Lists the links that are in rings. A closure's ring takes in the links from each of its ends up
 // to where those ways meet.
-pub fn Skeleton.ring_links(self) -> RingLinks {
-  claim @has_rings_only_at(result)
+fn Tree.ring_links(self, links: [Link]) -> RingLinks {
+  proved require @spans(links)
+  claim @has_rings_only_at(links, result)
 
   var ranks = List.filled(@parents.size, 0)
   for at, node in @order {
@@ -23,7 +24,7 @@ pub fn Skeleton.ring_links(self) -> RingLinks {
 
   // Each node has a shortcut up past links that are in rings. It's to itself if its own link isn't.
   var shortcuts = List.filled_by(@parents.size, node => node)
-  closures = @closures()
+  closures = closures_among(links, @parents)
   for at, (a, b) in closures {
     invariant @are_shortcuts(shortcuts)
     invariant every link in closures[..at] { @are_together(shortcuts, link.0, link.1) }
@@ -46,9 +47,9 @@ pub fn Skeleton.ring_links(self) -> RingLinks {
   }
 
   var found = RingLinks()
-  for at, (a, b) in @links {
+  for at, (a, b) in links {
     invariant every node, parent in @parents {
-      if parent is some(above) and shortcuts[node] != node and joins(@links[..at], above, node) {
+      if parent is some(above) and shortcuts[node] != node and joins(links[..at], above, node) {
         found.has(key_of(above, node))
       }
     }
@@ -58,7 +59,7 @@ pub fn Skeleton.ring_links(self) -> RingLinks {
   }
 
   prove every node, parent in @parents {
-    if parent is some(above) and shortcuts[node] == node { @is_only_way(above, node) }
+    if parent is some(above) and shortcuts[node] == node { @is_only_way(links, above, node) }
   }
 
   found
@@ -70,11 +71,9 @@ pub fn Skeleton.ring_links(self) -> RingLinks {
 //
 // A search spreads out from each end at the same pace, so one that comes to a hub needn't try all
 // of its spokes before the other meets it there.
-pub fn Skeleton.ring_through(self, ring_links: RingLinks, near: Int, far: Int) -> List<Int>? {
+pub fn Skeleton.ring_through(self, near: Int, far: Int) -> List<Int>? {
   proved require 0 <= near < @parents.size and 0 <= far < @parents.size
-  proved require joins(@links, near, far)
-    and @parents[near] != far
-    and @has_rings_only_at(ring_links)
+  proved require joins(@links, near, far) and @parents[near] != far
   claim if result is some(ring) {
     is_way(ring, near, far, @links, (near, far))
       and ring.size >= 3
@@ -84,8 +83,8 @@ pub fn Skeleton.ring_through(self, ring_links: RingLinks, near: Int, far: Int) -
 
   claim if result is none { @is_only_way(near, far) }
 
-  if @parents[far] == near and not ring_links.has(key_of(near, far)) {
-    prove @is_only_way(near, far) by { unfold @has_rings_only_at(ring_links) }
+  if @parents[far] == near and not @ring_links.has(key_of(near, far)) {
+    prove @is_only_way(near, far) by { unfold @tree().has_rings_only_at(@links, @ring_links) }
     return none
   }
 
@@ -113,8 +112,8 @@ pub fn Skeleton.ring_through(self, ring_links: RingLinks, near: Int, far: Int) -
 
     // The rounds get longer, since looking for a meeting takes as long as the queue.
     tries = 2 * out.queue.size + 2
-    @advance(edit out, ring_links, tries)
-    @advance(edit back, ring_links, tries)
+    @advance(edit out, tries)
+    @advance(edit back, tries)
     proof pigeonhole_in_range(out.queue, node => node, 0, @parents.size)
   }
 }
@@ -147,7 +146,7 @@ fn RingSearch.new(hinge: Link, ties: Ties) -> RingSearch {
 }
 
 // Lets a search try up to so many more links.
-fn Skeleton.advance(self, edit search: RingSearch, ring_links: RingLinks, tries: Int) {
+fn Skeleton.advance(self, edit search: RingSearch, tries: Int) {
   proved require @is_sound(search) and tries > 0
   claim @is_sound(search) and search.hinge == old search.hinge
   claim if old search.done < old search.queue.size { search.is_ahead_of(old search) }
@@ -160,11 +159,11 @@ fn Skeleton.advance(self, edit search: RingSearch, ring_links: RingLinks, tries:
     }
 
     if search.done == search.queue.size { break }
-    @try_link(edit search, ring_links)
+    @try_link(edit search)
   }
 }
 
-fn Skeleton.try_link(self, edit search: RingSearch, ring_links: RingLinks) {
+fn Skeleton.try_link(self, edit search: RingSearch) {
   proved require @is_sound(search) and search.done < search.queue.size
   claim @is_sound(search) and search.hinge == old search.hinge and search.is_ahead_of(old search)
 
@@ -182,8 +181,8 @@ fn Skeleton.try_link(self, edit search: RingSearch, ring_links: RingLinks) {
   if search.visits.get(next) is some(earlier) {
     if search.ties is :earliest_link
         and earlier.depth == visit.depth
-        and ring_links.get(key_of(next, node)) is some(new_link)
-        and ring_links.get(key_of(next, earlier.from)) is some(old_link)
+        and @ring_links.get(key_of(next, node)) is some(new_link)
+        and @ring_links.get(key_of(next, earlier.from)) is some(old_link)
         and new_link < old_link {
       search.visits[next] = visit
     }
@@ -221,12 +220,24 @@ fn RingSearch.trail(self, end: Int) -> List<Int> {
 
 // The claims are written in terms of these definitions, which are never compiled.
 
-// Whether each link that a node hangs by is one of these, or is the only way to its branch.
-pub spec fn Skeleton.has_rings_only_at(self, ring_links: RingLinks) -> Bool {
+// Whether each link that a node hangs by is one of `ring_links`, or is the only way to its branch.
+spec fn Tree.has_rings_only_at(self, links: [Link], ring_links: RingLinks) -> Bool {
   opaque
   every node, parent in @parents {
     if parent is some(above) {
-      ring_links.has(key_of(above, node)) or @is_only_way(above, node)
+      ring_links.has(key_of(above, node)) or @is_only_way(links, above, node)
     }
   }
+}
+
+// Whether a tree has reached every node of some links, and each but the first hangs by one of them.
+spec fn Tree.spans(self, links: [Link]) -> Bool {
+  are_links(links, @parents.size)
+    and @order.size == @parents.size
+    and (every at, node in @order { 0 <= node < @parents.size and @ranks[node] == at })
+    and every node, rank in @ranks {
+      rank < @order.size
+        and @order[rank] == node
+        and if @parents[node] is some(parent) { joins(links, node, parent) } else { rank == 0 }
+    }
 }

@@ -22,6 +22,8 @@ pub type Skeleton {
   pub readonly neighbors: List<List<Int>>,
   // Where each node is in `order`. It shows that following parents ends at the root.
   pub readonly ranks: ProofOnly<List<Int>>,
+  // These are found once, so that a link that's in no ring needs no search.
+  ring_links: RingLinks,
 }
   claim @parents.size == @neighbors.size and 0 <= @root < @parents.size
   claim agree(@neighbors, @links) and has_no_repeats(@neighbors, @links)
@@ -32,44 +34,54 @@ pub type Skeleton {
   claim @order.size == @parents.size and @order[0] == @root
   claim every at, node in @order { 0 <= node < @parents.size and @ranks[node] == at }
   claim every node, rank in @ranks { 0 <= rank < @order.size and @order[rank] == node }
+  claim Tree { parents: @parents, order: @order, ranks: @ranks }.has_rings_only_at(
+    @links, @ring_links,
+  )
 
 // Hangs each node from a neighbor that's on a shortest route to the root. A link that's given
-// twice counts once, since connection tables often list it from both ends.
-pub fn Skeleton.new(size: Size, root: Int, links: [Link]) -> Skeleton {
-  claim succeeds == is_network(size, root, links)
+// twice counts once, since connection tables often list it from both ends. Any `closures` are added
+// afterward, so they give no node a nearer parent.
+pub fn Skeleton.new(size: Size, root: Int, links: [Link], closures: [Link] = []) -> Skeleton {
+  claim succeeds == (is_network(size, root, links) and are_links(closures, size))
   claim if succeeds { result.root == root and result.parents.size == size }
   claim if succeeds {
-    every a: Int, b: Int { joins(result.links, a, b) == joins(links, a, b) }
+    every a: Int, b: Int {
+      joins(result.links, a, b) == (joins(links, a, b) or joins(closures, a, b))
+    }
+  }
+
+  claim if succeeds {
+    every node, above in result.parents {
+      if above is some(parent) { joins(links, node, parent) }
+    }
   }
 
   if not 0 <= root < size { fail Problem.no_such_node(root) }
 
   var neighbors = List.filled(size, List<Int>()), distinct = List<Link>()
-  for at, link in links {
-    invariant neighbors.size == size and agree(neighbors, distinct)
-    invariant has_no_repeats(neighbors, distinct) and are_links(links[..at], size)
-    invariant every a: Int, b: Int { joins(distinct, a, b) == joins(links[..at], a, b) }
-
-    connect(edit neighbors, edit distinct, link)
-  }
-
-  Tree { parents, order, ranks } = tree_from(root, neighbors)
-  for node, parent in parents {
+  connect_all(edit neighbors, edit distinct, links)
+  tree = tree_from(root, neighbors)
+  for node, parent in tree.parents {
     if parent is none and node != root {
-      prove not is_connected(links, root, node) by { is_cut_off(order, links, root, node) }
+      prove not is_connected(links, root, node) by { is_cut_off(tree.order, links, root, node) }
       fail Problem.not_connected(node)
     }
   }
 
   prove every node in 0..size { is_connected(links, root, node) } by {
-    parents_lead_to_root(parents, ranks, links, root, node)
+    parents_lead_to_root(tree.parents, tree.ranks, links, root, node)
   }
 
-  Skeleton { root, links: distinct, parents, order, neighbors, ranks }
+  connect_all(edit neighbors, edit distinct, closures)
+  ring_links = tree.ring_links(distinct)
+  Tree { parents, order, ranks } = take tree
+  Skeleton { root, links: distinct, parents, order, neighbors, ranks, ring_links }
 }
 
 // The nodes that can be reached from the root. Any other has no parent, and isn't in `order`.
-data Tree { parents: List<Int?>, order: List<Int>, ranks: ProofOnly<List<Int>> }
+// A skeleton is made from one, and takes over its fields.
+type Tree { parents: List<Int?>, order: List<Int>, ranks: ProofOnly<List<Int>> }
+  claim is_ranked(@parents, @ranks)
 
 // This goes on from each node once at most, so its loop counts up to the number of nodes. The
 // claims show that this never cuts it short.
@@ -112,19 +124,6 @@ fn tree_from(root: Int, neighbors: [List<Int>]) -> Tree {
   Tree { parents, order, ranks }
 }
 
-// Adds links that close rings, and leaves every node's parent as it is.
-pub fn Skeleton.close_rings(edit self, closures: [Link]) {
-  claim @root == old @root and @parents == old @parents
-  claim succeeds == are_links(closures, @parents.size)
-  claim if succeeds {
-    every a: Int, b: Int {
-      joins(@links, a, b) == (joins(old @links, a, b) or joins(closures, a, b))
-    }
-  }
-
-  for link in closures { connect(edit @neighbors, edit @links, link) }
-}
-
 // The links that no node hangs by.
 pub fn Skeleton.closures(self) -> List<Link> {
   claim are_links(result, @parents.size)
@@ -132,7 +131,13 @@ pub fn Skeleton.closures(self) -> List<Link> {
     joins(result, a, b) == (joins(@links, a, b) and @parents[a] != b and @parents[b] != a)
   }
 
-  @links.filter(((a, b)) => @parents[a] != b and @parents[b] != a)
+  closures_among(@links, @parents)
+}
+
+fn closures_among(links: [Link], parents: [Int?]) -> List<Link> {
+  proved require are_links(links, parents.size)
+
+  links.filter(((a, b)) => parents[a] != b and parents[b] != a)
 }
 
 pub fn Skeleton.parent(self, node: Int) -> Int {
@@ -222,6 +227,28 @@ pub fn Skeleton.branch(self, top: Int) -> List<Bool> {
   is_in
 }
 
+fn connect_all(edit neighbors: List<List<Int>>, edit links: List<Link>, added: [Link]) {
+  proved require agree(neighbors, links) and has_no_repeats(neighbors, links)
+  claim neighbors.size == old neighbors.size
+  claim agree(neighbors, links) and has_no_repeats(neighbors, links)
+  claim succeeds == are_links(added, neighbors.size)
+  claim if succeeds {
+    every a: Int, b: Int {
+      joins(links, a, b) == (joins(old links, a, b) or joins(added, a, b))
+    }
+  }
+
+  for at, link in added {
+    invariant neighbors.size == old neighbors.size and agree(neighbors, links)
+    invariant has_no_repeats(neighbors, links) and are_links(added[..at], neighbors.size)
+    invariant every a: Int, b: Int {
+      joins(links, a, b) == (joins(old links, a, b) or joins(added[..at], a, b))
+    }
+
+    connect(edit neighbors, edit links, link)
+  }
+}
+
 // Adds a link, unless its two nodes are linked already.
 fn connect(edit neighbors: List<List<Int>>, edit links: List<Link>, link: Link) {
   proved require agree(neighbors, links) and has_no_repeats(neighbors, links)
@@ -299,8 +326,14 @@ pub spec fn is_closed(group: [Int], links: [Link], hinge: Link) -> Bool {
   }
 }
 
-// Whether a node is `top`, or its parents lead there. README.md then calls it "beyond" `top`.
-pub spec fn Skeleton.hangs_from(self, node: Int, top: Int) -> Bool {
+// The rings are found before there's a skeleton, so the terms that they need are defined on a tree.
+spec fn Skeleton.tree(self) -> Tree { Tree { parents: @parents, order: @order, ranks: @ranks } }
+
+// Whether a node is `top`, or its parents lead there. If they do, README.md calls it "beyond"
+// `top`.
+pub spec fn Skeleton.hangs_from(self, node: Int, top: Int) -> Bool { @tree().hangs_from(node, top) }
+
+spec fn Tree.hangs_from(self, node: Int, top: Int) -> Bool {
   decreases @ranks.get(node) else 0
 
   node == top
@@ -327,7 +360,11 @@ pub spec fn Skeleton.is_way_out(self, nodes: [Int], start: Int, end: Int) -> Boo
 // skeleton says that a link is in no ring. A user is told that no way leads round the link, which
 // follows by `only_way_has_no_way_round`.
 pub spec fn Skeleton.is_only_way(self, near: Int, far: Int) -> Bool {
-  0 <= far < @parents.size and @parents[far] == near and every link in @links {
+  @tree().is_only_way(@links, near, far)
+}
+
+spec fn Tree.is_only_way(self, links: [Link], near: Int, far: Int) -> Bool {
+  0 <= far < @parents.size and @parents[far] == near and every link in links {
     if @hangs_from(link.0, far) != @hangs_from(link.1, far) {
       link == (near, far) or link == (far, near)
     }

@@ -9,8 +9,7 @@ test "the link that's left over closes a ring" {
 }
 
 test "closing a ring doesn't give a node a nearer parent" {
-  var skeleton = Skeleton.new(4, 0, [(0, 1), (1, 2), (2, 3)])
-  skeleton.close_rings([(3, 0), (2, 1)])
+  skeleton = Skeleton.new(4, 0, [(0, 1), (1, 2), (2, 3)], closures: [(3, 0), (2, 1)])
   expect skeleton.parents[3] == 2 and skeleton.closures() == [(3, 0)]
 }
 

@@ -3,14 +3,14 @@
 part of skeleton
 
 // Whether each node's shortcut leads up to a node that it's together with.
-spec fn Skeleton.are_shortcuts(self, shortcuts: [Int]) -> Bool {
+spec fn Tree.are_shortcuts(self, shortcuts: [Int]) -> Bool {
   shortcuts.size == @parents.size and every node, top in shortcuts {
     0 <= top < @parents.size and @ranks[top] <= @ranks[node] and @are_together(shortcuts, node, top)
   }
 }
 
 // Whether two nodes are on the same side of each link that isn't known to be in a ring.
-spec fn Skeleton.are_together(self, shortcuts: [Int], a: Int, b: Int) -> Bool {
+spec fn Tree.are_together(self, shortcuts: [Int], a: Int, b: Int) -> Bool {
   every node, top in shortcuts {
     if top == node { @hangs_from(a, node) == @hangs_from(b, node) }
   }

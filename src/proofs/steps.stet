@@ -72,7 +72,7 @@ spec fn Shape.has_step(self, from: Int, to: Int) -> Bool {
   any step in @steps { step.from == from and step.to == to }
 }
 
-// Whether a skeleton was made from a shape's steps alone.
+// Whether a skeleton's parents come from a shape's steps alone.
 spec fn Shape.makes(self, tree: Skeleton) -> Bool {
   is_network(@steps.size + 1, @root, @steps.map(step => (step.from, step.to)))
     and tree.root == @root
