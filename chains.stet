@@ -23,7 +23,7 @@ import extra/space { Bounds }
 import extra/space/bvh
 import ./src/corners { are_runs, corners_of, has_none_partway, has_none_spare }
 import ./src/frame { Frame, Joint, Swung, Turn, are_in_line, wrapped }
-import ./src/place { Place, is_in_range, within_range }
+import ./src/place { Place, does_fit, is_in_range, next_place, within_range }
 import ./src/problem
 import ./src/segment { Segment }
 import ./src/skeleton {
@@ -133,7 +133,7 @@ pub fn Chain.from_shape(shape: Shape) -> Chain fails Problem {
   if not is_in_range(shape.origin) { fail Problem.out_of_range(shape.root) }
 
   start = Place { frame, point: shape.origin }
-  Chain.placed(skeleton, joints, start)
+  Chain.laid_out(skeleton, joints, start)
 }
 
 fn Shape.step_links(self) -> List<Link> { @steps.map(step => (step.from, step.to)) }
@@ -161,7 +161,7 @@ fn Shape.joints(self, parents: [Int?]) -> List<Joint> {
 }
 
 // Places every node from its parent, starting with the root.
-fn Chain.placed(take skeleton: Skeleton, take joints: List<Joint>, start: Place) -> Chain {
+fn Chain.laid_out(take skeleton: Skeleton, take joints: List<Joint>, start: Place) -> Chain {
   proved require joints.size == skeleton.parents.size
   claim if succeeds {
     identical(result.skeleton, old skeleton)
@@ -202,7 +202,7 @@ fn Chain.placed(take skeleton: Skeleton, take joints: List<Joint>, start: Place)
       layouts_agree(at, reached, places, skeleton, joints, start, parent)
     }
 
-    place = placed(node, joints[node], from).place
+    place = checked_place(node, from, joints[node])
     frames[node] = place.frame
     points[node] = place.point
     leeways[node] = place.leeway
@@ -293,6 +293,16 @@ fn checked_bend(node: Int, bend: F64) -> F64 {
 fn checked_twist(node: Int, twist: F64) -> F64 {
   if not twist.is_finite() { fail Problem.bad_twist(node) }
   wrapped(twist)
+}
+
+// Places a node, given the place of its parent.
+fn checked_place(node: Int, parent: Place, joint: Joint) -> Place {
+  claim succeeds == does_fit(next_place(parent, joint))
+  claim if succeeds { identical(result, next_place(parent, joint)) }
+
+  place = parent.after(joint)
+  if not place.fits() { fail Problem.out_of_range(node) }
+  place
 }
 
 // The claims are written in terms of these definitions, which are never compiled.

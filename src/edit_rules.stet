@@ -12,6 +12,12 @@ pub spec fn Chain.hinge_of(self, change: Edit) -> Link? {
   }
 }
 
+// The same, with its end that's nearer the root first.
+spec fn Chain.outward_hinge(self, change: Edit) -> Link? {
+  (a, b) = try @hinge_of(change)
+  if @link_to(a) == (b, a) { (b, a) } else { (a, b) }
+}
+
 pub spec fn Chain.link_to(self, node: Int) -> Link? {
   if 0 <= node < @skeleton.parents.size and @skeleton.parents[node] is some(parent) {
     (parent, node)
@@ -225,14 +231,4 @@ spec fn Chain.keeps_size(self, change: Edit, node: Int, after: Joint, before: Jo
     and (identical(after.bend, before.bend)
       or (change is :set_bend(target, _) and target == node)
       or (change is :set_rotation(nodes, _) and @link_to(node) == (nodes.2, node)))
-}
-
-spec fn next_place(parent: Place, joint: Joint) -> Place {
-  opaque
-  parent.after(joint)
-}
-
-spec fn does_fit(place: Place) -> Bool {
-  opaque
-  place.fits()
 }

@@ -184,7 +184,7 @@ fn Chain.moves(self, change: Edit) -> List<Move> {
         prove @is_moved(change, child) and not @is_changed(change, child)
         prove identical(@place_after(change, child), next_place(place, joint))
         prove not has_move(moves, child)
-        moves.push(placed(child, joint, place))
+        moves.push(Move { node: child, joint, place: checked_place(child, place, joint) })
       }
     }
   }
@@ -229,16 +229,10 @@ fn Chain.first_moves(self, change: Edit) -> List<Move> {
         Joint { ..@joints[child], twist }
       })
     }
-    :set_bend(node, angle) => {
-      parent = @skeleton.parent(node)
-      joint = Joint { ..@joints[node], bend: checked_bend(node, angle) }
-      [placed(node, joint, @place(parent))]
-    }
-    :set_length(node, length) => {
-      parent = @skeleton.parent(node)
-      joint = Joint { ..@joints[node], length: checked_length(node, length) }
-      [placed(node, joint, @place(parent))]
-    }
+    :set_bend(node, angle) =>
+      @set_step(node, Joint { ..@joints[node], bend: checked_bend(node, angle) })
+    :set_length(node, length) =>
+      @set_step(node, Joint { ..@joints[node], length: checked_length(node, length) })
     :set_rotation((a, b, c, d), angle) => {
       turn = @turn((a, b, c, d), checked_twist(c, angle)) else {
         if are_in_line(@points[a], @points[b], @points[c]) { fail Problem.in_line(a, b, c) }
@@ -247,11 +241,8 @@ fn Chain.first_moves(self, change: Edit) -> List<Move> {
 
       @swing(c, child => @frames[c].swung(@joints[child], turn).joint)
     }
-    :set_twist_alone(node, angle) => {
-      parent = @skeleton.parent(node)
-      joint = Joint { ..@joints[node], twist: checked_twist(node, angle) }
-      [placed(node, joint, @place(parent))]
-    }
+    :set_twist_alone(node, angle) =>
+      @set_step(node, Joint { ..@joints[node], twist: checked_twist(node, angle) })
   }
 }
 
@@ -272,6 +263,11 @@ fn Chain.roll(self, change: Edit, node: Int) -> F64? {
   @frames[nodes.2].swung(@joints[node], try @turn(nodes, wrapped(angle))).roll
 }
 
+// Gives a new joint to the step to one node.
+fn Chain.set_step(self, node: Int, joint: Joint) -> List<Move> {
+  [Move { node, joint, place: checked_place(node, @current_place(@skeleton.parent(node)), joint) }]
+}
+
 // Gives a new joint to each step from a node.
 inline fn Chain.swing(self, pivot: Int, joint_of: fn(Int) -> Joint) -> List<Move> {
   var moves = List<Move>()
@@ -282,7 +278,7 @@ inline fn Chain.swing(self, pivot: Int, joint_of: fn(Int) -> Joint) -> List<Move
         and 0 <= move.node < @points.size
         and @skeleton.parents[move.node] == pivot
         and identical(move.joint, joint_of(move.node))
-        and identical(move.place, next_place(@place(pivot), move.joint))
+        and identical(move.place, next_place(@current_place(pivot), move.joint))
         and does_fit(move.place)
     }
 
@@ -291,26 +287,19 @@ inline fn Chain.swing(self, pivot: Int, joint_of: fn(Int) -> Joint) -> List<Move
     }
 
     if @skeleton.parents[child] != pivot { continue }
-    moves.push(placed(child, joint_of(child), @place(pivot)))
+    joint = joint_of(child)
+    moves.push(Move {
+      node: child,
+      joint,
+      place: checked_place(child, @current_place(pivot), joint),
+    })
   }
 
   moves
 }
 
-fn Chain.place(self, node: Int) -> Place {
+fn Chain.current_place(self, node: Int) -> Place {
   proved require 0 <= node < @points.size
 
   Place { frame: @frames[node], point: @points[node] }
-}
-
-// Places a node, given the place of its parent.
-fn placed(node: Int, joint: Joint, parent: Place) -> Move {
-  claim succeeds == does_fit(next_place(parent, joint))
-  claim if succeeds {
-    identical(result, Move { node, joint, place: next_place(parent, joint) })
-  }
-
-  place = parent.after(joint)
-  if not place.fits() { fail Problem.out_of_range(node) }
-  Move { node, joint, place }
 }

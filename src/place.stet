@@ -33,3 +33,17 @@ pub fn within_range(point: Vector) -> Vector {
 pub fn is_in_range(point: Vector, leeway: F64 = 0.0) -> Bool {
   point.is_finite() and point.max_abs_component() - max_coordinate <= leeway
 }
+
+// The claims on shapes and edits only need to know that the same call gives the same answer, so
+// they use these two wrappers. If they name the methods, the prover gets lost in the floats'
+// arithmetic.
+
+pub spec fn next_place(parent: Place, joint: Joint) -> Place {
+  opaque
+  parent.after(joint)
+}
+
+pub spec fn does_fit(place: Place) -> Bool {
+  opaque
+  place.fits()
+}

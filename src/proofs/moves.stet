@@ -3,11 +3,6 @@
 
 part of chains
 
-spec fn Chain.outward_hinge(self, change: Edit) -> Link? {
-  (a, b) = try @hinge_of(change)
-  if @link_to(a) == (b, a) { (b, a) } else { (a, b) }
-}
-
 spec fn Chain.has_hinge_in_no_ring(self, change: Edit) -> Bool {
   if @outward_hinge(change) is some((near, far)) { @skeleton.is_only_way(near, far) } else { true }
 }
@@ -69,7 +64,7 @@ proof fn changed_steps_start_from_pivot(chain: Chain, change: Edit) {
       chain.is_moved(change, node)
         and identical(
           chain.place_after(change, node),
-          next_place(chain.place(parent), chain.joint_after(change, node)),
+          next_place(chain.current_place(parent), chain.joint_after(change, node)),
         )
     }
   }
