@@ -25,6 +25,9 @@ pub type Edit =
 // A node's new place, which is held back until the whole edit is known to fit.
 data Move { node: Int, joint: Joint, place: Place }
 
+// The moves that an edit starts with. The first `done` of them already have their children's moves.
+data FirstMoves { moves: List<Move>, done: Int = 0 }
+
 // Makes an edit, or fails and changes nothing. Returns the clashes that there now are between the
 // root's side, the hinge and what's beyond it, closest first. A clash doesn't stop the edit.
 pub fn Chain.apply(edit self, change: Edit, clearance: Clearance) -> List<Clash> fails Problem {
@@ -165,28 +168,18 @@ fn Chain.moves(self, change: Edit) -> List<Move> {
     }
   }
 
-  var moves = @first_moves(change)
+  first = @first_moves(change)
+  var moves = take first.moves
   proof pivot_is_not_moved(self, change)
-  for done in 0..@points.size {
+  for done in first.done..@points.size {
     invariant 0 <= done <= moves.size and @are_planned(change, moves)
-    invariant @has_moves_up_to(change, moves, done, [])
+    invariant @has_moves_up_to(change, moves, done) and @keep_later_joints(change, moves, done)
 
     if done == moves.size { break }
     Move { node, place, .. } = moves[done]
-    roll = @roll(change, node)
-    for at, child in @skeleton.neighbors[node] {
-      invariant done < moves.size and moves[done].node == node and @are_planned(change, moves)
-      invariant @has_moves_up_to(change, moves, done, @skeleton.neighbors[node][..at])
-
-      prove joins(@skeleton.links, node, child)
-      if @skeleton.parents[child] == node {
-        joint = if roll is some(angle) { @joints[child].twisted(angle) } else { @joints[child] }
-        prove @is_moved(change, child) and not @is_changed(change, child)
-        prove identical(@place_after(change, child), next_place(place, joint))
-        prove not has_move(moves, child)
-        moves.push(Move { node: child, joint, place: checked_place(child, place, joint) })
-      }
-    }
+    spec before = moves
+    @move_children(edit moves, node, place, child => @joints[child])
+    proof children_are_added(self, change, before, moves, done)
   }
 
   proof pigeonhole_in_range(moves, move => move.node, 0, @points.size)
@@ -199,8 +192,8 @@ fn Chain.moves(self, change: Edit) -> List<Move> {
   moves
 }
 
-// Places the nodes of the steps that an edit swings or sets.
-fn Chain.first_moves(self, change: Edit) -> List<Move> {
+// Places the nodes of the steps that an edit gives new joints.
+fn Chain.first_moves(self, change: Edit) -> FirstMoves {
   proved require @has_target(change)
   claim if fails {
     not change.has_usable_number() or @is_in_line(change) or not @stays_in_range(change)
@@ -209,10 +202,7 @@ fn Chain.first_moves(self, change: Edit) -> List<Move> {
   claim never fails Problem.in_ring(_)
   claim never fails Problem.no_link_before(_)
   claim if succeeds {
-    change.has_usable_number()
-      and not @is_in_line(change)
-      and @are_planned(change, result)
-      and @has_moves_up_to(change, result, 0, [])
+    change.has_usable_number() and not @is_in_line(change) and @are_first_moves(change, result)
   }
 
   proof changed_steps_start_from_pivot(self, change)
@@ -230,72 +220,106 @@ fn Chain.first_moves(self, change: Edit) -> List<Move> {
       })
     }
     :set_bend(node, angle) =>
-      @set_step(node, Joint { ..@joints[node], bend: checked_bend(node, angle) })
+      @single_move(node, Joint { ..@joints[node], bend: checked_bend(node, angle) })
     :set_length(node, length) =>
-      @set_step(node, Joint { ..@joints[node], length: checked_length(node, length) })
-    :set_rotation((a, b, c, d), angle) => {
-      turn = @turn((a, b, c, d), checked_twist(c, angle)) else {
-        if are_in_line(@points[a], @points[b], @points[c]) { fail Problem.in_line(a, b, c) }
-        fail Problem.in_line(b, c, d)
-      }
-
-      @swing(c, child => @frames[c].swung(@joints[child], turn).joint)
-    }
+      @single_move(node, Joint { ..@joints[node], length: checked_length(node, length) })
+    :set_rotation(nodes, angle) => @rotation_moves(nodes, angle)
     :set_twist_alone(node, angle) =>
-      @set_step(node, Joint { ..@joints[node], twist: checked_twist(node, angle) })
+      @single_move(node, Joint { ..@joints[node], twist: checked_twist(node, angle) })
   }
 }
 
-// Returns the turn that gives four nodes a dihedral angle, or none if three in a row are in line.
-fn Chain.turn(self, nodes: (Int, Int, Int, Int), angle: F64) -> Turn? {
-  proved require @skeleton.are_in_order([nodes.0, nodes.1, nodes.2, nodes.3])
+// Swings the steps from the third of four nodes. Their bends may then lie in new planes, so the
+// steps that leave them get new twists too, which keeps what's beyond in one piece.
+fn Chain.rotation_moves(self, nodes: (Int, Int, Int, Int), angle: F64) -> FirstMoves {
+  spec change = Edit.set_rotation(nodes, angle)
+
+  proved require @has_target(change)
+  claim if fails {
+    not angle.is_finite() or @is_in_line(change) or not @stays_in_range(change)
+  }
+
+  claim never fails Problem.in_ring(_)
+  claim never fails Problem.no_link_before(_)
+  claim if succeeds {
+    angle.is_finite() and not @is_in_line(change) and @are_first_moves(change, result)
+  }
 
   (a, b, c, d) = nodes
-  Turn.to_dihedral(@points[a], @points[b], @points[c], @points[d], angle)
-}
+  dihedral = checked_twist(c, angle)
+  turn = Turn.to_dihedral(@points[a], @points[b], @points[c], @points[d], dihedral) else {
+    if are_in_line(@points[a], @points[b], @points[c]) { fail Problem.in_line(a, b, c) }
+    fail Problem.in_line(b, c, d)
+  }
 
-// Returns what an edit adds to the twist of each step from a node that it moves, if anything.
-fn Chain.roll(self, change: Edit, node: Int) -> F64? {
-  proved require @has_target(change) and 0 <= node < @points.size
+  proof changed_steps_start_from_pivot(self, change)
+  proof pivot_is_not_moved(self, change)
+  var first = @swing(c, child => @frames[c].swung(@joints[child], turn).joint)
+  swung_count = first.moves.size
+  for done in 0..swung_count {
+    invariant swung_count <= first.moves.size and @are_planned(change, first.moves)
+    invariant @has_moves_up_to(change, first.moves, done)
+    invariant every i, move in first.moves {
+      (@skeleton.parents[move.node] == c) == (i < swung_count)
+    }
 
-  :set_rotation(nodes, angle) = change else return none
-  if @skeleton.parents[node] != nodes.2 { return none }
-  @frames[nodes.2].swung(@joints[node], try @turn(nodes, wrapped(angle))).roll
+    Move { node, place, .. } = first.moves[done]
+    prove 0 <= node < @points.size
+    roll = @frames[c].swung(@joints[node], turn).roll
+    spec before = first.moves
+    @move_children(edit first.moves, node, place, child => @joints[child].twisted(roll))
+    proof children_are_added(self, change, before, first.moves, done)
+  }
+
+  first.done = swung_count
+  first
 }
 
 // Gives a new joint to the step to one node.
-fn Chain.set_step(self, node: Int, joint: Joint) -> List<Move> {
-  [Move { node, joint, place: checked_place(node, @current_place(@skeleton.parent(node)), joint) }]
+fn Chain.single_move(self, node: Int, joint: Joint) -> FirstMoves {
+  place = checked_place(node, @current_place(@skeleton.parent(node)), joint)
+  FirstMoves { moves: [Move { node, joint, place }] }
 }
 
 // Gives a new joint to each step from a node.
-inline fn Chain.swing(self, pivot: Int, joint_of: fn(Int) -> Joint) -> List<Move> {
+inline fn Chain.swing(self, pivot: Int, joint_of: fn(Int) -> Joint) -> FirstMoves {
   var moves = List<Move>()
-  for at, child in @skeleton.neighbors[pivot] {
-    invariant moves.all_distinct(move => move.node)
-    invariant every move in moves {
-      @skeleton.neighbors[pivot][..at].has(move.node)
+  @move_children(edit moves, pivot, @current_place(pivot), joint_of)
+  FirstMoves { moves }
+}
+
+// Adds a move for each child of a node, given where that node is to be.
+inline fn Chain.move_children(
+  self,
+  edit moves: List<Move>,
+  parent: Int,
+  from: Place,
+  joint_of: fn(Int) -> Joint,
+) {
+  proved require 0 <= parent < @points.size
+
+  spec earlier = moves
+  for at, child in @skeleton.neighbors[parent] {
+    invariant moves.size >= earlier.size and identical(moves[..earlier.size], earlier[..])
+    invariant moves[earlier.size..].all_distinct(move => move.node)
+    invariant every move in moves[earlier.size..] {
+      @skeleton.neighbors[parent][..at].has(move.node)
         and 0 <= move.node < @points.size
-        and @skeleton.parents[move.node] == pivot
+        and @skeleton.parents[move.node] == parent
         and identical(move.joint, joint_of(move.node))
-        and identical(move.place, next_place(@current_place(pivot), move.joint))
+        and identical(move.place, next_place(from, move.joint))
         and does_fit(move.place)
     }
 
-    invariant every node in @skeleton.neighbors[pivot][..at] {
-      if @skeleton.parents[node] == pivot { has_move(moves, node) }
+    invariant every node in @skeleton.neighbors[parent][..at] {
+      if @skeleton.parents[node] == parent { has_move(moves[earlier.size..], node) }
     }
 
-    if @skeleton.parents[child] != pivot { continue }
+    prove joins(@skeleton.links, parent, child) and 0 <= child < @points.size
+    if @skeleton.parents[child] != parent { continue }
     joint = joint_of(child)
-    moves.push(Move {
-      node: child,
-      joint,
-      place: checked_place(child, @current_place(pivot), joint),
-    })
+    moves.push(Move { node: child, joint, place: checked_place(child, from, joint) })
   }
-
-  moves
 }
 
 fn Chain.current_place(self, node: Int) -> Place {

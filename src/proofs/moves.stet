@@ -22,16 +22,23 @@ spec fn Chain.are_planned(self, change: Edit, moves: [Move]) -> Bool {
   }
 }
 
-// Whether there are moves for just the changed steps, the children of the first `done` moves, and
-// those children of the next move that are among `seen`.
-spec fn Chain.has_moves_up_to(self, change: Edit, moves: [Move], done: Int, seen: [Int]) -> Bool {
+// Whether there are moves for just the changed steps, and the children of the first `done` moves.
+spec fn Chain.has_moves_up_to(self, change: Edit, moves: [Move], done: Int) -> Bool {
   0 <= done <= moves.size and every node, above in @skeleton.parents {
     has_move(moves, node)
-      == (@is_changed(change, node)
-        or (above is some(parent)
-          and (has_move(moves[..done], parent)
-            or (done < moves.size and moves[done].node == parent and seen.has(node)))))
+      == (@is_changed(change, node) or (above is some(parent) and has_move(moves[..done], parent)))
   }
+}
+
+// Whether the children of each move from `done` on keep their joints.
+spec fn Chain.keep_later_joints(self, change: Edit, moves: [Move], done: Int) -> Bool {
+  every i, move in moves { i < done or @swung_by(change, move.node) is none }
+}
+
+spec fn Chain.are_first_moves(self, change: Edit, first: FirstMoves) -> Bool {
+  @are_planned(change, first.moves)
+    and @has_moves_up_to(change, first.moves, first.done)
+    and @keep_later_joints(change, first.moves, first.done)
 }
 
 proof fn moved_nodes_rank_after_pivot(chain: Chain, change: Edit, node: Int) {
@@ -72,8 +79,28 @@ proof fn changed_steps_start_from_pivot(chain: Chain, change: Edit) {
   pivot_is_not_moved(chain, change)
 }
 
+// Adding the children of the next move gives no node a second one.
+proof fn children_are_added(chain: Chain, change: Edit, before: [Move], after: [Move], done: Int) {
+  require chain.has_target(change), chain.are_planned(change, before)
+  require chain.has_moves_up_to(change, before, done), done < before.size <= after.size
+  require identical(after[..before.size], before),
+    after[before.size..].all_distinct(move => move.node)
+  require every move in after[before.size..] {
+    chain.link_to(move.node) == (before[done].node, move.node)
+  }
+
+  require every node, above in chain.skeleton.parents {
+    if above == before[done].node { has_move(after[before.size..], node) }
+  }
+
+  claim after.all_distinct(move => move.node) and chain.has_moves_up_to(change, after, done + 1)
+  claim every move in after[before.size..] { not chain.is_changed(change, move.node) }
+
+  pivot_is_not_moved(chain, change)
+}
+
 proof fn is_listed_if_moved(chain: Chain, change: Edit, moves: [Move], node: Int) {
-  require chain.has_moves_up_to(change, moves, moves.size, [])
+  require chain.has_moves_up_to(change, moves, moves.size)
   require 0 <= node < chain.points.size, chain.is_moved(change, node)
   decreases chain.skeleton.ranks[node]
   claim has_move(moves, node)
