@@ -1,4 +1,16 @@
 // Cuts a row of points into straight runs. A corner is a position in that row.
+//
+// A wire that's one run from end to end has no inner corner. Any other starts with a corner at
+// every point, and goes through these stages. Each only drops corners, and leaves straight runs.
+//
+// 1. Drop the points that are partway along an exact straight. Joining alone would carry a run on
+//    past its bend as far as the tolerance allows, and put the corner there.
+// 2. Drop the points that only noise sets apart from a straight, or the same would happen to a
+//    wire with rounded coordinates. What's left is the real bends.
+// 3. Join neighboring runs wherever they make one straight run, so that no corner is spare. This
+//    has a budget, since a few wires would make it take quadratic time.
+// 4. If the budget runs out, go back to the real bends, find the long runs by halving, and join
+//    those. That's only the fallback, since it gives a noisy wire more corners than stage 3 does.
 
 import ./frame { Vector }
 import ./segment { Chord }
@@ -7,8 +19,7 @@ import ./straights { is_exact_straight, noise_marks, straight_marks }
 // The budget for joining runs, for each point. Finding a run of a million points takes about 30.
 const tries_per_point = 40
 
-// Returns corners that include both ends, with straight runs between them and none to spare. It
-// starts from the real bends, and only ever drops corners.
+// Returns corners that include both ends, with straight runs between them and none to spare.
 pub fn corners_of(points: [Vector], tolerance: F64) -> List<Int> {
   proved require points.size >= 2
   claim are_runs(points, result, tolerance) and has_none_spare(points, result, tolerance)
@@ -16,11 +27,10 @@ pub fn corners_of(points: [Vector], tolerance: F64) -> List<Int> {
 
   if is_straight(points, 0, points.size - 1, tolerance) { return [0, points.size - 1] }
 
-  // Halving is only the fallback, since it gives a noisy wire more corners than joining does.
   bends = real_bends(points, tolerance)
-  joined(points, bends, tolerance, tries_per_point * points.size)
-    else joined(points, halved(points, bends, tolerance), tolerance, none)
-    else panic("joining only gives up if it has a budget")
+  budget = tries_per_point * points.size
+  if joined(points, bends, tolerance, budget) is some(corners) { return corners }
+  halved_and_joined(points, bends, tolerance)
 }
 
 // Returns the ends, and the points where the wire bends by more than noise would make it.
@@ -39,21 +49,21 @@ fn real_bends(points: [Vector], tolerance: F64) -> List<Int> {
 fn without_marked(points: [Vector], corners: [Int], marks: [Bool], tolerance: F64) -> List<Int> {
   proved require are_runs(points, corners, tolerance) and marks.size == corners.size
   claim are_runs(points, result, tolerance)
-  claim every corner in result { may_keep(points, corners, marks, corner, tolerance) }
+  claim every corner in result { survives_marks(points, corners, marks, corner, tolerance) }
 
   var kept: List<Int> = [0], start = 0
   for end in 1..corners.size {
     invariant 0 <= start < end and lead_to(points, kept, corners[start], tolerance)
-    invariant every corner in kept { may_keep(points, corners, marks, corner, tolerance) }
+    invariant every corner in kept { survives_marks(points, corners, marks, corner, tolerance) }
     invariant (start == 0 or start == corners.size - 1 or not marks[start])
       and every i in start + 1..end { marks[i] and i < corners.size - 1 }
 
     if marks[end] and end < corners.size - 1 { continue }
-    proof corners_are_in_order(points, corners, Way.forward, start, end, tolerance)
+    proof corners_are_in_order(points, corners, Direction.forward, start, end, tolerance)
     if end > start + 1 and not is_straight(points, corners[start], corners[end], tolerance) {
       for i in start + 1..end {
         invariant lead_to(points, kept, corners[i - 1], tolerance)
-        invariant every corner in kept { may_keep(points, corners, marks, corner, tolerance) }
+        invariant every corner in kept { survives_marks(points, corners, marks, corner, tolerance) }
 
         kept.push(corners[i])
       }
@@ -86,8 +96,8 @@ fn joined(points: [Vector], corners: [Int], tolerance: F64, budget: Size?) -> Li
     invariant behind.size > 0 and behind[0] == 0 and (left is none) == (budget is none)
 
     // Straight runs lead from each corner to the next, and those behind have none to spare.
-    invariant Way.forward.has_runs(points, behind, tolerance)
-      and Way.backward.has_runs(points, ahead, tolerance)
+    invariant Direction.forward.has_runs(points, behind, tolerance)
+      and Direction.backward.has_runs(points, ahead, tolerance)
       and has_none_spare(points, behind, tolerance)
     invariant if ahead.size > 0 {
       ahead[0] == points.size - 1
@@ -115,10 +125,10 @@ fn joined(points: [Vector], corners: [Int], tolerance: F64, budget: Size?) -> Li
 }
 
 // The order that a stack of corners is in, from its bottom to its top.
-type Way = forward | backward
+type Direction = forward | backward
 
 // Puts two corners in the order of the points.
-fn Way.sorted(self, first: Int, second: Int) -> (Int, Int) {
+fn Direction.sorted(self, first: Int, second: Int) -> (Int, Int) {
   if self is :forward { (first, second) } else { (second, first) }
 }
 
@@ -127,33 +137,44 @@ fn Way.sorted(self, first: Int, second: Int) -> (Int, Int) {
 fn farthest_in_reach(
   points: [Vector],
   stack: [Int],
-  way: Way,
+  direction: Direction,
   end: Int,
   tolerance: F64,
   edit budget: Size?,
 ) -> Int {
   proved require stack.size > 0
-    and way.has_runs(points, stack, tolerance)
-    and way.has_run(points, stack[stack.size - 1], end, tolerance)
-  claim 0 <= result < stack.size and way.has_run(points, stack[result], end, tolerance)
-  claim result == 0 or not way.has_run(points, stack[result - 1], end, tolerance)
+    and direction.has_runs(points, stack, tolerance)
+    and direction.has_run(points, stack[stack.size - 1], end, tolerance)
+  claim 0 <= result < stack.size and direction.has_run(points, stack[result], end, tolerance)
+  claim result == 0 or not direction.has_run(points, stack[result - 1], end, tolerance)
   claim (budget is none) == (old budget is none)
 
   var reached = stack.size - 1, missed = -1
   while missed + 1 < reached {
     // The run is straight as far as `reached`, and isn't as far as `missed`.
-    invariant way.has_run(points, stack[reached], end, tolerance)
-      and (missed == -1 or not way.has_run(points, stack[missed], end, tolerance))
+    invariant direction.has_run(points, stack[reached], end, tolerance)
+      and (missed == -1 or not direction.has_run(points, stack[missed], end, tolerance))
     decreases reached - missed
 
     next = reached - min(stack.size - reached, (reached - missed) / 2)
-    (from, to) = way.sorted(stack[next], end)
-    proof corners_are_in_order(points, stack, way, next, stack.size - 1, tolerance)
+    (from, to) = direction.sorted(stack[next], end)
+    proof corners_are_in_order(points, stack, direction, next, stack.size - 1, tolerance)
     if budget is some(left) { budget = max(left - (to - from), 0) }
     if is_straight(points, from, to, tolerance) { reached = next } else { missed = next }
   }
 
   reached
+}
+
+// The fallback. Halving has already found the long runs, so joining is given no budget.
+fn halved_and_joined(points: [Vector], corners: [Int], tolerance: F64) -> List<Int> {
+  proved require are_runs(points, corners, tolerance)
+  claim are_runs(points, result, tolerance) and has_none_spare(points, result, tolerance)
+  claim every corner in result { corners.has(corner) }
+
+  long_runs = halved(points, corners, tolerance)
+  joined(points, long_runs, tolerance, budget: none)
+    else panic("joining only gives up if it has a budget")
 }
 
 // Cuts the wire in two, and then each part that isn't straight, at the corner in its middle half
@@ -172,7 +193,7 @@ fn halved(points: [Vector], corners: [Int], tolerance: F64) -> List<Int> {
 
     decreases (corners.size - start, ends.last() else 0)
 
-    proof corners_are_in_order(points, corners, Way.forward, start, end, tolerance)
+    proof corners_are_in_order(points, corners, Direction.forward, start, end, tolerance)
     if end == start + 1 or is_straight(points, corners[start], corners[end], tolerance) {
       kept.push(corners[end])
       ends.truncate(ends.size - 1)
@@ -266,46 +287,69 @@ spec fn is_partway(points: [Vector], at: Int, tolerance: F64) -> Bool {
   }
 }
 
-// Whether a point is one of some corners, and isn't in a stretch of marked ones that makes a run.
-spec fn may_keep(points: [Vector], corners: [Int], marks: [Bool], at: Int, tolerance: F64) -> Bool {
+// Whether a point is at one of some corners that `without_marked` doesn't have to drop.
+spec fn survives_marks(
+  points: [Vector],
+  corners: [Int],
+  marks: [Bool],
+  at: Int,
+  tolerance: F64,
+) -> Bool {
   marks.size == corners.size and any i in 0..corners.size {
-    corners[i] == at and every from in 0..i {
-      every to in i + 1..corners.size {
-        marks[from]
-          or marks[to]
-          or (any between in from + 1..to { not marks[between] })
-          or not is_run(points, corners[from], corners[to], tolerance)
-      }
+    corners[i] == at and not is_in_marked_run(points, corners, marks, i, tolerance)
+  }
+}
+
+// Whether `corners[i]` is in a stretch of marked corners, and dropping them all would leave a run.
+spec fn is_in_marked_run(
+  points: [Vector],
+  corners: [Int],
+  marks: [Bool],
+  i: Int,
+  tolerance: F64,
+) -> Bool {
+  require marks.size == corners.size, 0 <= i < corners.size
+
+  any from in 0..i {
+    any to in i + 1..corners.size {
+      is_marked_just_between(marks, from, to)
+        and is_run(points, corners[from], corners[to], tolerance)
     }
   }
 }
 
-spec fn Way.has_run(self, points: [Vector], first: Int, second: Int, tolerance: F64) -> Bool {
+spec fn is_marked_just_between(marks: [Bool], from: Int, to: Int) -> Bool {
+  require 0 <= from < to < marks.size
+
+  not marks[from] and not marks[to] and every between in from + 1..to { marks[between] }
+}
+
+spec fn Direction.has_run(self, points: [Vector], first: Int, second: Int, tolerance: F64) -> Bool {
   (from, to) = @sorted(first, second)
   is_run(points, from, to, tolerance)
 }
 
-// Whether straight runs lead from each corner to the next, when they're listed this way.
-spec fn Way.has_runs(self, points: [Vector], corners: [Int], tolerance: F64) -> Bool {
+// Whether straight runs lead from each corner to the next, when they're listed in this direction.
+spec fn Direction.has_runs(self, points: [Vector], corners: [Int], tolerance: F64) -> Bool {
   every i in 1..corners.size { @has_run(points, corners[i - 1], corners[i], tolerance) }
 }
 
 proof fn corners_are_in_order(
   points: [Vector],
   corners: [Int],
-  way: Way,
+  direction: Direction,
   i: Int,
   j: Int,
   tolerance: F64,
 ) {
-  require way.has_runs(points, corners, tolerance), 0 <= i < j < corners.size
+  require direction.has_runs(points, corners, tolerance), 0 <= i < j < corners.size
   decreases j
   claim {
-    (from, to) = way.sorted(corners[i], corners[j])
+    (from, to) = direction.sorted(corners[i], corners[j])
     0 <= from < to < points.size
   }
 
   if i < j - 1 {
-    corners_are_in_order(points, corners, way, i, j - 1, tolerance)
+    corners_are_in_order(points, corners, direction, i, j - 1, tolerance)
   }
 }

@@ -7,7 +7,5 @@ test "halving and then joining gives straight runs with no corner to spare" (see
   points = any_wire(edit rng, 0.01)
   bends = real_bends(points, 0.01)
   expect joined(points, bends, 0.01, 0) is none
-
-  corners = joined(points, halved(points, bends, 0.01), 0.01, none) else panic("it has no budget")
-  expect_corners(points, corners, 0.01)
+  expect_corners(points, halved_and_joined(points, bends, 0.01), 0.01)
 }

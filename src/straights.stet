@@ -5,12 +5,24 @@ import vectors { vec3 }
 import ./frame { Vector, length_of, runs_straight_on }
 import ./segment { Chord }
 
-// Noise is a small share of the tolerance. Up to a larger share, it also has to be small beside its
-// straight's length. In a very noisy wire a few points are often in line by chance, and one of them
-// may make the best corner.
-const surely_noise = 1.0 / 64.0
+// These shares decide which points are only noise, by how far each is off the chord between its
+// neighbors. That can be twice the wire's noise, since the chord's ends are off too. They're
+// compromises, and not exact limits: larger shares would drop points that make good corners, and
+// smaller ones would call for a coarser tolerance. README.md's advice on tolerances follows from
+// them, so change it if you change one.
+
+// A point that's off by more than this share of the tolerance may be a slight bend, and is left for
+// joining to judge. So the tolerance has to be 2 * 4 times the noise: the README's "ten times".
 const maybe_noise = 1.0 / 4.0
+
+// Up to there, it also has to be off by no more than this share of its straight's length. In a very
+// noisy wire, the few points of a short stretch are often in line by chance, and one of them may
+// make the best corner. So a straight has to be 2 * 256 times the noise: the README's "500 times".
 const noise_per_length = 1.0 / 256.0
+
+// Within this share of the tolerance, a point is noise however short its straight is. That takes a
+// tolerance of 2 * 64 times the noise: the README's "130 times".
+const surely_noise = 1.0 / 64.0
 
 // Says for each point whether the wire goes straight on through it. Where a bend's point is
 // repeated, the wire turns at the last copy.
@@ -35,12 +47,12 @@ pub fn noise_marks(points: [Vector], tolerance: F64) -> List<Bool> {
   proved require points.size >= 2
   claim result.size == points.size
 
-  offsets = dropped_offsets(points, tolerance * maybe_noise)
+  distances = dropped_distances(points, tolerance * maybe_noise)
   var marks = List.filled(points.size, false), from = 0
-  for to, offset in offsets {
-    if offset is not none { continue }
+  for to, distance in distances {
+    if distance is not none { continue }
     limit = max(tolerance * surely_noise, length_of(points[to] - points[from]) * noise_per_length)
-    for at in from + 1..to { marks[at] = offsets[at] is some(off) and off <= limit }
+    for at in from + 1..to { marks[at] = distances[at] is some(off) and off <= limit }
     from = to
   }
 
@@ -48,13 +60,14 @@ pub fn noise_marks(points: [Vector], tolerance: F64) -> List<Bool> {
 }
 
 // Drops inner points one at a time, and returns how far each was off the chord between the two
-// beside it. A point is only dropped if that's within the limit, and no farther than those two are
-// off theirs. So the noise along a straight goes first, and leaves the bends at its ends.
-fn dropped_offsets(points: [Vector], limit: F64) -> List<F64?> {
+// beside it, or none for one that's kept. A point is only dropped if that's within the limit, and
+// no farther than those two are off theirs. So the noise along a straight goes first, and leaves
+// the bends at its ends.
+fn dropped_distances(points: [Vector], limit: F64) -> List<F64?> {
   proved require points.size >= 2
   claim result.size == points.size
 
-  var offsets = List<F64?>.filled(points.size, none)
+  var distances = List<F64?>.filled(points.size, none)
 
   // The points that are left are in two stacks, whose tops are neighbors.
   var behind: List<Int> = [0], ahead = List.filled_by(points.size - 1, i => points.size - 1 - i)
@@ -69,7 +82,7 @@ fn dropped_offsets(points: [Vector], limit: F64) -> List<F64?> {
     if off <= limit
         and (ahead.size == 1
           or off <= off_chord(points[here], points[next], points[ahead[ahead.size - 2]])) {
-      offsets[here] = off
+      distances[here] = off
 
       // Dropping it changes how the two points before it compare with their neighbors.
       for _ in 0..2 {
@@ -80,7 +93,7 @@ fn dropped_offsets(points: [Vector], limit: F64) -> List<F64?> {
     }
   }
 
-  offsets
+  distances
 }
 
 fn off_chord(before: Vector, point: Vector, after: Vector) -> F64 {
