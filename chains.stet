@@ -22,7 +22,7 @@ import vectors { vec3 }
 import extra/space { Bounds }
 import extra/space/bvh
 import ./src/corners { are_runs, corners_of, has_none_partway, has_none_spare }
-import ./src/frame { Frame, Joint, Swung, Turn, are_in_line, wrapped }
+import ./src/frame { Frame, Joint, wrapped }
 import ./src/place { Place, does_fit, is_in_range, next_place, within_range }
 import ./src/problem
 import ./src/segment { Segment }
@@ -30,6 +30,7 @@ import ./src/skeleton {
   Skeleton, are_distant, are_links, distance_is_mutual, is_link, is_network, is_network_of_parents,
   is_way, joins, only_way_has_no_way_round, way_stays_by_branch,
 }
+import ./src/turn { Swung, Turn, are_in_line }
 
 pub type Point = vectors.Vec3<F64>
 pub type Link = skeleton.Link

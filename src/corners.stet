@@ -12,9 +12,9 @@
 // 4. If the budget runs out, go back to the real bends, find the long runs by halving, and join
 //    those. That's only the fallback, since it gives a noisy wire more corners than stage 3 does.
 
-import ./frame { Vector }
 import ./segment { Chord }
 import ./straights { is_exact_straight, noise_marks, straight_marks }
+import ./vector { Vector }
 
 // The budget for joining runs, for each point. Finding a run of a million points takes about 30.
 const tries_per_point = 40

@@ -78,7 +78,7 @@ spec fn Chain.turn_of(self, change: Edit) -> Turn? {
 spec fn Chain.swung_by(self, change: Edit, node: Int) -> Swung? {
   (parent, _) = try @link_to(node)
   if @pivot_of(change) != parent { return none }
-  @frames[parent].swung(@joints[node], try @turn_of(change))
+  (try @turn_of(change)).swing(@frames[parent], @joints[node])
 }
 
 pub spec fn Chain.stays_in_range(self, change: Edit) -> Bool {

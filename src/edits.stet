@@ -254,7 +254,7 @@ fn Chain.rotation_moves(self, nodes: (Int, Int, Int, Int), angle: F64) -> FirstM
 
   proof changed_steps_start_from_pivot(self, change)
   proof pivot_is_not_moved(self, change)
-  var first = @swing(c, child => @frames[c].swung(@joints[child], turn).joint)
+  var first = @swing(c, child => turn.swing(@frames[c], @joints[child]).joint)
   swung_count = first.moves.size
   for done in 0..swung_count {
     invariant swung_count <= first.moves.size and @are_planned(change, first.moves)
@@ -265,7 +265,7 @@ fn Chain.rotation_moves(self, nodes: (Int, Int, Int, Int), angle: F64) -> FirstM
 
     Move { node, place, .. } = first.moves[done]
     prove 0 <= node < @points.size
-    roll = @frames[c].swung(@joints[node], turn).roll
+    roll = turn.swing(@frames[c], @joints[node]).roll
     spec before = first.moves
     @move_children(edit first.moves, node, place, child => @joints[child].twisted(roll))
     proof children_are_added(self, change, before, first.moves, done)

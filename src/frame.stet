@@ -2,12 +2,7 @@
 
 import math { pi }
 import vectors { vec3 }
-
-pub type Vector = vectors.Vec3<F64>
-
-// A link within this many radians of the previous link's line is measured as lying on it. Below
-// that, its twist would only describe the rounding of its coordinates.
-const straight_within = 1e-9
+import ./vector { Vector, direction_of, length_of, straight_within }
 
 // A point must be this many radians off a link's line to be a reference for twists about the link.
 // Any nearer, and an error of `straight_within` in the line would show in the twists.
@@ -78,78 +73,14 @@ pub fn Frame.has_beside(self, offset: Vector) -> Bool {
   off_line_by <= seen.bend <= pi - off_line_by and seen.twist.abs() <= straight_within
 }
 
-// Whether a link runs straight on from an earlier one, given their offsets. One that has no length
-// has no direction to differ by.
-pub fn runs_straight_on(earlier: Vector, later: Vector) -> Bool {
-  before = direction_of(earlier) else return true
-  after = direction_of(later) else return true
-  before.dot(after) > 0.0 and before.cross(after).length() <= straight_within
-}
-
-// A right-handed rotation about a unit vector.
-pub type Turn { axis: Vector, angle: F64 }
-
-// Returns the turn of `d` about the line from `b` to `c` that gives four points a dihedral angle,
-// or none if three in a row are in line.
-pub fn Turn.to_dihedral(a: Vector, b: Vector, c: Vector, d: Vector, dihedral: F64) -> Turn? {
-  (before, after) = (try Frame.of(c - b, a - b), try Frame.of(c - b, d - c))
-  Turn { axis: before.heading, angle: wrapped(dihedral - before.twist_to(after.side)) }
-}
-
-// Two points that are the same are in line with any third.
-pub fn are_in_line(a: Vector, b: Vector, c: Vector) -> Bool { Frame.of(c - b, a - b) is none }
-
-// Rodrigues' formula.
-fn Turn.apply(self, vector: Vector) -> Vector {
-  along = @axis * @axis.dot(vector)
-  along + (vector - along) * @angle.cos() + @axis.cross(vector) * @angle.sin()
-}
-
-// A link after a turn. Its bend may lie in a new plane, which is what the next links' twists are
-// measured from. Adding `roll` to those twists makes them follow as one piece.
-pub data Swung { joint: Joint, roll: F64 }
-
-// Turns the next link about any line through its start, while this frame stays still.
-pub fn Frame.swung(self, joint: Joint, turn: Turn) -> Swung {
-  claim identical(result.joint.length, joint.length)
-
-  // About this frame's own line it's just a twist, so the other angles are spared any rounding.
-  if @heading.cross(turn.axis).length() <= straight_within {
-    angle = if @heading.dot(turn.axis) > 0.0 { turn.angle } else { -turn.angle }
-    return Swung { joint: joint.twisted(angle), roll: 0.0 }
-  }
-
-  before = @after(joint)
-  turned = Joint { ..@measure(turn.apply(before.heading)), length: joint.length }
-  Swung { joint: turned, roll: @after(turned).twist_to(turn.apply(before.side)) }
-}
-
 // The right-handed angle about the heading, from the side to another direction.
-fn Frame.twist_to(self, direction: Vector) -> F64 {
+pub fn Frame.twist_to(self, direction: Vector) -> F64 {
   direction.dot(@heading.cross(@side)).atan2(direction.dot(@side))
 }
 
 // Returns the same turn as an angle from -pi to pi, and leaves one that's in that range as it is.
 pub fn wrapped(angle: F64) -> F64 {
   if angle.abs() <= pi { angle } else { angle.sin_full_range().atan2(angle.cos_full_range()) }
-}
-
-// Floats have few digits below 1e-308, so a tiny vector is scaled up, and its length is only
-// rounded to those once. The scale is a power of two, which changes no digits.
-pub fn length_of(vector: Vector) -> F64 {
-  if vector.max_abs_component() >= 1e-300 { return vector.x.hypot(vector.y).hypot(vector.z) }
-  scale = F64(1).ldexp(600)
-  (vector * scale).length() / scale
-}
-
-// Returns none for a vector that's zero or isn't finite.
-fn direction_of(vector: Vector) -> Vector? {
-  size = vector.max_abs_component()
-  if not vector.is_finite() or size == 0.0 { return none }
-
-  // Scaling comes first, since the squares of very large or small numbers don't fit in a float.
-  scaled = vec3(vector.x / size, vector.y / size, vector.z / size)
-  scaled / scaled.length()
 }
 
 // Removes the rounding from two vectors that are nearly at right angles, which would otherwise grow

@@ -1,12 +1,13 @@
 // Places a node from its parent, and keeps its point within the range of coordinates.
 
-import ./frame { Frame, Joint, Vector }
+import ./frame { Frame, Joint }
+import ./vector { Vector }
 
 // This leaves room in a float for the distance between any two points.
 const max_coordinate = 1e300
 
 // How far a placed point may be off, as a share of the length of the links that lead to it.
-const tolerance = 1e-8
+const leeway_per_length = 1e-8
 
 // Where a node's joints put it. `point` may be off by `leeway`, so one that belongs on the edge of
 // the range can land just outside it.
@@ -18,7 +19,7 @@ pub fn Place.after(self, joint: Joint) -> Place {
   Place {
     frame,
     point: @point + frame.heading * joint.length,
-    leeway: @leeway + tolerance * joint.length,
+    leeway: @leeway + leeway_per_length * joint.length,
   }
 }
 

@@ -2,7 +2,7 @@
 
 import vectors { vec3 }
 import extra/space/shapes { closest_point_on_segment }
-import ./frame { Vector, length_of }
+import ./vector { Vector, length_of }
 
 // The two ends may be the same point.
 pub data Segment { start: Vector, end: Vector }

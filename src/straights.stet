@@ -2,8 +2,8 @@
 // and those that only noise sets apart from one.
 
 import vectors { vec3 }
-import ./frame { Vector, length_of, runs_straight_on }
 import ./segment { Chord }
+import ./vector { Vector, direction_of, length_of, straight_within }
 
 // These shares decide which points are only noise, by how far each is off the chord between its
 // neighbors. That can be twice the wire's noise, since the chord's ends are off too. They're
@@ -40,6 +40,14 @@ pub fn straight_marks(points: [Vector]) -> List<Bool> {
   }
 
   marks
+}
+
+// Whether a link runs straight on from an earlier one, given their offsets. One that has no length
+// has no direction to differ by.
+fn runs_straight_on(earlier: Vector, later: Vector) -> Bool {
+  before = direction_of(earlier) else return true
+  after = direction_of(later) else return true
+  before.dot(after) > 0.0 and before.cross(after).length() <= straight_within
 }
 
 // Says for each point whether it's only noise along a straight.
