@@ -2,6 +2,11 @@
 
 part of chains
 
+// Where the nodes of a shape's first two steps are in the skeleton's order, which starts at the
+// root.
+const first_step = 1
+const second_step = 2
+
 // `node` is none for a stand-in, which is a point that's made up where no node would serve.
 pub data Reference { node: Int?, point: Point }
 
@@ -14,11 +19,13 @@ pub data References { length_from: Reference, bend_from: Reference, twist_from: 
 // ancestors, except that `twist_from` goes back past a straight run to the last point off its line.
 // Next to the root, where ancestors run out, the nodes of the shape's first two steps take over.
 //
-// A node is only named if the step's angle really is measured from it. Stand-ins are used where the
-// first two steps have too few nodes before them, and may be after an edit, for a shape with its
-// own heading, after a link that has no length or a straight one that has been twisted, and where
-// the three points are too nearly in line to measure a twist from, or so far from the origin that
-// rounding has moved them.
+// A node is only named if the step's angle really is measured from it. Otherwise there's a
+// stand-in. The first two steps always need some, since too few nodes come before them. Others may
+// be needed:
+// - after an edit, or for a shape with its own heading
+// - after a link that has no length, or a straight one that has been twisted
+// - where the three points are too nearly in line to measure a twist from
+// - where they're so far from the origin that rounding has moved them
 pub fn Chain.references(self) -> List<References?> {
   claim never panics
   claim result.size == @points.size and every node, chosen in result {
@@ -35,7 +42,7 @@ pub fn Chain.references(self) -> List<References?> {
   least_reach = if longest.length > 0.0 { longest.length } else { 1.0 }
   var references = List<References?>.filled(@points.size, none)
 
-  // For each node whose step isn't from the root, the last one that's off the line of its link.
+  // What `last_off_line` gave for each node so far.
   var off_line = List<Int?>.filled(@points.size, none)
   for at, node in @skeleton.order {
     invariant every candidate in off_line { @is_among_first(at, candidate) }
@@ -48,42 +55,51 @@ pub fn Chain.references(self) -> List<References?> {
     }
 
     parent = @skeleton.parents[node] else continue
-
-    // After the first two, the steps from one node all have the same references.
-    previous = @skeleton.order[at - 1]
-    chosen = if at > 3
-        and @skeleton.parents[previous] == parent
-        and references[previous] is some(same) {
-      same
-    } else {
+    chosen = @reused_from_sibling(at, parent, references) else {
       (behind, beside) = @candidates(at, parent, off_line[parent])
       @references_from(parent, behind, beside, least_reach)
     }
 
-    if parent != @root() {
-      off_line[node] = if @joints[node].is_bent() {
-        chosen.bend_from.node
-      } else {
-        off_line[parent] else chosen.twist_from.node
-      }
-    }
-
+    off_line[node] = @last_off_line(node, chosen, off_line[parent])
     references[node] = chosen
   }
 
   references
 }
 
+// Returns the references of the step just before this place in order, if it's from the same node.
+// After the first two steps, those are the same, so this only saves time. It makes a hub with many
+// spokes over ten times as quick.
+fn Chain.reused_from_sibling(self, at: Int, parent: Int, references: [References?]) -> References? {
+  proved require first_step <= at < @points.size and references.size == @points.size
+
+  previous_at = at - 1
+  if previous_at <= second_step { return none }
+  previous = @skeleton.order[previous_at]
+  if @skeleton.parents[previous] == parent { references[previous] } else { none }
+}
+
+// Returns the last node that's off the line of the link to `node`, which the next steps' twists are
+// from. A straight link hands on its parent's, or if there's none, the one that its own twist is
+// from. For a step from the root, `candidates` uses the first two steps' nodes instead.
+fn Chain.last_off_line(self, node: Int, own: References, parents_off_line: Int?) -> Int? {
+  proved require 0 <= node < @points.size
+
+  if @skeleton.parents[node] == @root() { return none }
+  if @joints[node].is_bent() { return own.bend_from.node }
+  parents_off_line else own.twist_from.node
+}
+
 // Returns the nodes that a step's bend and twist should be from, given its node's place in order.
 // Measured points start in a frame that lies along the first step and faces the second, so those
 // steps' nodes take over where ancestors run out.
 fn Chain.candidates(self, at: Int, parent: Int, off_line: Int?) -> (Int?, Int?) {
-  proved require 1 <= at < @points.size and 0 <= parent < @points.size
+  proved require first_step <= at < @points.size and 0 <= parent < @points.size
 
-  if at == 1 { return (none, none) }
-  (first, second) = (@skeleton.order[1], @skeleton.order[2])
+  if at == first_step { return (none, none) }
+  (first, second) = (@skeleton.order[first_step], @skeleton.order[second_step])
   behind = @skeleton.parents[parent] else first
-  if at == 2 { return (behind, none) }
+  if at == second_step { return (behind, none) }
   if parent == @root() or parent == first { return (behind, second) }
   (behind, if behind == @root() { first } else { off_line })
 }
