@@ -26,14 +26,10 @@ rotation is an edit, and keeps every rule of one.
 ## Other rules
 Points and shapes:
 - A link that's given twice, either way round, counts once.
-- A shape keeps the steps that it was given, even if a closure offers a shorter way.
 - A measured link that doubles back gets a twist of pi, and one that's straight or has no length
   gets 0. Each of those hands the last bend's direction on unchanged.
-- A bend outside 0 to pi is refused. Any finite twist is accepted, and kept as one from -pi to pi.
 - A point that a shape or an edit would put out of range by no more than the tolerance is put on the
   range's edge. A point or an origin that's given has to be in range.
-- One node is beyond another if steps lead out to it from there. A link that closes a ring doesn't
-  count, and is never part of a wire.
 
 Edits, rings and clashes:
 - What's beyond an edit is placed afresh, so it's rigid only within tolerance. Even a twist of 0 may
@@ -67,4 +63,4 @@ Tables:
   that rounding doesn't refuse the chain of a table that was accepted.
 - A chain from a table ignores the rows' nodes. Its refusals number the corners as the chain would,
   and name a straight by the corner that it leads to.
-- A typed rotation may be any finite angle. One at a bend of 0 adds to the next bend's.
+- A typed rotation at a bend of 0 adds to the next bend's.
