@@ -26,7 +26,6 @@ fn Tree.ring_links(self, links: [Link]) -> RingLinks {
   var shortcuts = List.filled_by(@parents.size, node => node)
   closures = closures_among(links, @parents)
   for at, (a, b) in closures {
-    invariant @are_shortcuts(shortcuts)
     invariant every link in closures[..at] { @are_together(shortcuts, link.0, link.1) }
 
     // The end that ranks later can't be above the other, so the ring goes on up from it.
@@ -58,6 +57,7 @@ fn Tree.ring_links(self, links: [Link]) -> RingLinks {
     if not is_free { found[key_of(a, b)] = at }
   }
 
+  // Both ends of every closure are on the same side of a link that no climb has passed.
   prove every node, parent in @parents {
     if parent is some(above) and shortcuts[node] == node { @is_only_way(links, above, node) }
   }

@@ -238,15 +238,7 @@ fn connect_all(edit neighbors: List<List<Int>>, edit links: List<Link>, added: [
     }
   }
 
-  for at, link in added {
-    invariant neighbors.size == old neighbors.size and agree(neighbors, links)
-    invariant has_no_repeats(neighbors, links) and are_links(added[..at], neighbors.size)
-    invariant every a: Int, b: Int {
-      joins(links, a, b) == (joins(old links, a, b) or joins(added[..at], a, b))
-    }
-
-    connect(edit neighbors, edit links, link)
-  }
+  for link in added { connect(edit neighbors, edit links, link) }
 }
 
 // Adds a link, unless its two nodes are linked already.

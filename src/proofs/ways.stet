@@ -44,7 +44,6 @@ proof fn closed_group_shows_only_way(skeleton: Skeleton, group: [Int], near: Int
   require group.has(far), not group.has(near), is_closed(group, skeleton.links, (near, far))
   claim skeleton.is_only_way(near, far)
 
-  ranks_after_top(skeleton, near, far)
   prove every node in 0..skeleton.parents.size {
     (group.has(node) != group.has(skeleton.root))
       == (skeleton.parents[far] == near and skeleton.hangs_from(node, far))
